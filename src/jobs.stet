@@ -1,0 +1,90 @@
+// The job list: a CSV file with a row for each job, in the order of the line.
+import csv
+import time
+
+// A job's position in the list.
+pub type JobId = Size
+
+pub type Count = Int where it >= 1
+
+// A name becomes the name of folders and of a log, so it has to be safe and short enough for that.
+pub type Name = Text where is_name(it)
+
+pub data Job {
+  name: Name,
+  nodes: Count,
+  limit: Duration,  // The job is stopped once it has run this long.
+  command: Text,
+}
+
+pub type JobList { pub readonly jobs: List<Job> }
+
+pub data InvalidList { line: Int, problem: Text }
+
+const required_columns: List<Text> = ["name", "nodes", "limit", "command"]
+
+fn is_name(text: Str) -> Bool {
+  1 <= text.size <= 200
+    and (text[0].is_letter() or text[0].is_digit())
+    and text.bytes.all(byte => byte.is_letter() or byte.is_digit() or byte is '.' | '_' | '-')
+}
+
+pub fn JobList.parse(text: Str) -> JobList {
+  read_rows(text) catch csv.ParseError(e) {
+    fail InvalidList { line: e.line, problem: "{e.kind.message()}" }
+  }
+}
+
+fn read_rows(text: Str) -> JobList {
+  var reader = csv.named_reader(text, ',')
+  check_columns(reader.names)
+
+  var jobs = List<Job>(), names = Set<Text>()
+  while reader.next() {
+    job = read_job(reader)
+    if not names.add(job.name) { fail invalid(reader, "another job is named {job.name}") }
+    jobs.push(job)
+  }
+
+  JobList { jobs }
+}
+
+// An unknown column is refused, since a misspelled one would otherwise be ignored for every job.
+fn check_columns(columns: [Text]) {
+  if required_columns.first_where(column => not columns.has(column)) is some(missing) {
+    fail InvalidList { line: 1, problem: "the column \"{missing}\" is missing" }
+  }
+
+  if columns.first_where(column => not required_columns.has(column)) is some(unknown) {
+    fail InvalidList { line: 1, problem: "the column \"{unknown}\" is unknown" }
+  }
+}
+
+fn read_job(row: csv.Reader) -> Job {
+  name = Name.of(cell(row, "name")) else fail invalid(
+    row,
+    "name must be 1 to 200 letters, digits, dots, dashes or underscores, "
+      + "and begin with a letter or a digit",
+  )
+
+  nodes = parse_count(cell(row, "nodes")) else fail invalid(row, "nodes must be 1 or more")
+  limit = parse_limit(cell(row, "limit"))
+    else fail invalid(row, "limit must be a length of time, such as 90s or 1h30m")
+
+  command = cell(row, "command")
+  if command.is_empty() { fail invalid(row, "the command is empty") }
+
+  Job { name, nodes, limit, command }
+}
+
+// A column that the file leaves out reads as empty.
+fn cell(row: csv.Reader, column: Str) -> Text { (row.get(column) else "").trim() }
+
+fn invalid(row: csv.Reader, problem: Str) -> InvalidList { InvalidList { line: row.line, problem } }
+
+fn parse_count(text: Str) -> Count? { Count.of(try text.to_int()) }
+
+fn parse_limit(text: Str) -> Duration? {
+  limit = try time.parse_duration(text)
+  if limit > 0s { limit } else { none }
+}

@@ -1,0 +1,39 @@
+const header = "name,nodes,limit,command\n"
+
+// Returns the line and the message with which a list is refused.
+fn refusal(text: Str) -> Text {
+  _ = JobList.parse(text) catch e { return "{e.line}: {e.problem}" }
+  "accepted"
+}
+
+test "columns come in any order, and a command may hold commas and quotes" {
+  list = JobList.parse("command,limit,name,nodes\r\n\"echo \"\"a,b\"\"\", 1h30m ,run-1.a,4\r\n")
+  expect list.jobs == [Job { name: "run-1.a", nodes: 4, limit: 90m, command: `echo "a,b"` }]
+}
+
+expect JobList.parse(header).jobs.is_empty()
+
+test "a missing or misspelled column is refused" {
+  expect refusal("name,nodes,command\n") == `1: the column "limit" is missing`
+  expect refusal("name,nodes,limit,command,szie\n") == `1: the column "szie" is unknown`
+  expect refusal("").starts_with("1: ")
+}
+
+test "a name that isn't safe as a file's is refused" {
+  name = each("", ".", "..", "../a", "a/b", "-rf", "a b", "é")
+  expect refusal("{header}{name},1,1m,true").starts_with("2: name must be")
+}
+
+test "a bad cell is refused with its line" {
+  expect refusal("{header}a,1,1m,true\na,1,1m,true") == "3: another job is named a"
+  expect refusal("{header}a,{each("0", "-1", "x", "")},1m,true") == "2: nodes must be 1 or more"
+  expect refusal("{header}a,1,{each("0s", "-1m", "60", "")},true").starts_with("2: limit must be")
+  expect refusal("{header}a,1,1m, ") == "2: the command is empty"
+  expect refusal("{header}a,1,1m").starts_with("2: ")
+}
+
+test "a damaged list is read or refused, and never panics" (position: u8, byte: Ascii) {
+  var bytes = copy "{header}a,2,1h30m,\"echo a\"\n".bytes
+  bytes[Int(position) % bytes.size] = byte
+  _ = refusal(bytes.utf8_lossy())
+}
