@@ -21,11 +21,19 @@ fn is_over(lease: Lease?, time: Duration) -> Bool {
   if lease is some(held) { held.until <= time } else { true }
 }
 
+pub proof fn free_nodes_stay_free(nodes: Nodes, early: Duration, late: Duration) {
+  claim if early <= late { nodes.free_by(early) <= nodes.free_by(late) }
+}
+
 // Returns the first time from `now` to `latest` at which `count` nodes will be free.
 pub fn Nodes.first_time_free(self, count: Int, now: Duration, latest: Duration) -> Duration {
   proved require 0s <= now <= latest and @free_by(latest) >= count
   claim now <= result <= latest and @free_by(result) >= count
-  claim result == now or @free_by(result - 1us) < count
+  claim every time: Duration {
+    if now <= time < result { @free_by(time) < count }
+  } by {
+    free_nodes_stay_free(self, time, result - 1us)
+  }
 
   var low = now, high = latest
   while low < high {
@@ -51,8 +59,16 @@ pub fn Nodes.lease(edit self, count: Size, lease: Lease) -> List<NodeId> {
     @leases[node] == if result.has(node) { some(lease) } else { (old @leases)[node] }
   }
 
+  claim every time: Duration {
+    @free_by(time) == (old self).free_by(time) - if time < lease.until { count } else { 0 }
+  }
+
   var taken = List<NodeId>()
   for node in 0..@leases.size {
+    invariant every time: Duration {
+      @free_by(time) == (old self).free_by(time) - if time < lease.until { taken.size } else { 0 }
+    }
+
     invariant taken.size == min(count, (old @leases)[..node].count(other => other is none))
 
     if taken.size < count and @leases[node] is none {
