@@ -1,35 +1,86 @@
-// fill JOBS
+// fill JOBS --nodes FILE --time DURATION --out FOLDER
 import cli
 import io
 import system
+import ./allocation { Allocation }
+import ./hosts { InvalidHosts }
 import ./jobs { InvalidList, JobList }
+import ./terms { Terms }
+import ./worker { Site }
+import ./workspace { Workspace }
 
 // Packs many jobs into one timed allocation of nodes.
 data Options {
-  jobs: cli.File,  // the job list, as CSV
+  jobs: cli.File,       // the job list, as CSV
+  nodes: cli.File,      // the allocation's host names, one on each line
+  time: Period,         // how long the allocation has left, such as 6h
+  out: cli.File,        // where to keep results, saves and logs
+  grace: Period = 15s,  // how long a job has between SIGTERM and SIGKILL
+} where time > grace * 2, "--time must be more than twice --grace"
+
+Options is cli.Cli {
+  jobs as "JOBS"
+  nodes as "--nodes FILE"
+  time as "--time DURATION"
+  out as "--out FOLDER"
+  grace as "--grace DURATION"
 }
 
-Options is cli.Cli { jobs as "JOBS" }
+type Period = Duration where it > 0s, "must be longer than 0s"
+
+table Verdict  | exit_code: u8 {
+  all_finished | 0
+  some_failed  | 1
+  refused      | 2
+  more_to_do   | 3
+}
 
 // The run can't begin, and no job has been started.
 data Refused { reason: Text }
 
-fn read_text(file: cli.File) -> Text {
-  io.read_text(file.path()) catch e { fail Refused { reason: e.unquoted() } }
-}
-
 fn read_jobs(file: cli.File) -> JobList {
-  JobList.parse(read_text(file)) catch InvalidList(e) {
+  JobList.parse(io.read_text(file.path())) catch InvalidList(e) {
     fail Refused { reason: "{file}: line {e.line}: {e.problem}" }
   }
 }
 
-fn main() -> u8 {
-  options = cli.read<Options>("fill") catch e { return cli.report(e) }
-  list = read_jobs(options.jobs) catch e {
-    return io.report(2, "fill: {system.unquoted_line(e.reason)}")
+fn read_hosts(file: cli.File) -> List<Text> {
+  hosts.parse(io.read_text(file.path())) catch InvalidHosts(e) {
+    fail Refused { reason: "{file}: {e.problem}" }
+  }
+}
+
+fn fill(options: Options) -> Verdict {
+  began = Clock.monotonic()
+  list = read_jobs(options.jobs)
+  host_names = read_hosts(options.nodes)
+  terms = Terms { node_count: host_names.size, length: options.time, grace: options.grace }
+
+  folder = Workspace { top: options.out.path() }
+  _lock = folder.open() catch io.Error { reason: :busy, .. } {
+    fail Refused { reason: "another worker is using {options.out}" }
   }
 
-  Console.print(list.jobs.size.with_noun("job", "jobs"))
-  0
+  unfinished = list.jobs.filter(job => not folder.is_finished(job.name))
+  site = Site { workspace: folder, hosts: host_names, began }
+  outcomes = worker.run(site, Allocation.new(unfinished, terms)).outcomes
+
+  if outcomes.any(outcome => outcome.is_failure()) { return :some_failed }
+  if outcomes.all(outcome => outcome is :finished) { :all_finished } else { :more_to_do }
+}
+
+fn report_error(verdict: Verdict, message: Str) -> u8 {
+  io.report(verdict.exit_code, "fill: {system.unquoted_line(message)}")
+}
+
+fn main() -> u8 {
+  options = cli.read<Options>("fill") catch e { return cli.report(e) }
+  verdict = fill(options) catch e {
+    return match e {
+      Refused(refusal) => report_error(:refused, refusal.reason)
+      io.Error(cause) => report_error(:refused, cause.unquoted())
+    }
+  }
+
+  verdict.exit_code
 }

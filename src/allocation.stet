@@ -1,0 +1,90 @@
+// The state of the allocation, and every decision about it. It uses no ports: the worker tells it
+// the time and what has happened, and carries out its orders.
+import ./jobs { Job, JobId }
+import ./line { Line, Placement, Request }
+import ./nodes { Nodes }
+import ./outcome { Exit, Outcome, StopReason, judge }
+import ./terms { Terms }
+
+pub type Order = start(Placement) | stop(JobId)
+
+// A job that has processes.
+type Run { started: Duration, stopped_for: StopReason? = none }
+
+pub type Allocation {
+  pub readonly jobs: List<Job>,
+  pub readonly outcomes: List<Outcome>,  // one for each job
+  pub readonly terms: Terms,
+  nodes: Nodes,
+  line: Line,
+  runs: Map<JobId, Run> = Map(),
+  filing: Set<JobId> = Set(),  // the jobs that have exited, and whose files aren't in place yet
+}
+
+pub fn Allocation.new(take jobs: List<Job>, terms: Terms) -> Allocation {
+  var requests = List<Request>()
+  for id, job in jobs {
+    requests.push(Request {
+      job: id,
+      nodes: job.nodes,
+      duration: job.limit + terms.grace,
+      latest_start: terms.latest_start(job),
+    })
+  }
+
+  Allocation {
+    outcomes: List.filled(jobs.size, Outcome.not_started),
+    jobs,
+    terms,
+    nodes: Nodes.new(terms.node_count),
+    line: Line.new(requests, terms.cutoff() + terms.grace),
+  }
+}
+
+// Returns what has to be done now. Call it after each event, and at `next_deadline`.
+pub fn Allocation.orders(edit self, now: Duration) -> List<Order> {
+  var orders = List<Order>()
+  for job in @runs.keys() {
+    reason = @reason_to_stop(job, now) else continue
+    @runs[job].stopped_for = reason
+    orders.push(:stop(job))
+  }
+
+  while @line.start_next(edit @nodes, now) is some(placement) {
+    @runs[placement.job] = Run { started: now }
+    orders.push(:start(placement))
+  }
+
+  orders
+}
+
+fn Allocation.reason_to_stop(self, job: JobId, now: Duration) -> StopReason? {
+  if @runs[job].stopped_for is not none { return none }
+  if now >= @limit_end(job) { :limit } else if now >= @terms.cutoff() { :cutoff } else { none }
+}
+
+fn Allocation.limit_end(self, job: JobId) -> Duration { @runs[job].started + @jobs[job].limit }
+
+// Returns the next time after `now` at which there may be orders, even if nothing has happened.
+pub fn Allocation.next_deadline(self, now: Duration) -> Duration? {
+  var times: List<Duration> = [@terms.cutoff()]
+  for job, _ in @runs { times.push(@limit_end(job)) }
+  times.filter(time => time > now).min()
+}
+
+// Records that all of a job's processes are gone, and returns how its files should be filed.
+pub fn Allocation.exited(edit self, job: JobId, exit: Exit) -> Outcome {
+  run = @runs.swap_remove(job) else panic("only a running job can exit")
+  @nodes.release(job)
+  @filing.add(job)
+  judge(exit, run.stopped_for)
+}
+
+// Records a job's final outcome, once its files are in place.
+pub fn Allocation.filed(edit self, job: JobId, outcome: Outcome) {
+  @filing.swap_remove(job)
+  @outcomes[job] = outcome
+}
+
+// Ask this after `orders`. If that left every node free, no waiting job can ever start.
+pub fn Allocation.is_over(self) -> Bool { @runs.is_empty() and @filing.is_empty() }

@@ -1,0 +1,72 @@
+// The tasks that do slow work on files, so that a busy disk doesn't hold up the worker's deadlines.
+import cores
+import io
+import tasks
+import ./jobs { JobId }
+import ./outcome { Outcome }
+import ./workspace { Workspace }
+
+// There are enough that a few large syncs don't keep the small ones waiting.
+const clerk_count = 32
+
+const chore_added = tasks.Notify.new()
+const reply_added = tasks.Notify.new()
+
+pub type Chore = file(job: JobId, name: Text, outcome: Outcome)
+pub type Reply = filed(job: JobId, outcome: Outcome)
+
+pub shared port Desk = Trays { add_chore, next_chore, add_reply, has_replies, take_replies }
+
+pub type Trays { chores: Deque<Chore>, replies: List<Reply> }
+
+pub fn Trays.new() -> Trays { Trays { chores: Deque(), replies: [] } }
+
+fn Trays.add_chore(edit self, take chore: Chore) {
+  @chores.push_back(chore)
+  chore_added.wake_one()
+}
+
+fn Trays.next_chore(edit self) -> Chore? { @chores.pop_front() }
+
+fn Trays.add_reply(edit self, take reply: Reply) {
+  @replies.push(reply)
+  reply_added.wake_all()
+}
+
+fn Trays.has_replies(self) -> Bool { not @replies.is_empty() }
+
+fn Trays.take_replies(edit self) -> List<Reply> { replace(edit @replies, []) }
+
+pub fn wait_for_reply(timeout: Duration) {
+  _ = reply_added.wait_until(timeout, () => Desk.has_replies())
+}
+
+// Does the chores that are put on the desk, until it's canceled.
+pub fn work(workspace: Workspace) {
+  tasks.each_index(clerk_count, _ => {
+    while chore_added.wait_for_item(() => Desk.next_chore()) is :ok(chore) {
+      reply = cores.without_blocking(() => do_chore(workspace, chore)) catch cores.Interrupted(_) {
+        return
+      }
+
+      Desk.add_reply(reply)
+    }
+  })
+}
+
+fn do_chore(workspace: Workspace, chore: Chore) -> Reply {
+  match chore {
+    :file(job, name, outcome) => {
+      final = file(workspace, name, outcome) catch io.Error(e) { :failed(e.unquoted()) }
+      :filed(job, final)
+    }
+  }
+}
+
+// Puts the files of a job that has exited in their place, and returns its final outcome.
+fn file(workspace: Workspace, name: Str, outcome: Outcome) -> Outcome {
+  claim before Workspace.publish_results(_, _) { outcome is :finished }
+
+  if outcome is :finished { workspace.publish_results(name) }
+  outcome
+}

@@ -1,0 +1,38 @@
+// What became of a job in this allocation.
+
+pub type Exit = code(Int) | signal(Int) | error(Text)
+
+pub type StopReason = limit | cutoff
+
+pub type Outcome = not_started | finished | stopped(StopReason) | failed(Text)
+
+// Many programs exit with 0 at SIGTERM, so a job that was stopped never counts as finished.
+pub fn judge(exit: Exit, stopped_for: StopReason?) -> Outcome {
+  claim (result is :finished) == (exit is :code(0) and stopped_for is none)
+
+  if stopped_for is some(reason) { return :stopped(reason) }
+  match exit {
+    :code(0) => :finished
+    :code(code) => :failed("exit code {code}")
+    :signal(number) => :failed("killed by signal {number}")
+    :error(message) => :failed(message)
+  }
+}
+
+pub fn Outcome.describe(self) -> Text {
+  match self {
+    :not_started => "not started"
+    :finished => "finished"
+    :stopped(:limit) => "failed: ran past its limit"
+    :stopped(:cutoff) => "cut off"
+    :failed(why) => "failed: {why}"
+  }
+}
+
+// A failure needs a person's attention, whereas the others just need another allocation.
+pub fn Outcome.is_failure(self) -> Bool {
+  match self {
+    :stopped(:limit) | :failed(_) => true
+    :not_started | :finished | :stopped(:cutoff) => false
+  }
+}

@@ -1,0 +1,15 @@
+// The allocation's terms, and what they allow each job. Times are measured from its start.
+import ./jobs { Job }
+
+pub data Terms {
+  node_count: Size,
+  length: Duration,
+  grace: Duration,  // how long a job has between SIGTERM and SIGKILL
+}
+
+// When the last jobs are stopped. That leaves one grace period for them to exit, and another for
+// the worker to write its reports.
+pub fn Terms.cutoff(self) -> Duration { @length - @grace * 2 }
+
+// Returns the last time at which it's worth starting a job, which is negative if there is none.
+pub fn Terms.latest_start(self, job: Job) -> Duration { @cutoff() - job.limit }

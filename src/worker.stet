@@ -1,0 +1,120 @@
+// The event loop. It carries out the allocation's orders, and waits for jobs to exit, for the
+// clerks and for the next deadline, all at once.
+import children
+import exec
+import io
+import tasks
+import time
+import ./allocation { Allocation, Order }
+import ./clerks { Desk, Trays }
+import ./jobs { Job, JobId }
+import ./line { Placement }
+import ./outcome { Exit }
+import ./workspace { Workspace }
+
+pub data Site {
+  workspace: Workspace,
+  hosts: List<Text>,
+  began: MonotonicTime,  // the start of the allocation
+}
+
+type Worker { site: Site, allocation: Allocation, commands: children.Children<JobId> }
+
+// Runs jobs until none is running and no more can start.
+pub fn run(site: Site, take allocation: Allocation) -> Allocation {
+  // Jobs aren't sent any input, so they need no room to queue it.
+  var worker = Worker { site, allocation, commands: children.Children<JobId>.new(0) }
+  with Desk = Trays.new() {
+    tasks.cancel_when(() => worker.serve(), () => clerks.work(site.workspace))
+  }
+
+  take worker.allocation
+}
+
+fn Worker.now(self) -> Duration { Clock.monotonic() - @site.began }
+
+fn Worker.serve(edit self) {
+  loop {
+    now = @now()
+    for order in @allocation.orders(now) { @carry_out(order) }
+    if @allocation.is_over() { return }
+
+    timeout = if @allocation.next_deadline(now) is some(next) { next - @now() } else { forever }
+    _ = tasks.race(() => @commands.wait(), () => clerks.wait_for_reply(timeout))
+    @handle_exits()
+    @handle_replies()
+  }
+}
+
+fn Worker.carry_out(edit self, order: Order) {
+  match order {
+    :start(placement) => @start(placement)
+    :stop(job) => @commands.stop(job)
+  }
+}
+
+fn Worker.start(edit self, placement: Placement) {
+  job = @allocation.jobs[placement.job]
+  hosts = placement.nodes.map(node => @site.hosts[node])
+  @note(placement.job, "started on {hosts.join(",")}")
+
+  // A start that fails is reported later, as an exit.
+  started = launch(@site.workspace, job, hosts) catch io.Error(e) { :failed(e.reason) }
+  stop = exec.StopOptions { grace: @allocation.terms.grace }
+  if not @commands.add(placement.job, started, forever, stop) { panic("a job starts only once") }
+}
+
+fn launch(workspace: Workspace, job: Job, hosts: [Text]) -> exec.StartResult {
+  workspace.prepare(job.name)
+  options = exec.Start {
+    output: :file(workspace.log(job.name), :append),
+    error: :same_as_output,
+    // The job only counts as gone once all that it started is, so nothing stays on its nodes.
+    group: :tree(0s),
+    env: [
+      exec.Variable { name: "FILL_JOB", value: job.name },
+      exec.Variable { name: "FILL_NODES", value: hosts.join(",") },
+      exec.Variable { name: "FILL_NODE_COUNT", value: "{hosts.size}" },
+      exec.Variable { name: "FILL_OUTPUT", value: io.real_path(workspace.output(job.name)) },
+    ],
+  }
+
+  exec.start(exec.any_program("sh", ["-c", job.command]), options)
+}
+
+fn Worker.handle_exits(edit self) {
+  while @commands.next() is some(event) {
+    :exited(job, result) = event else continue
+    outcome = @allocation.exited(job, exit_of(result))
+    Desk.add_chore(:file(job, @allocation.jobs[job].name, outcome))
+  }
+}
+
+fn exit_of(result: exec.RunResult) -> Exit {
+  // For a job that was stopped, the status only says so, and this says how it then ended.
+  if result.stop_result is some(:exited(code)) { return :code(code) }
+  match result.status {
+    :exited(code) => :code(code)
+    :killed(signal) => :signal(signal)
+    :not_runnable => :error("sh can't be run")
+    :failed(cause) => :error("couldn't start: {cause}")
+    :needs_terminal => :error("needed the terminal")
+    :canceled | :timed_out | :too_large => :error("was stopped")
+  }
+}
+
+fn Worker.handle_replies(edit self) {
+  for reply in Desk.take_replies() {
+    match reply {
+      :filed(job, outcome) => {
+        @allocation.filed(job, outcome)
+        @note(job, outcome.describe())
+      }
+    }
+  }
+}
+
+fn Worker.note(self, job: JobId, event: Str) {
+  elapsed = time.format_duration(@now().round_down(1s))
+  io.print_error("[{elapsed}] {@allocation.jobs[job].name}: {event}")
+}

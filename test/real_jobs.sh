@@ -1,0 +1,34 @@
+#!/bin/sh
+# Runs real shell jobs through the built program, for what the simulated ones can't show.
+set -eu
+
+check() {
+  "$@" || { echo "failed: $*"; cat log; exit 1; }
+}
+
+# Runs the worker on two nodes, and checks its exit code.
+fill() {
+  expected=$1
+  shift
+  code=0
+  "$PROGRAM" "$@" --nodes hosts > summary 2> log || code=$?
+  check [ "$code" = "$expected" ]
+}
+
+printf 'n1\nn2\n' > hosts
+
+# A job that ignores SIGTERM, or leaves a process behind, is gone before the next has its nodes.
+cat > jobs.csv <<'END'
+name,nodes,limit,command
+stubborn,2,2s,trap '' TERM; echo $$ > stubborn.pid; sleep 100
+leaves,2,20s,setsid sleep 100 & echo $! > left.pid
+after,2,20s,! kill -0 $(cat stubborn.pid) && ! kill -0 $(cat left.pid)
+moves,1,20s,"cd / && echo $FILL_JOB $FILL_NODES $FILL_NODE_COUNT > ""$FILL_OUTPUT/who""; echo hello"
+missing,1,20s,./no-such-program
+END
+fill 1 jobs.csv --out basic --time 1m --grace 500ms
+check grep -q 'stubborn: failed: ran past its limit' log
+check grep -q 'missing: failed: exit code 127' log
+check [ -d basic/results/after ]
+check [ "$(cat basic/results/moves/who)" = 'moves n1 1' ]
+check [ "$(cat basic/logs/moves.log)" = hello ]
