@@ -33,12 +33,16 @@ pub fn Allocation.new(take jobs: List<Job>, terms: Terms) -> Allocation {
   }
 
   Allocation {
-    outcomes: List.filled(jobs.size, Outcome.not_started),
+    outcomes: jobs.map(job => outcome_before_start(job, terms)),
     jobs,
     terms,
     nodes: Nodes.new(terms.node_count),
     line: Line.new(requests, terms.cutoff() + terms.grace),
   }
+}
+
+fn outcome_before_start(job: Job, terms: Terms) -> Outcome {
+  if terms.obstacle(job) is some(obstacle) { :unfit(obstacle) } else { :not_started }
 }
 
 // Returns what has to be done now. Call it after each event, and at `next_deadline`.

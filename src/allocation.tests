@@ -32,7 +32,7 @@ test "a job that couldn't finish by the cutoff isn't started" {
   expect allocation.orders_text(0s) == "start 2"
   allocation.end(2, 0)
   expect allocation.orders_text(1m) == "" and allocation.is_over()
-  expect allocation.outcomes == [:not_started, :not_started, :finished]
+  expect allocation.outcomes == [:unfit(:too_long), :unfit(:too_wide), :finished]
 }
 
 test "nodes are used again while the last job's files are still being filed" {

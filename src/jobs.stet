@@ -17,11 +17,19 @@ pub data Job {
   command: Text,
 }
 
-pub type JobList { pub readonly jobs: List<Job> }
+pub type JobList {
+  pub readonly jobs: List<Job>,
+  columns: List<Text>,
+  rows: Map<Text, List<Text>>,  // each job's cells as they were written, by its name
+}
 
 pub data InvalidList { line: Int, problem: Text }
 
 const required_columns: List<Text> = ["name", "nodes", "limit", "command"]
+
+// A resumption list has this column, which is only for people to read.
+const status_column = "status"
+const optional_columns: List<Text> = [status_column]
 
 fn is_name(text: Str) -> Bool {
   1 <= text.size <= 200
@@ -39,14 +47,25 @@ fn read_rows(text: Str) -> JobList {
   var reader = csv.named_reader(text, ',')
   check_columns(reader.names)
 
-  var jobs = List<Job>(), names = Set<Text>()
+  columns = reader.names.filter(column => column != status_column)
+
+  var jobs = List<Job>(), rows = Map<Text, List<Text>>()
   while reader.next() {
     job = read_job(reader)
-    if not names.add(job.name) { fail invalid(reader, "another job is named {job.name}") }
+    if rows.has(job.name) { fail invalid(reader, "another job is named {job.name}") }
+    rows[job.name] = columns.map(column => cell(reader, column))
     jobs.push(job)
   }
 
-  JobList { jobs }
+  JobList { jobs, columns, rows }
+}
+
+// Writes a job list of just the named jobs, each with its status.
+pub fn JobList.resumption_list(self, statuses: [(Name, Text)]) -> Text {
+  var writer = csv.Writer.for_programs(',', line_ending: :lf)
+  writer.write_row(@columns + [status_column])
+  for (name, status) in statuses { writer.write_row(@rows[name] + [status]) }
+  writer.take_text()
 }
 
 // An unknown column is refused, since a misspelled one would otherwise be ignored for every job.
@@ -55,7 +74,8 @@ fn check_columns(columns: [Text]) {
     fail InvalidList { line: 1, problem: "the column \"{missing}\" is missing" }
   }
 
-  if columns.first_where(column => not required_columns.has(column)) is some(unknown) {
+  known = required_columns + optional_columns
+  if columns.first_where(column => not known.has(column)) is some(unknown) {
     fail InvalidList { line: 1, problem: "the column \"{unknown}\" is unknown" }
   }
 }

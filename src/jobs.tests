@@ -37,3 +37,14 @@ test "a damaged list is read or refused, and never panics" (position: u8, byte: 
   bytes[Int(position) % bytes.size] = byte
   _ = refusal(bytes.utf8_lossy())
 }
+
+test "a resumption list keeps the user's columns and spelling, and replaces the status" {
+  list = JobList.parse("status,limit,name,nodes,command\nold,90m,a,1,x\nold,1h,b,2,y\n")
+  expect list.resumption_list([("a", "cut off")])
+    == "limit,name,nodes,command,status\n90m,a,1,x,cut off\n"
+}
+
+test "a resumption list reads back as the same jobs" (command: Text, status: Text) {
+  list = JobList.parse("{header}a,2,1h,\"echo {command.replace("\"", "\"\"")}\"\n")
+  expect JobList.parse(list.resumption_list([("a", status)])).jobs == list.jobs
+}

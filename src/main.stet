@@ -5,6 +5,8 @@ import system
 import ./allocation { Allocation }
 import ./hosts { InvalidHosts }
 import ./jobs { InvalidList, JobList }
+import ./outcome { Outcome }
+import ./report
 import ./terms { Terms }
 import ./worker { Site }
 import ./workspace { Workspace }
@@ -33,10 +35,14 @@ table Verdict  | exit_code: u8 {
   some_failed  | 1
   refused      | 2
   more_to_do   | 3
+  report_lost  | 4
 }
 
 // The run can't begin, and no job has been started.
 data Refused { reason: Text }
+
+// The jobs have run, but a report couldn't be written.
+data ReportLost { reason: Text }
 
 fn read_jobs(file: cli.File) -> JobList {
   JobList.parse(io.read_text(file.path())) catch InvalidList(e) {
@@ -62,9 +68,21 @@ fn fill(options: Options) -> Verdict {
   }
 
   unfinished = list.jobs.filter(job => not folder.is_finished(job.name))
-  site = Site { workspace: folder, hosts: host_names, began }
-  outcomes = worker.run(site, Allocation.new(unfinished, terms)).outcomes
 
+  // If the worker is killed, this list still has every job that may be unfinished.
+  folder.save_resumption_list(list.resumption_list(unfinished.map(job => (job.name, "unknown"))))
+
+  site = Site { workspace: folder, hosts: host_names, began }
+  ended = worker.run(site, Allocation.new(unfinished, terms))
+  write_reports(folder, list, ended) catch io.Error(e) { fail ReportLost { reason: e.unquoted() } }
+  verdict_on(ended.outcomes)
+}
+
+fn write_reports(folder: Workspace, list: JobList, ended: Allocation) {
+  folder.save_resumption_list(list.resumption_list(report.unfinished(ended.jobs, ended.outcomes)))
+}
+
+fn verdict_on(outcomes: [Outcome]) -> Verdict {
   if outcomes.any(outcome => outcome.is_failure()) { return :some_failed }
   if outcomes.all(outcome => outcome is :finished) { :all_finished } else { :more_to_do }
 }
@@ -78,6 +96,7 @@ fn main() -> u8 {
   verdict = fill(options) catch e {
     return match e {
       Refused(refusal) => report_error(:refused, refusal.reason)
+      ReportLost(loss) => report_error(:report_lost, loss.reason)
       io.Error(cause) => report_error(:refused, cause.unquoted())
     }
   }

@@ -1,5 +1,8 @@
 // These tests run the real main on a simulated machine with four nodes.
-import server/scenarios { CommandResult, read_file, run_command, start_command, wait, write_file }
+import csv
+import server/scenarios {
+  CommandResult, read_file, run_command, set_disk_fault, start_command, wait, write_file,
+}
 import ./stand_in
 
 const header = "name,nodes,limit,command"
@@ -14,6 +17,12 @@ fn with_jobs(rows: [Str], scene: fn()) {
     other_programs: _ => stand_in.run_job(),
     scene,
   )
+}
+
+// Returns each job on the resumption list, with its status.
+fn resumption_list() -> List<Text> {
+  text = read_file("out/resume.csv") else panic("there's no resumption list")
+  csv.rows(text, ',')[1..].map(row => "{row[0]}: {row[row.size - 1]}")
 }
 
 fn refusal(message: Str) -> CommandResult {
@@ -53,6 +62,44 @@ test "the next allocation runs only what the last one didn't finish" with scenar
     expect run_command(arguments).exit_code == 3
     result = run_command(arguments)
     expect result.exit_code == 0 and not result.stderr.contains(" a: ")
+  })
+}
+
+test "the resumption list says why each job is on it, and can be run as it is" with scenarios {
+  rows = ["a,4,40m,work=35m", "b,4,40m,work=35m", "wide,5,1m,work=1s", "long,1,2h,work=1s"]
+  with_jobs(rows, () => {
+    result = run_command(arguments)
+    expect result.exit_code == 1 and result.stderr.starts_with("[0s] wide: can't start")
+    expect resumption_list() == [
+      "b: not started",
+      "wide: can't start: it needs more nodes than there are",
+      "long: can't start: its limit is longer than the time there is",
+    ]
+
+    write_file("hosts", "n1\nn2\nn3\nn4\nn5\n")
+    expect run_command("out/resume.csv --nodes hosts --out out --time 3h").exit_code == 0
+    expect resumption_list().is_empty() and read_file("out/results/b/answer") == "42"
+  })
+}
+
+test "a worker that's killed has left a resumption list" with scenarios {
+  with_jobs(["a,4,10m,work=5m", "b,4,10m,work=5m"], () => {
+    process = start_command(arguments)
+    wait(7m)
+    process.signal(:kill)
+    expect resumption_list() == ["a: unknown", "b: unknown"]
+
+    result = run_command("out/resume.csv --nodes hosts --out out --time 1h")
+    expect result.exit_code == 0 and not result.stderr.contains(" a: ")
+  })
+}
+
+test "a report that can't be written has an exit code of its own" with scenarios {
+  with_jobs(["a,4,10m,work=5m"], () => {
+    process = start_command(arguments)
+    wait(1m)
+    set_disk_fault(:full)
+    expect process.wait_for_exit(1h) == 4 and resumption_list() == ["a: unknown"]
   })
 }
 

@@ -1,10 +1,11 @@
 // What became of a job in this allocation.
+import ./terms { Obstacle }
 
 pub type Exit = code(Int) | signal(Int) | error(Text)
 
 pub type StopReason = limit | cutoff
 
-pub type Outcome = not_started | finished | stopped(StopReason) | failed(Text)
+pub type Outcome = not_started | unfit(Obstacle) | finished | stopped(StopReason) | failed(Text)
 
 // Many programs exit with 0 at SIGTERM, so a job that was stopped never counts as finished.
 pub fn judge(exit: Exit, stopped_for: StopReason?) -> Outcome {
@@ -22,6 +23,7 @@ pub fn judge(exit: Exit, stopped_for: StopReason?) -> Outcome {
 pub fn Outcome.describe(self) -> Text {
   match self {
     :not_started => "not started"
+    :unfit(obstacle) => "can't start: {obstacle.message}"
     :finished => "finished"
     :stopped(:limit) => "failed: ran past its limit"
     :stopped(:cutoff) => "cut off"
@@ -32,7 +34,7 @@ pub fn Outcome.describe(self) -> Text {
 // A failure needs a person's attention, whereas the others just need another allocation.
 pub fn Outcome.is_failure(self) -> Bool {
   match self {
-    :stopped(:limit) | :failed(_) => true
+    :unfit(_) | :stopped(:limit) | :failed(_) => true
     :not_started | :finished | :stopped(:cutoff) => false
   }
 }

@@ -34,6 +34,10 @@ pub fn run(site: Site, take allocation: Allocation) -> Allocation {
 fn Worker.now(self) -> Duration { Clock.monotonic() - @site.began }
 
 fn Worker.serve(edit self) {
+  for job, outcome in @allocation.outcomes {
+    if outcome is :unfit(_) { @note(job, outcome.describe()) }
+  }
+
   loop {
     now = @now()
     for order in @allocation.orders(now) { @carry_out(order) }

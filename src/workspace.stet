@@ -4,6 +4,7 @@
 //   partial/NAME/   what an unfinished job has put out so far
 //   results/NAME/   the same folder, once the job has finished
 //   logs/NAME.log   what the job has printed
+//   resume.csv      the jobs that aren't finished, as a job list
 import io
 
 pub data Workspace { top: Path }
@@ -33,3 +34,5 @@ pub fn Workspace.publish_results(self, name: Str) {
   io.sync_tree(output)
   io.rename_new(output, @results(name))
 }
+
+pub fn Workspace.save_resumption_list(self, list: Str) { io.save("{@top}/resume.csv", list) }
