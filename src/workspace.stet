@@ -3,6 +3,8 @@
 //
 //   partial/NAME/   what an unfinished job has put out so far
 //   results/NAME/   the same folder, once the job has finished
+//   drafts/NAME/    a save that's being written. Making this folder is what asks for one
+//   saves/NAME/N/   the same folder, once the save is confirmed. The highest N is the latest
 //   logs/NAME.log   what the job has printed
 //   resume.csv      the jobs that aren't finished, as a job list
 import io
@@ -11,13 +13,22 @@ pub data Workspace { top: Path }
 
 pub fn Workspace.output(self, name: Str) -> Path { "{@top}/partial/{name}" }
 pub fn Workspace.log(self, name: Str) -> Path { "{@top}/logs/{name}.log" }
+pub fn Workspace.draft(self, name: Str) -> Path { "{@top}/drafts/{name}" }
 fn Workspace.results(self, name: Str) -> Path { "{@top}/results/{name}" }
+fn Workspace.saves(self, name: Str) -> Path { "{@top}/saves/{name}" }
+fn Workspace.save(self, name: Str, number: Int) -> Path { "{@saves(name)}/{number}" }
 
 // Makes the folders, and keeps other workers out until the lock is dropped.
 pub fn Workspace.open(self) -> io.Lock {
   io.make_folders(@top)
   lock = io.lock("{@top}/lock", 0s)
-  for folder in ["partial", "results", "logs"] { io.make_folders("{@top}/{folder}") }
+
+  // A draft that an earlier worker left was never confirmed, and would look like a new request.
+  io.remove_tree("{@top}/drafts")
+  for folder in ["partial", "results", "drafts", "saves", "logs"] {
+    io.make_folders("{@top}/{folder}")
+  }
+
   lock
 }
 
@@ -34,5 +45,61 @@ pub fn Workspace.publish_results(self, name: Str) {
   io.sync_tree(output)
   io.rename_new(output, @results(name))
 }
+
+fn Workspace.save_numbers(self, name: Str) -> List<u32> {
+  entries = io.list_names(@saves(name)) catch io.Error { reason: :missing, .. } { [] }
+  entries.filter_map(entry => save_number(entry))
+}
+
+// Anything else that a person has put among the saves is left alone.
+fn save_number(entry: Str) -> u32? {
+  number = try u32.of(try entry.to_int())
+  if "{number}" == entry { number } else { none }
+}
+
+pub fn Workspace.latest_save(self, name: Str) -> Path? {
+  @save(name, try @save_numbers(name).max())
+}
+
+pub fn Workspace.request_save(self, name: Str) { io.make_folders(@draft(name), durable: false) }
+
+pub fn Workspace.has_written_draft(self, name: Str) -> Bool {
+  entries = io.list_names(@draft(name)) catch io.Error { reason: :missing, .. } { [] }
+  not entries.is_empty()
+}
+
+pub fn Workspace.discard_draft(self, name: Str) { io.remove_tree(@draft(name), durable: false) }
+
+// Makes a complete draft the job's latest save, and only then removes the earlier ones.
+pub fn Workspace.confirm_save(self, name: Str) {
+  claim before io.rename_new(from, _, _) { from == @draft(name) and io.sync_tree(from) returned _ }
+  claim before Workspace.remove_save(_, owner, number) {
+    owner == name
+      and any Workspace.promote_draft(_, promoted, newer) returned _ {
+        promoted == name and newer > number
+      }
+  }
+
+  // The job will carry on from its output too, so that has to be as durable as the save.
+  io.sync_tree(@output(name))
+
+  earlier = @save_numbers(name)
+  @promote_draft(name, Int(earlier.max() else 0) + 1)
+  for number in earlier {
+    @remove_save(name, number) catch e { Log.line("an old save is still there: {e}") }
+  }
+}
+
+fn Workspace.promote_draft(self, name: Str, number: Int) {
+  claim if succeeds {
+    any io.rename_new(_, to, durable) returned _ { to == @save(name, number) and durable }
+  }
+
+  io.sync_tree(@draft(name))
+  io.make_folders(@saves(name))
+  io.rename_new(@draft(name), @save(name, number))
+}
+
+fn Workspace.remove_save(self, name: Str, number: Int) { io.remove_tree(@save(name, number)) }
 
 pub fn Workspace.save_resumption_list(self, list: Str) { io.save("{@top}/resume.csv", list) }

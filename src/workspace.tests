@@ -1,0 +1,78 @@
+import system { FakeDisk, FakeLog }
+
+const folder = Workspace { top: "out" }
+
+with Fs, Disk, FileInfo, FileControl = FakeDisk.new(), Log = FakeLog.new()
+
+// Writes a draft of two files as a job would, without syncing them.
+fn write_draft(contents: Str) {
+  folder.prepare("job")
+  folder.request_save("job")
+  for part in ["a", "b"] {
+    io.save("{folder.draft("job")}/{part}", contents, durable: false)
+  }
+}
+
+fn save(contents: Str) {
+  write_draft(contents)
+  folder.confirm_save("job")
+}
+
+fn restored() -> Text {
+  latest = folder.latest_save("job") else return "nothing"
+  ["a", "b"].map(part => io.read_text("{latest}/{part}")).join(" ")
+}
+
+test "each confirmed save replaces the last, and other files are left alone" {
+  _ = folder.open()
+  expect restored() == "nothing"
+  save("1")
+  io.save("out/saves/job/099", "mine")
+  for count in 2..=11 { save("{count}") }
+  expect restored() == "11 11" and io.list_names("out/saves/job") == ["099", "11"]
+}
+
+test "a draft that was never confirmed is dropped, and the previous save stays" {
+  _ = folder.open()
+  save("old")
+  write_draft("new")
+  expect folder.has_written_draft("job")
+
+  _ = folder.open()
+  expect not io.exists(folder.draft("job")) and restored() == "old old"
+}
+
+test "whenever the power fails, there's a whole save to resume from" {
+  _ = folder.open()
+  save("old")
+  write_draft("new")
+
+  changes = each(0..=25)
+  Disk.power_loss_after = changes
+  var is_confirmed = true
+  folder.confirm_save("job") catch _ { is_confirmed = false }
+  if changes == 25 { expect is_confirmed and Log.lines.is_empty() }  // So no moment was left out.
+
+  Disk.restart(each(0..10))
+  _ = folder.open()
+  expect restored() == "new new" or (restored() == "old old" and not is_confirmed)
+}
+
+test "whenever the power fails, a job is unfinished or has all of its results" {
+  _ = folder.open()
+  folder.prepare("job")
+  for part in ["a", "b"] {
+    io.save("{folder.output("job")}/{part}", "42", durable: false)
+  }
+
+  changes = each(0..=12)
+  Disk.power_loss_after = changes
+  var is_published = true
+  folder.publish_results("job") catch _ { is_published = false }
+  if changes == 12 { expect is_published }
+
+  Disk.restart(each(0..10))
+  if is_published or folder.is_finished("job") {
+    expect ["a", "b"].all(part => io.read_text("out/results/job/{part}") == "42")
+  }
+}
