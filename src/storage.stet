@@ -1,0 +1,36 @@
+// Staggers the final saves: who is writing to the storage, and when the next one begins.
+import ./jobs { Count, JobId }
+import ./triage { Candidate }
+
+pub type Storage {
+  writers: Count,
+  window: Duration,  // the most time that the saves may take from the jobs' work
+  lead: Duration,    // how much earlier than they strictly need to the saves begin
+  cutoff: Duration,
+  pub readonly turns: Map<JobId, Duration> = Map(),  // the saves under way, and their lengths
+}
+  claim @turns.size <= @writers
+
+pub fn Storage.new(writers: Count, window: Duration, lead: Duration, cutoff: Duration) -> Storage {
+  Storage { writers, window, lead, cutoff }
+}
+
+// Returns when the next save is due, or none if nobody is waiting. That's as late as still leaves
+// time for all of them, since a job that has saved does no more work.
+pub fn Storage.next_due(self, waiting: [Candidate]) -> Duration? {
+  if waiting.is_empty() { return none }
+  turns = @turns.values() + waiting.map(candidate => candidate.turn)
+  @cutoff - @lead - min(triage.time_for_all(turns, @writers), @window)
+}
+
+// Gives a turn to one of the waiting jobs, if one is due and the storage has room.
+pub fn Storage.begin_next(edit self, waiting: [Candidate], now: Duration) -> JobId? {
+  if @turns.size == @writers or now < try @next_due(waiting) { return none }
+  job = try triage.next_save(waiting, @cutoff - now)
+  chosen = waiting.first_where(candidate => candidate.job == job) else panic("it's one of them")
+  @turns[job] = chosen.turn
+  job
+}
+
+// Ends a job's turn, if it has one.
+pub fn Storage.release(edit self, job: JobId) { @turns.swap_remove(job) }
