@@ -4,12 +4,14 @@ import ./jobs { Job, JobId }
 import ./line { Line, Placement, Request }
 import ./nodes { Nodes }
 import ./outcome { Exit, Outcome, StopReason, judge }
+import ./storage { Storage }
 import ./terms { Terms }
+import ./triage { Candidate }
 
-pub type Order = start(Placement) | stop(JobId)
+pub type Order = start(Placement) | save(JobId) | stop(JobId)
 
 // A job that has processes.
-type Run { started: Duration, stopped_for: StopReason? = none }
+type Run { started: Duration, was_asked_to_save: Bool = false, stopped_for: StopReason? = none }
 
 pub type Allocation {
   pub readonly jobs: List<Job>,
@@ -17,6 +19,7 @@ pub type Allocation {
   pub readonly terms: Terms,
   nodes: Nodes,
   line: Line,
+  storage: Storage,
   runs: Map<JobId, Run> = Map(),
   filing: Set<JobId> = Set(),  // the jobs that have exited, and whose files aren't in place yet
 }
@@ -38,6 +41,7 @@ pub fn Allocation.new(take jobs: List<Job>, terms: Terms) -> Allocation {
     terms,
     nodes: Nodes.new(terms.node_count),
     line: Line.new(requests, terms.cutoff() + terms.grace),
+    storage: Storage.new(terms.writers, terms.save_window, terms.save_lead(), terms.cutoff()),
   }
 }
 
@@ -59,7 +63,23 @@ pub fn Allocation.orders(edit self, now: Duration) -> List<Order> {
     orders.push(:start(placement))
   }
 
+  while @storage.begin_next(@at_risk(now), now) is some(job) {
+    @runs[job].was_asked_to_save = true
+    orders.push(:save(job))
+  }
+
   orders
+}
+
+// Returns the jobs that could save, and that will lose their work at the cutoff if they don't.
+fn Allocation.at_risk(self, now: Duration) -> List<Candidate> {
+  @runs.filter_map((id, run) => {
+    if run.was_asked_to_save or run.stopped_for is not none { return none }
+    if @limit_end(id) <= @terms.cutoff() { return none }
+    job = @jobs[id]
+    worth = F64(job.priority) * F64(job.nodes) * (now - run.started).float_seconds()
+    Candidate { job: id, turn: try @terms.save_turn(job), worth }
+  })
 }
 
 fn Allocation.reason_to_stop(self, job: JobId, now: Duration) -> StopReason? {
@@ -73,6 +93,7 @@ fn Allocation.limit_end(self, job: JobId) -> Duration { @runs[job].started + @jo
 pub fn Allocation.next_deadline(self, now: Duration) -> Duration? {
   var times: List<Duration> = [@terms.cutoff()]
   for job, _ in @runs { times.push(@limit_end(job)) }
+  if @storage.next_due(@at_risk(now)) is some(due) { times.push(due) }
   times.filter(time => time > now).min()
 }
 
@@ -81,12 +102,13 @@ pub fn Allocation.exited(edit self, job: JobId, exit: Exit) -> Outcome {
   run = @runs.swap_remove(job) else panic("only a running job can exit")
   @nodes.release(job)
   @filing.add(job)
-  judge(exit, run.stopped_for)
+  judge(exit, run.was_asked_to_save, run.stopped_for)
 }
 
-// Records a job's final outcome, once its files are in place.
+// Records a job's final outcome, once its files are in place. Syncing a save is part of its turn.
 pub fn Allocation.filed(edit self, job: JobId, outcome: Outcome) {
   @filing.swap_remove(job)
+  @storage.release(job)
   @outcomes[job] = outcome
 }
 

@@ -1,13 +1,25 @@
 import ./jobs { Count }
 
-// The cutoff is at 58m.
-const hour = Terms { node_count: 4, length: 1h, grace: 1m }
+// The cutoff is at 58m, and the saves are made between 47m and 57m.
+const hour = Terms {
+  node_count: 4,
+  length: 1h,
+  grace: 1m,
+  bandwidth: 1000,
+  writers: 1,
+  save_delay: 1m,
+  save_window: 10m,
+}
 
 fn job(nodes: Count, limit: Duration) -> Job { Job { name: "job", nodes, limit, command: "true" } }
+
+// Its save gets a turn of 4m.
+fn saver(nodes: Count, limit: Duration) -> Job { Job { ..job(nodes, limit), save_size: 120_000 } }
 
 fn Allocation.orders_text(edit self, now: Duration) -> Text {
   words = @orders(now).map(order => match order {
     :start(placement) => "start {placement.job}"
+    :save(job) => "save {job}"
     :stop(job) => "stop {job}"
   })
 
@@ -45,4 +57,48 @@ test "nodes are used again while the last job's files are still being filed" {
   expect not allocation.is_over()
   allocation.filed(0, :finished)
   expect allocation.is_over() and allocation.outcomes == [:finished, :failed("exit code 3")]
+}
+
+test "the work that matters most is saved, one job at a time, and the rest is cut off" {
+  urgent = Job { ..saver(1, 2h), priority: 3 }
+  var allocation = Allocation.new([saver(1, 2h), saver(2, 2h), urgent], hour)
+  _ = allocation.orders(0s)
+  expect allocation.next_deadline(0s) == 47m and allocation.orders_text(47m) == "save 2"
+
+  expect allocation.exited(2, :code(75)) == :saved and allocation.orders_text(50m) == ""
+  allocation.filed(2, :saved)
+  expect allocation.orders_text(51m) == "save 1"
+
+  allocation.end(1, 75)
+  expect allocation.orders_text(55m) == "" and allocation.orders_text(58m) == "stop 0"
+  allocation.end(0, 75)
+  expect allocation.outcomes == [:stopped(:cutoff), :saved, :saved]
+}
+
+test "a job that started later has less to lose" {
+  jobs = [job(2, 40m), saver(2, 2h), saver(2, 2h)]
+  var allocation = Allocation.new(jobs, Terms { ..hour, save_window: 4m })
+  _ = allocation.orders(0s)
+  allocation.end(0, 0)
+  expect allocation.orders_text(30m) == "start 2" and allocation.orders_text(53m) == "save 1"
+}
+
+test "a job whose limit ends by the cutoff is left to finish" {
+  var allocation = Allocation.new([saver(1, 58m)], hour)
+  _ = allocation.orders(0s)
+  expect allocation.orders_text(54m) == "" and allocation.orders_text(58m) == "stop 0"
+}
+
+test "once the saves have begun, only jobs that can finish are started" {
+  var allocation = Allocation.new([saver(4, 2h), saver(1, 2h), saver(1, 2m)], hour)
+  _ = allocation.orders(0s)
+  expect allocation.orders_text(53m) == "save 0"
+  allocation.end(0, 75)
+  expect allocation.orders_text(55m) == "start 2"
+}
+
+test "a job that could neither finish nor save isn't started" {
+  huge = Job { ..job(1, 2h), save_size: each(360_001, Int.max_value()) }
+  var allocation = Allocation.new([huge], hour)
+  expect allocation.orders_text(0s) == "" and allocation.outcomes == [:unfit(:save_too_long)]
 }

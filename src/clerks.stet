@@ -66,7 +66,25 @@ fn do_chore(workspace: Workspace, chore: Chore) -> Reply {
 // Puts the files of a job that has exited in their place, and returns its final outcome.
 fn file(workspace: Workspace, name: Str, outcome: Outcome) -> Outcome {
   claim before Workspace.publish_results(_, _) { outcome is :finished }
+  claim before Workspace.confirm_save(_, _) {
+    outcome is :saved and last Workspace.has_written_draft returned true
+  }
 
-  if outcome is :finished { workspace.publish_results(name) }
-  outcome
+  has_draft = workspace.has_written_draft(name)
+  if outcome is :saved and has_draft {
+    workspace.confirm_save(name)
+    return :saved
+  }
+
+  workspace.discard_draft(name)
+  match outcome {
+    :saved => :failed("it said that it had saved, but its save was empty")
+    // Many programs exit with 0 after they save, so its output may be only half done.
+    :finished if has_draft => :failed("it wrote a save, but exited with 0 and not 75")
+    :finished => {
+      workspace.publish_results(name)
+      :finished
+    }
+    else => outcome
+  }
 }

@@ -1,5 +1,6 @@
 // The job list: a CSV file with a row for each job, in the order of the line.
 import csv
+import settings
 import time
 
 // A job's position in the list.
@@ -15,6 +16,8 @@ pub data Job {
   nodes: Count,
   limit: Duration,  // The job is stopped once it has run this long.
   command: Text,
+  save_size: Count? = none,  // in bytes, or none if the job can't save
+  priority: Count = 1,       // multiplies the worth of its unsaved work
 }
 
 pub type JobList {
@@ -29,7 +32,7 @@ const required_columns: List<Text> = ["name", "nodes", "limit", "command"]
 
 // A resumption list has this column, which is only for people to read.
 const status_column = "status"
-const optional_columns: List<Text> = [status_column]
+const optional_columns: List<Text> = ["save_size", "priority", status_column]
 
 fn is_name(text: Str) -> Bool {
   1 <= text.size <= 200
@@ -94,15 +97,31 @@ fn read_job(row: csv.Reader) -> Job {
   command = cell(row, "command")
   if command.is_empty() { fail invalid(row, "the command is empty") }
 
-  Job { name, nodes, limit, command }
+  var job = Job { name, nodes, limit, command }
+  if optional_cell(row, "save_size") is some(size) {
+    job.save_size = parse_size(size) else fail invalid(row, "save_size must be a size, such as 20G")
+  }
+
+  if optional_cell(row, "priority") is some(priority) {
+    job.priority = parse_count(priority) else fail invalid(row, "priority must be 1 or more")
+  }
+
+  job
 }
 
 // A column that the file leaves out reads as empty.
 fn cell(row: csv.Reader, column: Str) -> Text { (row.get(column) else "").trim() }
 
+fn optional_cell(row: csv.Reader, column: Str) -> Text? {
+  text = cell(row, column)
+  if text.is_empty() { none } else { text }
+}
+
 fn invalid(row: csv.Reader, problem: Str) -> InvalidList { InvalidList { line: row.line, problem } }
 
 fn parse_count(text: Str) -> Count? { Count.of(try text.to_int()) }
+
+pub fn parse_size(text: Str) -> Count? { Count.of(try settings.SizeBase.decimal.parse_size(text)) }
 
 fn parse_limit(text: Str) -> Duration? {
   limit = try time.parse_duration(text)

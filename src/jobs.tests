@@ -48,3 +48,12 @@ test "a resumption list reads back as the same jobs" (command: Text, status: Tex
   list = JobList.parse("{header}a,2,1h,\"echo {command.replace("\"", "\"\"")}\"\n")
   expect JobList.parse(list.resumption_list([("a", status)])).jobs == list.jobs
 }
+
+test "a save's size and a priority may be given, or left empty" {
+  columns = "name,nodes,limit,command,save_size,priority\n"
+  list = JobList.parse("{columns}a,1,1h,x,1.5G,3\nb,1,1h,x,,\nc,1,1h,x,2KiB,\n")
+  expect list.jobs.map(job => (job.save_size, job.priority))
+    == [(some(1_500_000_000), 3), (none, 1), (some(2048), 1)]
+  expect refusal("{columns}a,1,1h,x,{each("0", "big", "-1G")},").starts_with("2: save_size must")
+  expect refusal("{columns}a,1,1h,x,,0") == "2: priority must be 1 or more"
+}

@@ -4,7 +4,7 @@ import io
 import system
 import ./allocation { Allocation }
 import ./hosts { InvalidHosts }
-import ./jobs { InvalidList, JobList }
+import ./jobs { Count, InvalidList, JobList }
 import ./outcome { Outcome }
 import ./report
 import ./terms { Terms }
@@ -13,12 +13,16 @@ import ./workspace { Workspace }
 
 // Packs many jobs into one timed allocation of nodes.
 data Options {
-  jobs: cli.File,       // the job list, as CSV
-  nodes: cli.File,      // the allocation's host names, one on each line
-  time: Period,         // how long the allocation has left, such as 6h
-  out: cli.File,        // where to keep results, saves and logs
-  grace: Period = 15s,  // how long a job has between SIGTERM and SIGKILL
-} where time > grace * 2, "--time must be more than twice --grace"
+  jobs: cli.File,            // the job list, as CSV
+  nodes: cli.File,           // the allocation's host names, one on each line
+  time: Period,              // how long the allocation has left, such as 6h
+  out: cli.File,             // where to keep results, saves and logs
+  grace: Period = 15s,       // how long a job has between SIGTERM and SIGKILL
+  bandwidth: Text?,          // what the storage can write each second, such as 2G
+  writers: Count = 1,        // how many saves share that bandwidth at once
+  save_delay: Period = 30s,  // how long a job may take to begin its save
+  save_window: Period?,      // the most time for the final saves (a tenth of --time by default)
+}
 
 Options is cli.Cli {
   jobs as "JOBS"
@@ -26,6 +30,9 @@ Options is cli.Cli {
   time as "--time DURATION"
   out as "--out FOLDER"
   grace as "--grace DURATION"
+  bandwidth as "--bandwidth SIZE"
+  save_delay as "--save-delay DURATION"
+  save_window as "--save-window DURATION"
 }
 
 type Period = Duration where it > 0s, "must be longer than 0s"
@@ -56,11 +63,36 @@ fn read_hosts(file: cli.File) -> List<Text> {
   }
 }
 
+fn read_terms(options: Options, list: JobList, node_count: Size) -> Terms {
+  var terms = Terms {
+    node_count,
+    length: options.time,
+    grace: options.grace,
+    bandwidth: none,
+    writers: options.writers,
+    save_delay: options.save_delay,
+    save_window: options.save_window else options.time / 10,
+  }
+
+  if options.bandwidth is some(size) {
+    terms.bandwidth = jobs.parse_size(size)
+      else fail Refused { reason: "--bandwidth must be a size, such as 2G" }
+  } else if list.jobs.any(job => job.save_size is not none) {
+    fail Refused { reason: "--bandwidth is needed, since a job has a save_size" }
+  }
+
+  if terms.window_opens() <= 0s {
+    fail Refused { reason: "--time must be more than --save-window and three times --grace" }
+  }
+
+  terms
+}
+
 fn fill(options: Options) -> Verdict {
   began = Clock.monotonic()
   list = read_jobs(options.jobs)
   host_names = read_hosts(options.nodes)
-  terms = Terms { node_count: host_names.size, length: options.time, grace: options.grace }
+  terms = read_terms(options, list, host_names.size)
 
   folder = Workspace { top: options.out.path() }
   _lock = folder.open() catch io.Error { reason: :busy, .. } {

@@ -8,8 +8,16 @@ import ./stand_in
 const header = "name,nodes,limit,command"
 const arguments = "jobs.csv --nodes hosts --out out --time 1h"
 
-fn with_jobs(rows: [Str], scene: fn()) {
-  list = "{header}\n{rows.join("\n")}\n"
+// A save of 4G gets a turn of 90s, and the window has room for four of those.
+const saving = "{arguments} --bandwidth 100M"
+
+fn with_jobs(rows: [Str], scene: fn()) { with_list("{header}\n{rows.join("\n")}\n", scene) }
+
+fn with_savers(rows: [Str], scene: fn()) {
+  with_list("{header},save_size,priority\n{rows.join("\n")}\n", scene)
+}
+
+fn with_list(list: Str, scene: fn()) {
   scenarios.run(
     main,
     autostart: false,
@@ -73,7 +81,7 @@ test "the resumption list says why each job is on it, and can be run as it is" w
     expect resumption_list() == [
       "b: not started",
       "wide: can't start: it needs more nodes than there are",
-      "long: can't start: its limit is longer than the time there is",
+      "long: can't start: its limit is longer than the time there is, and it has no save_size",
     ]
 
     write_file("hosts", "n1\nn2\nn3\nn4\nn5\n")
@@ -116,12 +124,66 @@ test "bad input is refused before any job starts" with scenarios {
   with_jobs(["a,1,1m,work=1s"], () => {
     expect run_command("x --nodes hosts --out out --time 1h")
       == refusal("x: no such file or folder")
-    expect run_command("{arguments} --grace 30m").stderr.contains("more than twice --grace")
+    expect run_command("{arguments} --grace 30m").stderr.contains("three times --grace")
+    expect run_command("{arguments} --bandwidth fast")
+      == refusal("--bandwidth must be a size, such as 2G")
+
+    write_file("jobs.csv", "{header},save_size\na,1,1m,true,1G\n")
+    expect run_command(arguments) == refusal("--bandwidth is needed, since a job has a save_size")
 
     write_file("hosts", "n[1-4]")
     expect run_command(arguments) == refusal("hosts: line 1: expected one host name")
 
     write_file("jobs.csv", "{header}\na,0,1m,true\n")
     expect run_command(arguments) == refusal("jobs.csv: line 2: nodes must be 1 or more")
+  })
+}
+
+test "a long job is carried through three allocations by its saves" with scenarios {
+  with_savers(["long,4,3h,work=150m saves=30s,4G,"], () => {
+    expect run_command(saving).exit_code == 3 and resumption_list() == ["long: saved"]
+    expect read_file("out/saves/long/1/c") == "3480"
+
+    expect run_command(saving).exit_code == 3
+    expect read_file("out/saves/long/2/c") == "6960" and read_file("out/saves/long/1/c") is none
+    expect run_command(saving).exit_code == 0 and read_file("out/results/long/answer") == "42"
+  })
+}
+
+test "saves take turns, and the least important is left out of a full window" with scenarios {
+  rows = [
+    "low,1,2h,work=2h saves=111s,8G,1",
+    "wide,2,2h,work=2h saves=111s,8G,1",
+    "high,1,2h,work=2h saves=111s,8G,5",
+  ]
+  with_savers(rows, () => {
+    result = run_command(saving)
+    expect result.exit_code == 3
+    expect result.stderr.lines()[3..] == [
+      "[53m15s] high: asked to save",
+      "[55m11s] high: saved",
+      "[55m11s] wide: asked to save",
+      "[57m11s] wide: saved",
+      "[59m30s] low: cut off",
+    ]
+  })
+}
+
+test "a save that isn't confirmed leaves the previous one, and gives no results" with scenarios {
+  with_savers(["job,4,3h,work=3h saves=30s,4G,"], () => {
+    _ = run_command(saving)
+    (command, status) = each(
+      ("work=3h saves=10m", "cut off"),
+      ("work=3h saves=30s save_exit=1", "failed: exit code 1"),
+      ("work=3h saves=30s save_exit=0", "failed: it wrote a save, but exited with 0 and not 75"),
+      // With 58m behind it, this exits by itself just after it has been asked.
+      ("work=117m exit=75", "failed: it said that it had saved, but its save was empty"),
+    )
+
+    write_file("jobs.csv", "{header},save_size\njob,4,3h,{command},4G\n")
+    _ = run_command(saving)
+    expect resumption_list() == ["job: {status}"]
+    expect read_file("out/saves/job/1/c") == "3480" and read_file("out/saves/job/2/a") is none
+    expect read_file("out/drafts/job/a") is none and read_file("out/results/job/nodes") is none
   })
 }

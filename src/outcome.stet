@@ -5,12 +5,23 @@ pub type Exit = code(Int) | signal(Int) | error(Text)
 
 pub type StopReason = limit | cutoff
 
-pub type Outcome = not_started | unfit(Obstacle) | finished | stopped(StopReason) | failed(Text)
+pub type Outcome =
+  | not_started
+  | unfit(Obstacle)
+  | finished
+  | saved
+  | stopped(StopReason)
+  | failed(Text)
+
+// A job exits with this code to say that its save is complete. It's EX_TEMPFAIL, "try again later".
+const saved_code = 75
 
 // Many programs exit with 0 at SIGTERM, so a job that was stopped never counts as finished.
-pub fn judge(exit: Exit, stopped_for: StopReason?) -> Outcome {
+pub fn judge(exit: Exit, was_asked_to_save: Bool, stopped_for: StopReason?) -> Outcome {
   claim (result is :finished) == (exit is :code(0) and stopped_for is none)
+  claim (result is :saved) == (exit is :code(75) and was_asked_to_save)
 
+  if was_asked_to_save and exit == :code(saved_code) { return :saved }
   if stopped_for is some(reason) { return :stopped(reason) }
   match exit {
     :code(0) => :finished
@@ -25,6 +36,7 @@ pub fn Outcome.describe(self) -> Text {
     :not_started => "not started"
     :unfit(obstacle) => "can't start: {obstacle.message}"
     :finished => "finished"
+    :saved => "saved"
     :stopped(:limit) => "failed: ran past its limit"
     :stopped(:cutoff) => "cut off"
     :failed(why) => "failed: {why}"
@@ -35,6 +47,6 @@ pub fn Outcome.describe(self) -> Text {
 pub fn Outcome.is_failure(self) -> Bool {
   match self {
     :unfit(_) | :stopped(:limit) | :failed(_) => true
-    :not_started | :finished | :stopped(:cutoff) => false
+    :not_started | :finished | :saved | :stopped(:cutoff) => false
   }
 }

@@ -3,6 +3,8 @@
 // The command is words such as `work=10m exit=3`:
 // - work: how long the job takes
 // - exit: its exit code when that's done
+// - saves: how long it takes to save. Without this it ignores a request to
+// - save_exit: its exit code after it has saved
 import io
 import tasks
 import time
@@ -22,9 +24,39 @@ pub fn run_job() -> u8 {
   work() catch io.Error(_) { 1 }
 }
 
+fn exit_code(name: Str, usual: Str) -> u8 {
+  u8((word(name) else usual).to_int() else panic("a typo"))
+}
+
 fn work() -> u8 {
   io.save("{folder("FILL_OUTPUT")}/nodes", Env.get("FILL_NODES") else "", durable: false)
-  _ = tasks.sleep(length("work"))
+  var done = restore()
+  while done < length("work") {
+    if word("saves") is not none and io.exists(folder("FILL_SAVE")) { return save(done) }
+    step = min(length("work") - done, 20s)
+    if tasks.sleep(step) is not :woke { return 1 }
+    done += step
+  }
+
   io.save("{folder("FILL_OUTPUT")}/answer", "42", durable: false)
-  u8((word("exit") else "0").to_int() else panic("a typo"))
+  exit_code("exit", "0")
+}
+
+// A save is three files, each of which holds the seconds of work that are done.
+const parts: List<Text> = ["a", "b", "c"]
+
+fn save(done: Duration) -> u8 {
+  for part in parts {
+    io.save("{folder("FILL_SAVE")}/{part}", "{done.seconds()}", durable: false)
+    _ = tasks.sleep(length("saves") / parts.size)
+  }
+
+  exit_code("save_exit", "75")
+}
+
+fn restore() -> Duration {
+  if Env.get("FILL_RESTORE") == "" { return 0s }
+  texts = parts.map(part => io.read_text("{folder("FILL_RESTORE")}/{part}") catch _ { "" })
+  if texts.any(text => text != texts[0]) { panic("the save isn't whole") }
+  (texts[0].to_int() else panic("the save is empty")) * 1s
 }

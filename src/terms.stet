@@ -1,26 +1,49 @@
 // The allocation's terms, and what they allow each job. Times are measured from its start.
-import ./jobs { Job }
+import ./jobs { Count, Job }
 
 pub table Obstacle | message: Str {
   too_wide         | "it needs more nodes than there are"
-  too_long         | "its limit is longer than the time there is"
+  too_long         | "its limit is longer than the time there is, and it has no save_size"
+  save_too_long    | "its save wouldn't fit in --save-window"
 }
 
 pub data Terms {
   node_count: Size,
   length: Duration,
-  grace: Duration,  // how long a job has between SIGTERM and SIGKILL
+  grace: Duration,        // how long a job has between SIGTERM and SIGKILL
+  bandwidth: Count?,      // in bytes a second, for all saves together
+  writers: Count,         // how many saves share that at once
+  save_delay: Duration,   // how long a job may take to begin writing
+  save_window: Duration,  // how long the final saves may take together
 }
 
 // When the last jobs are stopped. That leaves one grace period for them to exit, and another for
 // the worker to write its reports.
 pub fn Terms.cutoff(self) -> Duration { @length - @grace * 2 }
 
+// The saves are planned to end this long before the cutoff.
+pub fn Terms.save_lead(self) -> Duration { @grace }
+
+pub fn Terms.window_opens(self) -> Duration { @cutoff() - @save_lead() - @save_window }
+
+// Returns how long to allow for a job's save, or none if it can't save in this allocation. The
+// writing gets half as long again as it should need, since storage is shared with other people.
+pub fn Terms.save_turn(self, job: Job) -> Duration? {
+  seconds = F64(try job.save_size) * F64(@writers) / F64(try @bandwidth) * 1.5
+  turn = @save_delay + try Duration.from_float_seconds(seconds)
+  if turn <= @save_window { turn } else { none }
+}
+
 // Returns the last time at which it's worth starting a job, which is negative if there is none.
-pub fn Terms.latest_start(self, job: Job) -> Duration { @cutoff() - job.limit }
+// It has to be able to finish, or else to be running when the final saves begin.
+pub fn Terms.latest_start(self, job: Job) -> Duration {
+  to_finish = @cutoff() - job.limit
+  if @save_turn(job) is none { to_finish } else { max(to_finish, @window_opens()) }
+}
 
 // Returns why a job couldn't start even if it had the allocation to itself.
 pub fn Terms.obstacle(self, job: Job) -> Obstacle? {
   if job.nodes > @node_count { return :too_wide }
-  if @latest_start(job) < 0s { :too_long } else { none }
+  if @latest_start(job) >= 0s { return none }
+  if job.save_size is none { :too_long } else { :save_too_long }
 }

@@ -53,6 +53,7 @@ fn Worker.serve(edit self) {
 fn Worker.carry_out(edit self, order: Order) {
   match order {
     :start(placement) => @start(placement)
+    :save(job) => @ask_to_save(job)
     :stop(job) => @commands.stop(job)
   }
 }
@@ -69,7 +70,7 @@ fn Worker.start(edit self, placement: Placement) {
 }
 
 fn launch(workspace: Workspace, job: Job, hosts: [Text]) -> exec.StartResult {
-  workspace.prepare(job.name)
+  folders = workspace.prepare(job.name)
   options = exec.Start {
     output: :file(workspace.log(job.name), :append),
     error: :same_as_output,
@@ -79,11 +80,21 @@ fn launch(workspace: Workspace, job: Job, hosts: [Text]) -> exec.StartResult {
       exec.Variable { name: "FILL_JOB", value: job.name },
       exec.Variable { name: "FILL_NODES", value: hosts.join(",") },
       exec.Variable { name: "FILL_NODE_COUNT", value: "{hosts.size}" },
-      exec.Variable { name: "FILL_OUTPUT", value: io.real_path(workspace.output(job.name)) },
+      exec.Variable { name: "FILL_OUTPUT", value: folders.output },
+      exec.Variable { name: "FILL_SAVE", value: folders.draft },
+      exec.Variable { name: "FILL_RESTORE", value: folders.latest_save else "" },
     ],
   }
 
   exec.start(exec.any_program("sh", ["-c", job.command]), options)
+}
+
+fn Worker.ask_to_save(self, job: JobId) {
+  @site.workspace.request_save(@allocation.jobs[job].name) catch e {
+    return @note(job, "couldn't be asked to save: {e.unquoted()}")
+  }
+
+  @note(job, "asked to save")
 }
 
 fn Worker.handle_exits(edit self) {

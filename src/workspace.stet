@@ -9,11 +9,14 @@
 //   resume.csv      the jobs that aren't finished, as a job list
 import io
 
+// The paths that a job is given. They're absolute, since it may change its working folder.
+pub data JobFolders { output: Text, draft: Text, latest_save: Text? }
+
 pub data Workspace { top: Path }
 
-pub fn Workspace.output(self, name: Str) -> Path { "{@top}/partial/{name}" }
+fn Workspace.output(self, name: Str) -> Path { "{@top}/partial/{name}" }
 pub fn Workspace.log(self, name: Str) -> Path { "{@top}/logs/{name}.log" }
-pub fn Workspace.draft(self, name: Str) -> Path { "{@top}/drafts/{name}" }
+fn Workspace.draft(self, name: Str) -> Path { "{@top}/drafts/{name}" }
 fn Workspace.results(self, name: Str) -> Path { "{@top}/results/{name}" }
 fn Workspace.saves(self, name: Str) -> Path { "{@top}/saves/{name}" }
 fn Workspace.save(self, name: Str, number: Int) -> Path { "{@saves(name)}/{number}" }
@@ -35,7 +38,14 @@ pub fn Workspace.open(self) -> io.Lock {
 pub fn Workspace.is_finished(self, name: Str) -> Bool { io.exists(@results(name)) }
 
 // Whatever an earlier run of the job put out stays in the folder, for this one to add to.
-pub fn Workspace.prepare(self, name: Str) { io.make_folders(@output(name), durable: false) }
+pub fn Workspace.prepare(self, name: Str) -> JobFolders {
+  io.make_folders(@output(name), durable: false)
+  JobFolders {
+    output: io.real_path(@output(name)),
+    draft: "{io.real_path("{@top}/drafts")}/{name}",
+    latest_save: if @latest_save(name) is some(save) { io.real_path(save) } else { none },
+  }
+}
 
 pub fn Workspace.publish_results(self, name: Str) {
   // A power cut mustn't leave a job marked as finished with only part of its results.
@@ -57,9 +67,7 @@ fn save_number(entry: Str) -> u32? {
   if "{number}" == entry { number } else { none }
 }
 
-pub fn Workspace.latest_save(self, name: Str) -> Path? {
-  @save(name, try @save_numbers(name).max())
-}
+fn Workspace.latest_save(self, name: Str) -> Path? { @save(name, try @save_numbers(name).max()) }
 
 pub fn Workspace.request_save(self, name: Str) { io.make_folders(@draft(name), durable: false) }
 

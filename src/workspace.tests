@@ -6,7 +6,7 @@ with Fs, Disk, FileInfo, FileControl = FakeDisk.new(), Log = FakeLog.new()
 
 // Writes a draft of two files as a job would, without syncing them.
 fn write_draft(contents: Str) {
-  folder.prepare("job")
+  _ = folder.prepare("job")
   folder.request_save("job")
   for part in ["a", "b"] {
     io.save("{folder.draft("job")}/{part}", contents, durable: false)
@@ -60,7 +60,7 @@ test "whenever the power fails, there's a whole save to resume from" {
 
 test "whenever the power fails, a job is unfinished or has all of its results" {
   _ = folder.open()
-  folder.prepare("job")
+  _ = folder.prepare("job")
   for part in ["a", "b"] {
     io.save("{folder.output("job")}/{part}", "42", durable: false)
   }
