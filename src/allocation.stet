@@ -8,10 +8,16 @@ import ./storage { Storage }
 import ./terms { Terms }
 import ./triage { Candidate }
 
-pub type Order = start(Placement) | save(JobId) | stop(JobId)
+pub type Order = start(Placement) | save(JobId) | check_save(JobId) | stop(JobId)
 
 // A job that has processes.
-type Run { started: Duration, was_asked_to_save: Bool = false, stopped_for: StopReason? = none }
+type Run {
+  started: Duration,
+  was_asked_to_save: Bool = false,
+  next_check: Duration? = none,  // when to see whether its save is still being written
+  is_stalled: Bool = false,      // It's in the way of other saves, and not writing its own.
+  stopped_for: StopReason? = none,
+}
 
 pub type Allocation {
   pub readonly jobs: List<Job>,
@@ -65,7 +71,15 @@ pub fn Allocation.orders(edit self, now: Duration) -> List<Order> {
 
   while @storage.begin_next(@at_risk(now), now) is some(job) {
     @runs[job].was_asked_to_save = true
+    @runs[job].next_check = now + @storage.turns[job]
     orders.push(:save(job))
+  }
+
+  for job, edit run in @runs {
+    if run.next_check is some(time) and time <= now {
+      run.next_check = none
+      orders.push(:check_save(job))
+    }
   }
 
   orders
@@ -84,6 +98,7 @@ fn Allocation.at_risk(self, now: Duration) -> List<Candidate> {
 
 fn Allocation.reason_to_stop(self, job: JobId, now: Duration) -> StopReason? {
   if @runs[job].stopped_for is not none { return none }
+  if @runs[job].is_stalled { return :stalled_save }
   if now >= @limit_end(job) { :limit } else if now >= @terms.cutoff() { :cutoff } else { none }
 }
 
@@ -92,9 +107,26 @@ fn Allocation.limit_end(self, job: JobId) -> Duration { @runs[job].started + @jo
 // Returns the next time after `now` at which there may be orders, even if nothing has happened.
 pub fn Allocation.next_deadline(self, now: Duration) -> Duration? {
   var times: List<Duration> = [@terms.cutoff()]
-  for job, _ in @runs { times.push(@limit_end(job)) }
+  for job, run in @runs {
+    times.push(@limit_end(job))
+    if run.next_check is some(time) { times.push(time) }
+  }
+
   if @storage.next_due(@at_risk(now)) is some(due) { times.push(due) }
   times.filter(time => time > now).min()
+}
+
+// Records whether a save that has outlasted its turn has changed since it was last checked.
+//
+// A slow save is left to finish. If the storage is slower than it was said to be, then stopping
+// each save at the end of its turn would lose them all.
+pub fn Allocation.save_checked(edit self, job: JobId, has_changed: Bool, now: Duration) {
+  if not @runs.has(job) { return }  // It exited during the check.
+  if not has_changed and @storage.is_holding_up(@at_risk(now), now) {
+    @runs[job].is_stalled = true
+  } else {
+    @runs[job].next_check = now + @storage.turns[job]
+  }
 }
 
 // Records that all of a job's processes are gone, and returns how its files should be filed.

@@ -20,6 +20,7 @@ fn Allocation.orders_text(edit self, now: Duration) -> Text {
   words = @orders(now).map(order => match order {
     :start(placement) => "start {placement.job}"
     :save(job) => "save {job}"
+    :check_save(job) => "check {job}"
     :stop(job) => "stop {job}"
   })
 
@@ -101,4 +102,27 @@ test "a job that could neither finish nor save isn't started" {
   huge = Job { ..job(1, 2h), save_size: each(360_001, Int.max_value()) }
   var allocation = Allocation.new([huge], hour)
   expect allocation.orders_text(0s) == "" and allocation.outcomes == [:unfit(:save_too_long)]
+}
+
+test "a save that outlasts its turn goes on while it's being written, and is stopped otherwise" {
+  var allocation = Allocation.new([saver(2, 2h), saver(1, 2h)], hour)
+  _ = allocation.orders(0s)
+  expect allocation.orders_text(49m) == "save 0" and allocation.next_deadline(49m) == 53m
+  expect allocation.orders_text(53m) == "check 0"
+
+  has_changed = each(true, false)
+  allocation.save_checked(0, has_changed, 53m)
+  expect allocation.orders_text(53m) == if has_changed { "" } else { "stop 0" }
+
+  allocation.end(0, if has_changed { 75 } else { 1 })
+  expect allocation.orders_text(54m) == "save 1"
+  expect allocation.outcomes[0] == if has_changed { :saved } else { :stopped(:stalled_save) }
+}
+
+test "a save that's in nobody's way has until the cutoff" {
+  var allocation = Allocation.new([saver(1, 2h)], hour)
+  _ = allocation.orders(0s)
+  expect allocation.orders_text(53m) == "save 0" and allocation.orders_text(57m) == "check 0"
+  allocation.save_checked(0, false, 57m)
+  expect allocation.orders_text(57m) == "" and allocation.orders_text(58m) == "stop 0"
 }

@@ -12,8 +12,11 @@ const clerk_count = 32
 const chore_added = tasks.Notify.new()
 const reply_added = tasks.Notify.new()
 
-pub type Chore = file(job: JobId, name: Text, outcome: Outcome)
-pub type Reply = filed(job: JobId, outcome: Outcome)
+pub type Chore = file(job: JobId, name: Text, outcome: Outcome) | check_save(job: JobId, name: Text)
+
+pub type Reply =
+  | filed(job: JobId, outcome: Outcome)
+  | checked(job: JobId, stats: List<io.Stat>?)  // none if the draft couldn't be read
 
 pub shared port Desk = Trays { add_chore, next_chore, add_reply, has_replies, take_replies }
 
@@ -60,6 +63,7 @@ fn do_chore(workspace: Workspace, chore: Chore) -> Reply {
       final = file(workspace, name, outcome) catch io.Error(e) { :failed(e.unquoted()) }
       :filed(job, final)
     }
+    :check_save(job, name) => :checked(job, workspace.draft_stats(name) catch io.Error(_) { none })
   }
 }
 

@@ -187,3 +187,21 @@ test "a save that isn't confirmed leaves the previous one, and gives no results"
     expect read_file("out/drafts/job/a") is none and read_file("out/results/job/nodes") is none
   })
 }
+
+test "a job that ignores the request doesn't cost the others their saves" with scenarios {
+  with_savers(["deaf,2,2h,work=2h,4G,", "other,1,2h,work=2h saves=30s,4G,"], () => {
+    expect run_command(saving).exit_code == 1
+    expect resumption_list()
+      == ["deaf: failed: wrote nothing for a whole turn when asked to save", "other: saved"]
+  })
+}
+
+test "if the storage is much slower than was said, the first save still completes" with scenarios {
+  with_savers(
+    ["a,2,2h,work=2h saves=4m,4G,", "b,1,2h,work=2h saves=4m,4G,", "c,1,2h,work=2h saves=4m,4G,"],
+    () => {
+      expect run_command(saving).exit_code == 3
+      expect resumption_list() == ["a: saved", "b: cut off", "c: cut off"]
+    },
+  )
+}

@@ -32,5 +32,10 @@ pub fn Storage.begin_next(edit self, waiting: [Candidate], now: Duration) -> Job
   job
 }
 
+// Returns whether a waiting job could still save in time, if only a writer were free.
+pub fn Storage.is_holding_up(self, waiting: [Candidate], now: Duration) -> Bool {
+  @turns.size == @writers and waiting.any(candidate => now + candidate.turn <= @cutoff)
+}
+
 // Ends a job's turn, if it has one.
 pub fn Storage.release(edit self, job: JobId) { @turns.swap_remove(job) }

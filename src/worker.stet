@@ -18,7 +18,12 @@ pub data Site {
   began: MonotonicTime,  // the start of the allocation
 }
 
-type Worker { site: Site, allocation: Allocation, commands: children.Children<JobId> }
+type Worker {
+  site: Site,
+  allocation: Allocation,
+  commands: children.Children<JobId>,
+  drafts: Map<JobId, List<io.Stat>> = Map(),  // how each slow save looked when it was last checked
+}
 
 // Runs jobs until none is running and no more can start.
 pub fn run(site: Site, take allocation: Allocation) -> Allocation {
@@ -54,6 +59,7 @@ fn Worker.carry_out(edit self, order: Order) {
   match order {
     :start(placement) => @start(placement)
     :save(job) => @ask_to_save(job)
+    :check_save(job) => Desk.add_chore(:check_save(job, @allocation.jobs[job].name))
     :stop(job) => @commands.stop(job)
   }
 }
@@ -125,6 +131,12 @@ fn Worker.handle_replies(edit self) {
         @allocation.filed(job, outcome)
         @note(job, outcome.describe())
       }
+      :checked(job, some(stats)) => {
+        before = replace(edit @drafts.get_or_insert(job, []), stats)
+        @allocation.save_checked(job, stats != before, @now())
+      }
+      // A job isn't stopped for what may be the storage's fault.
+      :checked(job, none) => @allocation.save_checked(job, true, @now())
     }
   }
 }

@@ -76,6 +76,12 @@ pub fn Workspace.has_written_draft(self, name: Str) -> Bool {
   not entries.is_empty()
 }
 
+// Returns the size and time of everything in a draft, which change as it's written.
+pub fn Workspace.draft_stats(self, name: Str) -> List<io.Stat> {
+  entries = io.walk(@draft(name), _ => true) catch io.Error { reason: :missing, .. } { [] }
+  entries.map(entry => entry.stat)
+}
+
 pub fn Workspace.discard_draft(self, name: Str) { io.remove_tree(@draft(name), durable: false) }
 
 // Makes a complete draft the job's latest save, and only then removes the earlier ones.
