@@ -2,6 +2,7 @@
 import csv
 import settings
 import time
+import unix
 
 // A job's position in the list.
 pub type JobId = Size
@@ -16,8 +17,9 @@ pub data Job {
   nodes: Count,
   limit: Duration,  // The job is stopped once it has run this long.
   command: Text,
-  save_size: Count? = none,  // in bytes, or none if the job can't save
-  priority: Count = 1,       // multiplies the worth of its unsaved work
+  save_size: Count? = none,              // in bytes, or none if the job can't save
+  priority: Count = 1,                   // multiplies the worth of its unsaved work
+  save_signal: unix.SignalKind? = none,  // also sent when it's asked to save
 }
 
 pub type JobList {
@@ -32,7 +34,7 @@ const required_columns: List<Text> = ["name", "nodes", "limit", "command"]
 
 // A resumption list has this column, which is only for people to read.
 const status_column = "status"
-const optional_columns: List<Text> = ["save_size", "priority", status_column]
+const optional_columns: List<Text> = ["save_size", "save_signal", "priority", status_column]
 
 fn is_name(text: Str) -> Bool {
   1 <= text.size <= 200
@@ -102,6 +104,14 @@ fn read_job(row: csv.Reader) -> Job {
     job.save_size = parse_size(size) else fail invalid(row, "save_size must be a size, such as 20G")
   }
 
+  if optional_cell(row, "save_signal") is some(signal) {
+    job.save_signal =
+      parse_signal(signal) else fail invalid(row, "save_signal must be USR1, USR2, INT or TERM")
+    if job.save_size is none {
+      fail invalid(row, "a job with a save_signal needs a save_size")
+    }
+  }
+
   if optional_cell(row, "priority") is some(priority) {
     job.priority = parse_count(priority) else fail invalid(row, "priority must be 1 or more")
   }
@@ -126,4 +136,12 @@ pub fn parse_size(text: Str) -> Count? { Count.of(try settings.SizeBase.decimal.
 fn parse_limit(text: Str) -> Duration? {
   limit = try time.parse_duration(text)
   if limit > 0s { limit } else { none }
+}
+
+table parse_signal(text: Str) -> unix.SignalKind? {
+  "USR1" => :usr1
+  "USR2" => :usr2
+  "INT"  => :int
+  "TERM" => :term
+  else   => none
 }

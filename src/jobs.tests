@@ -57,3 +57,10 @@ test "a save's size and a priority may be given, or left empty" {
   expect refusal("{columns}a,1,1h,x,{each("0", "big", "-1G")},").starts_with("2: save_size must")
   expect refusal("{columns}a,1,1h,x,,0") == "2: priority must be 1 or more"
 }
+
+test "a save's signal has to be one that a job can handle" {
+  columns = "name,nodes,limit,command,save_size,save_signal\n"
+  expect JobList.parse("{columns}a,1,1h,x,1G,USR2").jobs[0].save_signal == :usr2
+  expect refusal("{columns}a,1,1h,x,1G,KILL").starts_with("2: save_signal must")
+  expect refusal("{columns}a,1,1h,x,,USR1") == "2: a job with a save_signal needs a save_size"
+}

@@ -92,7 +92,14 @@ fn launch(workspace: Workspace, job: Job, hosts: [Text]) -> exec.StartResult {
     ],
   }
 
-  exec.start(exec.any_program("sh", ["-c", job.command]), options)
+  exec.start(exec.any_program("sh", ["-c", shell_line(job)]), options)
+}
+
+// The save signal goes to the job's whole process group. The shell has to survive it, in order to
+// pass on the program's exit code.
+fn shell_line(job: Job) -> Text {
+  signal = job.save_signal else return job.command
+  "trap : {signal.name.upper_ascii()}; {job.command}"
 }
 
 fn Worker.ask_to_save(self, job: JobId) {
@@ -101,6 +108,11 @@ fn Worker.ask_to_save(self, job: JobId) {
   }
 
   @note(job, "asked to save")
+  if @allocation.jobs[job].save_signal is some(signal) and @commands.child(job) is some(child) {
+    if Exec.signal(child, signal, true) is :failed(cause) {
+      @note(job, "missed its signal: {cause}")
+    }
+  }
 }
 
 fn Worker.handle_exits(edit self) {

@@ -32,3 +32,25 @@ check grep -q 'missing: failed: exit code 127' log
 check [ -d basic/results/after ]
 check [ "$(cat basic/results/moves/who)" = 'moves n1 1' ]
 check [ "$(cat basic/logs/moves.log)" = hello ]
+
+# One job watches for its save folder, and one waits for a signal. Each counts its runs in its save.
+cat > saver.sh <<'END'
+runs=0
+[ -z "$FILL_RESTORE" ] || runs=$(cat "$FILL_RESTORE/runs")
+[ "$runs" -lt 2 ] || { echo "$runs" > "$FILL_OUTPUT/runs"; exit 0; }
+save() { echo $((runs + 1)) > "$FILL_SAVE/runs"; exit 75; }
+trap save USR1
+until [ "$1" = watch ] && [ -d "$FILL_SAVE" ]; do sleep 0.05; done
+save
+END
+cat > jobs.csv <<'END'
+name,nodes,limit,save_size,save_signal,command
+watcher,1,1h,1K,,sh saver.sh watch
+listener,1,1h,1K,USR1,true && sh saver.sh listen
+END
+options='--out saving --time 8s --grace 500ms --bandwidth 1G --save-delay 2s --save-window 5s'
+fill 3 jobs.csv $options
+fill 3 saving/resume.csv $options
+check [ "$(echo saving/saves/*/*)" = 'saving/saves/listener/2 saving/saves/watcher/2' ]
+fill 0 saving/resume.csv $options
+check [ "$(cat saving/results/watcher/runs) $(cat saving/results/listener/runs)" = '2 2' ]
