@@ -10,12 +10,14 @@ import ./triage { Candidate }
 
 pub type Order = start(Placement) | save(JobId) | check_save(JobId) | stop(JobId)
 
+pub type Stage = working | winding_up | halted
+
 // A job that has processes.
 type Run {
   started: Duration,
   was_asked_to_save: Bool = false,
   next_check: Duration? = none,  // when to see whether its save is still being written
-  is_stalled: Bool = false,      // It's in the way of other saves, and not writing its own.
+  is_stalled: Bool = false,      // It isn't writing its save, and is in the way.
   stopped_for: StopReason? = none,
 }
 
@@ -23,6 +25,7 @@ pub type Allocation {
   pub readonly jobs: List<Job>,
   pub readonly outcomes: List<Outcome>,  // one for each job
   pub readonly terms: Terms,
+  pub readonly stage: Stage = :working,
   nodes: Nodes,
   line: Line,
   storage: Storage,
@@ -64,7 +67,7 @@ pub fn Allocation.orders(edit self, now: Duration) -> List<Order> {
     orders.push(:stop(job))
   }
 
-  while @line.start_next(edit @nodes, now) is some(placement) {
+  while @stage is :working and @line.start_next(edit @nodes, now) is some(placement) {
     @runs[placement.job] = Run { started: now }
     orders.push(:start(placement))
   }
@@ -89,7 +92,7 @@ pub fn Allocation.orders(edit self, now: Duration) -> List<Order> {
 fn Allocation.at_risk(self, now: Duration) -> List<Candidate> {
   @runs.filter_map((id, run) => {
     if run.was_asked_to_save or run.stopped_for is not none { return none }
-    if @limit_end(id) <= @terms.cutoff() { return none }
+    if @stage is :working and @limit_end(id) <= @terms.cutoff() { return none }
     job = @jobs[id]
     worth = F64(job.priority) * F64(job.nodes) * (now - run.started).float_seconds()
     Candidate { job: id, turn: try @terms.save_turn(job), worth }
@@ -99,6 +102,10 @@ fn Allocation.at_risk(self, now: Duration) -> List<Candidate> {
 fn Allocation.reason_to_stop(self, job: JobId, now: Duration) -> StopReason? {
   if @runs[job].stopped_for is not none { return none }
   if @runs[job].is_stalled { return :stalled_save }
+  if @stage is :halted or (@stage is :winding_up and @terms.save_turn(@jobs[job]) is none) {
+    return :interruption
+  }
+
   if now >= @limit_end(job) { :limit } else if now >= @terms.cutoff() { :cutoff } else { none }
 }
 
@@ -122,7 +129,8 @@ pub fn Allocation.next_deadline(self, now: Duration) -> Duration? {
 // each save at the end of its turn would lose them all.
 pub fn Allocation.save_checked(edit self, job: JobId, has_changed: Bool, now: Duration) {
   if not @runs.has(job) { return }  // It exited during the check.
-  if not has_changed and @storage.is_holding_up(@at_risk(now), now) {
+  is_in_the_way = @stage is :winding_up or @storage.is_holding_up(@at_risk(now), now)
+  if is_in_the_way and not has_changed {
     @runs[job].is_stalled = true
   } else {
     @runs[job].next_check = now + @storage.turns[job]
@@ -134,7 +142,10 @@ pub fn Allocation.exited(edit self, job: JobId, exit: Exit) -> Outcome {
   run = @runs.swap_remove(job) else panic("only a running job can exit")
   @nodes.release(job)
   @filing.add(job)
-  judge(exit, run.was_asked_to_save, run.stopped_for)
+
+  // A batch system signals the jobs along with the worker, so they count as stopped from then on.
+  interruption: StopReason? = if @stage is :working { none } else { :interruption }
+  judge(exit, run.was_asked_to_save, run.stopped_for else interruption)
 }
 
 // Records a job's final outcome, once its files are in place. Syncing a save is part of its turn.
@@ -144,5 +155,14 @@ pub fn Allocation.filed(edit self, job: JobId, outcome: Outcome) {
   @outcomes[job] = outcome
 }
 
-// Ask this after `orders`. If that left every node free, no waiting job can ever start.
+// Ends the allocation early: nothing more starts, jobs that can save do so, and the rest stop.
+pub fn Allocation.wind_up(edit self) {
+  if @stage is :working { @stage = :winding_up }
+  @storage.hurry()
+}
+
+// Stops every job without waiting for its save.
+pub fn Allocation.halt(edit self) { @stage = :halted }
+
+// Ask this after `orders`. If that left every node free, no waiting job will ever start.
 pub fn Allocation.is_over(self) -> Bool { @runs.is_empty() and @filing.is_empty() }

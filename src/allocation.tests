@@ -126,3 +126,26 @@ test "a save that's in nobody's way has until the cutoff" {
   allocation.save_checked(0, false, 57m)
   expect allocation.orders_text(57m) == "" and allocation.orders_text(58m) == "stop 0"
 }
+
+test "winding up saves every job that can, stops the rest, and trusts no exit with 0" {
+  var allocation = Allocation.new([saver(2, 20m), saver(1, 20m), job(1, 20m), job(1, 1m)], hour)
+  _ = allocation.orders(0s)
+  allocation.wind_up()
+  expect allocation.orders_text(5m) == "stop 2, save 0"
+
+  allocation.end(1, 0)
+  allocation.end(2, 0)
+  allocation.end(0, 75)
+  expect allocation.orders_text(6m) == "" and allocation.is_over()
+  expect allocation.outcomes
+    == [:saved, :stopped(:interruption), :stopped(:interruption), :not_started]
+}
+
+test "winding up doesn't wait for a stalled save" {
+  var allocation = Allocation.new([saver(1, 2h)], hour)
+  _ = allocation.orders(0s)
+  allocation.wind_up()
+  expect allocation.orders_text(5m) == "save 0" and allocation.orders_text(9m) == "check 0"
+  allocation.save_checked(0, false, 9m)
+  expect allocation.orders_text(9m) == "stop 0"
+}

@@ -205,3 +205,19 @@ test "if the storage is much slower than was said, the first save still complete
     },
   )
 }
+
+test "a signal brings the final saves forward, and only Ctrl-C then skips them" with scenarios {
+  rows = ["saver,2,50m,work=40m saves=30s,4G,", "plain,2,50m,work=40m,,", "next,1,1m,work=1s,,"]
+  with_savers(rows, () => {
+    process = start_command(saving)
+    wait(10m)
+    process.signal(each(:term, :int, :hup))
+    wait(5s)
+    is_impatient = each(true, false)
+    process.signal(if is_impatient { :int } else { :term })
+
+    expect process.wait_for_exit(2m) == 3
+    status = if is_impatient { "interrupted" } else { "saved" }
+    expect resumption_list() == ["saver: {status}", "plain: interrupted", "next: not started"]
+  })
+}

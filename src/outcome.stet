@@ -3,7 +3,7 @@ import ./terms { Obstacle }
 
 pub type Exit = code(Int) | signal(Int) | error(Text)
 
-pub type StopReason = limit | cutoff | stalled_save
+pub type StopReason = limit | cutoff | stalled_save | interruption
 
 pub type Outcome =
   | not_started
@@ -39,6 +39,7 @@ pub fn Outcome.describe(self) -> Text {
     :saved => "saved"
     :stopped(:limit) => "failed: ran past its limit"
     :stopped(:cutoff) => "cut off"
+    :stopped(:interruption) => "interrupted"
     :stopped(:stalled_save) => "failed: wrote nothing for a whole turn when asked to save"
     :failed(why) => "failed: {why}"
   }
@@ -48,6 +49,6 @@ pub fn Outcome.describe(self) -> Text {
 pub fn Outcome.is_failure(self) -> Bool {
   match self {
     :unfit(_) | :stopped(:limit | :stalled_save) | :failed(_) => true
-    :not_started | :finished | :saved | :stopped(:cutoff) => false
+    :not_started | :finished | :saved | :stopped(:cutoff | :interruption) => false
   }
 }

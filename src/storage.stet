@@ -7,6 +7,7 @@ pub type Storage {
   window: Duration,  // the most time that the saves may take from the jobs' work
   lead: Duration,    // how much earlier than they strictly need to the saves begin
   cutoff: Duration,
+  is_hurried: Bool = false,
   pub readonly turns: Map<JobId, Duration> = Map(),  // the saves under way, and their lengths
 }
   claim @turns.size <= @writers
@@ -19,9 +20,13 @@ pub fn Storage.new(writers: Count, window: Duration, lead: Duration, cutoff: Dur
 // time for all of them, since a job that has saved does no more work.
 pub fn Storage.next_due(self, waiting: [Candidate]) -> Duration? {
   if waiting.is_empty() { return none }
+  if @is_hurried { return 0s }
   turns = @turns.values() + waiting.map(candidate => candidate.turn)
   @cutoff - @lead - min(triage.time_for_all(turns, @writers), @window)
 }
+
+// Makes every save due at once.
+pub fn Storage.hurry(edit self) { @is_hurried = true }
 
 // Gives a turn to one of the waiting jobs, if one is due and the storage has room.
 pub fn Storage.begin_next(edit self, waiting: [Candidate], now: Duration) -> JobId? {

@@ -1,10 +1,12 @@
 // The event loop. It carries out the allocation's orders, and waits for jobs to exit, for the
-// clerks and for the next deadline, all at once.
+// clerks, for a signal and for the next deadline, all at once.
 import children
 import exec
 import io
+import sockets { SignalQueue }
 import tasks
 import time
+import unix
 import ./allocation { Allocation, Order }
 import ./clerks { Desk, Trays }
 import ./jobs { Job, JobId }
@@ -30,7 +32,9 @@ pub fn run(site: Site, take allocation: Allocation) -> Allocation {
   // Jobs aren't sent any input, so they need no room to queue it.
   var worker = Worker { site, allocation, commands: children.Children<JobId>.new(0) }
   with Desk = Trays.new() {
-    tasks.cancel_when(() => worker.serve(), () => clerks.work(site.workspace))
+    sockets.receive_signals([:int, :term, :hup], signals => {
+      tasks.cancel_when(() => worker.serve(signals), () => clerks.work(site.workspace))
+    })
   }
 
   take worker.allocation
@@ -38,7 +42,7 @@ pub fn run(site: Site, take allocation: Allocation) -> Allocation {
 
 fn Worker.now(self) -> Duration { Clock.monotonic() - @site.began }
 
-fn Worker.serve(edit self) {
+fn Worker.serve(edit self, signals: SignalQueue) {
   for job, outcome in @allocation.outcomes {
     if outcome is :unfit(_) { @note(job, outcome.describe()) }
   }
@@ -49,7 +53,11 @@ fn Worker.serve(edit self) {
     if @allocation.is_over() { return }
 
     timeout = if @allocation.next_deadline(now) is some(next) { next - @now() } else { forever }
-    _ = tasks.race(() => @commands.wait(), () => clerks.wait_for_reply(timeout))
+    (_, _, signal) =
+      tasks.race(() => @commands.wait(), () => clerks.wait_for_reply(timeout), () => signals.next())
+
+    // A signal comes first, since it may be the reason for the exits that came with it.
+    if (signal else signals.next(wait: 0s)) is some(received) { @handle_signal(received) }
     @handle_exits()
     @handle_replies()
   }
@@ -115,6 +123,17 @@ fn Worker.ask_to_save(self, job: JobId) {
   }
 }
 
+// Only Ctrl-C gives up on the saves. A batch system and a wrapper script may each send a SIGTERM.
+fn Worker.handle_signal(edit self, signal: unix.SignalKind) {
+  if @allocation.stage is :working {
+    @log("ending early: making the final saves now. Ctrl-C skips them")
+    @allocation.wind_up()
+  } else if signal is :int {
+    @log("stopping every job")
+    @allocation.halt()
+  }
+}
+
 fn Worker.handle_exits(edit self) {
   while @commands.next() is some(event) {
     :exited(job, result) = event else continue
@@ -153,7 +172,8 @@ fn Worker.handle_replies(edit self) {
   }
 }
 
-fn Worker.note(self, job: JobId, event: Str) {
-  elapsed = time.format_duration(@now().round_down(1s))
-  io.print_error("[{elapsed}] {@allocation.jobs[job].name}: {event}")
+fn Worker.note(self, job: JobId, event: Str) { @log("{@allocation.jobs[job].name}: {event}") }
+
+fn Worker.log(self, message: Str) {
+  io.print_error("[{time.format_duration(@now().round_down(1s))}] {message}")
 }

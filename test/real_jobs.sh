@@ -54,3 +54,19 @@ fill 3 saving/resume.csv $options
 check [ "$(echo saving/saves/*/*)" = 'saving/saves/listener/2 saving/saves/watcher/2' ]
 fill 0 saving/resume.csv $options
 check [ "$(cat saving/results/watcher/runs) $(cat saving/results/listener/runs)" = '2 2' ]
+
+# SIGTERM has the jobs save at once. SIGKILL takes them down with the worker.
+cat > jobs.csv <<'END'
+name,nodes,limit,save_size,command
+job,1,1h,1K,echo $$ > job.pid; exec sh saver.sh watch
+END
+for signal in TERM KILL; do
+  rm -f job.pid
+  "$PROGRAM" jobs.csv --nodes hosts --out ending --time 10m --bandwidth 1G > summary 2> log &
+  check timeout 20 sh -c 'until [ -s job.pid ]; do sleep 0.05; done'
+  kill -s $signal $!
+  wait $! || true
+  check timeout 20 sh -c 'while kill -0 "$(cat job.pid)" 2> /dev/null; do sleep 0.05; done'
+  check [ "$(cat ending/saves/job/1/runs)" = 1 ]
+  check grep -q '^job,' ending/resume.csv
+done
