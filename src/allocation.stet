@@ -5,6 +5,7 @@ import ./line { Line, Placement, Request }
 import ./nodes { Nodes }
 import ./outcome { Exit, Outcome, StopReason, judge }
 import ./storage { Storage }
+import ./tally { IdleCause, Tally }
 import ./terms { Terms }
 import ./triage { Candidate }
 
@@ -23,10 +24,13 @@ type Run {
 
 pub type Allocation {
   pub readonly jobs: List<Job>,
-  pub readonly outcomes: List<Outcome>,  // one for each job
+  pub readonly outcomes: List<Outcome>,     // one for each job
+  pub readonly node_times: List<Duration>,  // for each job, its nodes times how long it held them
+  pub readonly tally: Tally,
   pub readonly terms: Terms,
   pub readonly stage: Stage = :working,
   nodes: Nodes,
+  idle_cause: IdleCause = :no_fit,  // as of the last orders
   line: Line,
   storage: Storage,
   runs: Map<JobId, Run> = Map(),
@@ -46,6 +50,8 @@ pub fn Allocation.new(take jobs: List<Job>, terms: Terms) -> Allocation {
 
   Allocation {
     outcomes: jobs.map(job => outcome_before_start(job, terms)),
+    node_times: List.filled(jobs.size, 0s),
+    tally: Tally.new(terms.node_count),
     jobs,
     terms,
     nodes: Nodes.new(terms.node_count),
@@ -60,6 +66,13 @@ fn outcome_before_start(job: Job, terms: Terms) -> Outcome {
 
 // Returns what has to be done now. Call it after each event, and at `next_deadline`.
 pub fn Allocation.orders(edit self, now: Duration) -> List<Order> {
+  @tally.advance(now, @nodes, @idle_cause)
+  orders = @stop_jobs(now) + @start_jobs(now) + @begin_saves(now) + @check_saves(now)
+  @idle_cause = @why_idle(now)
+  orders
+}
+
+fn Allocation.stop_jobs(edit self, now: Duration) -> List<Order> {
   var orders = List<Order>()
   for job in @runs.keys() {
     reason = @reason_to_stop(job, now) else continue
@@ -67,17 +80,32 @@ pub fn Allocation.orders(edit self, now: Duration) -> List<Order> {
     orders.push(:stop(job))
   }
 
+  orders
+}
+
+fn Allocation.start_jobs(edit self, now: Duration) -> List<Order> {
+  var orders = List<Order>()
   while @stage is :working and @line.start_next(edit @nodes, now) is some(placement) {
     @runs[placement.job] = Run { started: now }
     orders.push(:start(placement))
   }
 
+  orders
+}
+
+fn Allocation.begin_saves(edit self, now: Duration) -> List<Order> {
+  var orders = List<Order>()
   while @storage.begin_next(@at_risk(now), now) is some(job) {
     @runs[job].was_asked_to_save = true
     @runs[job].next_check = now + @storage.turns[job]
     orders.push(:save(job))
   }
 
+  orders
+}
+
+fn Allocation.check_saves(edit self, now: Duration) -> List<Order> {
+  var orders = List<Order>()
   for job, edit run in @runs {
     if run.next_check is some(time) and time <= now {
       run.next_check = none
@@ -86,6 +114,12 @@ pub fn Allocation.orders(edit self, now: Duration) -> List<Order> {
   }
 
   orders
+}
+
+fn Allocation.why_idle(self, now: Duration) -> IdleCause {
+  if @line.waiting.is_empty() { return :no_jobs }
+  has_reservation = @stage is :working and @line.find_reserved(@nodes, now) is not none
+  if has_reservation { :reserved } else { :no_fit }
 }
 
 // Returns the jobs that could save, and that will lose their work at the cutoff if they don't.
@@ -138,8 +172,10 @@ pub fn Allocation.save_checked(edit self, job: JobId, has_changed: Bool, now: Du
 }
 
 // Records that all of a job's processes are gone, and returns how its files should be filed.
-pub fn Allocation.exited(edit self, job: JobId, exit: Exit) -> Outcome {
+pub fn Allocation.exited(edit self, job: JobId, exit: Exit, now: Duration) -> Outcome {
+  @tally.advance(now, @nodes, @idle_cause)
   run = @runs.swap_remove(job) else panic("only a running job can exit")
+  @node_times[job] = (now - run.started) * @jobs[job].nodes
   @nodes.release(job)
   @filing.add(job)
 

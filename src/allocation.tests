@@ -1,4 +1,5 @@
 import ./jobs { Count }
+import ./tally { NodeTime }
 
 // The cutoff is at 58m, and the saves are made between 47m and 57m.
 const hour = Terms {
@@ -27,7 +28,10 @@ fn Allocation.orders_text(edit self, now: Duration) -> Text {
   words.join(", ")
 }
 
-fn Allocation.end(edit self, job: JobId, code: Int) { @filed(job, @exited(job, :code(code))) }
+// The job exits at the time of the last orders.
+fn Allocation.end(edit self, job: JobId, code: Int) {
+  @filed(job, @exited(job, :code(code), @tally.elapsed))
+}
 
 test "a job is stopped once at its limit, and keeps its nodes until it's gone" {
   var allocation = Allocation.new([job(4, 10m), job(4, 10m)], hour)
@@ -51,7 +55,7 @@ test "a job that couldn't finish by the cutoff isn't started" {
 test "nodes are used again while the last job's files are still being filed" {
   var allocation = Allocation.new([job(4, 10m), job(4, 10m)], hour)
   _ = allocation.orders(0s)
-  expect allocation.exited(0, :code(0)) == :finished
+  expect allocation.exited(0, :code(0), 1m) == :finished
   expect allocation.orders_text(1m) == "start 1"
 
   allocation.end(1, 3)
@@ -66,7 +70,7 @@ test "the work that matters most is saved, one job at a time, and the rest is cu
   _ = allocation.orders(0s)
   expect allocation.next_deadline(0s) == 47m and allocation.orders_text(47m) == "save 2"
 
-  expect allocation.exited(2, :code(75)) == :saved and allocation.orders_text(50m) == ""
+  expect allocation.exited(2, :code(75), 49m) == :saved and allocation.orders_text(50m) == ""
   allocation.filed(2, :saved)
   expect allocation.orders_text(51m) == "save 1"
 
@@ -148,4 +152,24 @@ test "winding up doesn't wait for a stalled save" {
   expect allocation.orders_text(5m) == "save 0" and allocation.orders_text(9m) == "check 0"
   allocation.save_checked(0, false, 9m)
   expect allocation.orders_text(9m) == "stop 0"
+}
+
+test "idle time is put down to a reservation, to jobs that don't fit, or to an empty line" {
+  has_long_job = each(true, false)
+  var jobs: List<Job> = [job(3, 10m), job(2, 10m)]
+  if has_long_job { jobs.push(job(1, 2h)) }
+  var allocation = Allocation.new(jobs, hour)
+  _ = allocation.orders(0s)
+  allocation.filed(0, allocation.exited(0, :code(0), 8m))
+  _ = allocation.orders(8m)
+  allocation.filed(1, allocation.exited(1, :code(0), 13m))
+
+  rest = if has_long_job { NodeTime { no_fit: 5m } } else { NodeTime { no_jobs: 5m } }
+  expect allocation.tally.nodes == [
+    NodeTime { busy: 13m },
+    NodeTime { busy: 13m },
+    NodeTime { ..rest, busy: 8m },
+    NodeTime { ..rest, reserved: 8m },
+  ]
+  expect allocation.node_times[..2] == [24m, 10m]
 }

@@ -137,7 +137,7 @@ fn Worker.handle_signal(edit self, signal: unix.SignalKind) {
 fn Worker.handle_exits(edit self) {
   while @commands.next() is some(event) {
     :exited(job, result) = event else continue
-    outcome = @allocation.exited(job, exit_of(result))
+    outcome = @allocation.exited(job, exit_of(result), @now())
     Desk.add_chore(:file(job, @allocation.jobs[job].name, outcome))
   }
 }
