@@ -106,12 +106,15 @@ fn fill(options: Options) -> Verdict {
 
   site = Site { workspace: folder, hosts: host_names, began }
   ended = worker.run(site, Allocation.new(unfinished, terms))
-  write_reports(folder, list, ended) catch io.Error(e) { fail ReportLost { reason: e.unquoted() } }
+  write_reports(site, list, ended) catch io.Error(e) { fail ReportLost { reason: e.unquoted() } }
   verdict_on(ended.outcomes)
 }
 
-fn write_reports(folder: Workspace, list: JobList, ended: Allocation) {
-  folder.save_resumption_list(list.resumption_list(report.unfinished(ended.jobs, ended.outcomes)))
+fn write_reports(site: Site, list: JobList, ended: Allocation) {
+  statuses = report.unfinished(ended.jobs, ended.outcomes)
+  site.workspace.save_resumption_list(list.resumption_list(statuses))
+  site.workspace.save_idle_table(report.idle_table(site.hosts, ended.tally))
+  io.write_stdout(report.summary(ended))
 }
 
 fn verdict_on(outcomes: [Outcome]) -> Verdict {

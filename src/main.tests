@@ -1,5 +1,6 @@
 // These tests run the real main on a simulated machine with four nodes.
 import csv
+import sim
 import server/scenarios {
   CommandResult, read_file, run_command, set_disk_fault, start_command, wait, write_file,
 }
@@ -219,5 +220,47 @@ test "a signal brings the final saves forward, and only Ctrl-C then skips them" 
     expect process.wait_for_exit(2m) == 3
     status = if is_impatient { "interrupted" } else { "saved" }
     expect resumption_list() == ["saver: {status}", "plain: interrupted", "next: not started"]
+  })
+}
+
+test "the summary and the idle table account for all of the node time" with scenarios {
+  sim.set_max_delay(0ms)  // The figures are exact, so the fakes mustn't take any time.
+  rows = [
+    "first,2,30m,work=20m,,",
+    "bad,1,30m,work=10m exit=1,,",
+    "saver,4,2h,work=2h saves=30s,4G,",
+    "late,1,50m,work=1m,,",
+  ]
+
+  with_savers(rows, () => {
+    expect run_command(saving).stdout == """
+      Ran for 58m30s of 1h0m0s on 4 nodes.
+                                   jobs  node time   share
+      finished                        1      40m0s   17.1%
+      saved, to resume                1    2h34m0s   65.8%
+      cut off, work lost              0         0s    0.0%
+      failed                          1      10m0s    4.3%
+      not started                     1         0s    0.0%
+      idle, held for a large job             30m0s   12.8%
+      idle, no waiting job fitted               0s    0.0%
+      idle, no job was waiting                  0s    0.0%
+      total                           4    3h54m0s  100.0%
+
+      """
+    expect read_file("out/idle.csv") == """
+      node,busy,idle,idle_reserved,idle_no_fit,idle_no_jobs
+      n1,3510.0,0.0,0.0,0.0,0.0
+      n2,3510.0,0.0,0.0,0.0,0.0
+      n3,2910.0,600.0,600.0,0.0,0.0
+      n4,2310.0,1200.0,1200.0,0.0,0.0
+
+      """
+  })
+}
+
+test "an empty list is done at once" with scenarios {
+  with_jobs([], () => {
+    result = run_command(arguments)
+    expect result.exit_code == 0 and result.stdout.starts_with("Ran for 0s of 1h0m0s on 4 nodes.")
   })
 }

@@ -1,6 +1,11 @@
 // What the researcher is told at the end.
+import csv
+import time
+import unicode
+import ./allocation { Allocation }
 import ./jobs { Job, Name }
 import ./outcome { Outcome }
+import ./tally { Tally }
 
 // Returns the name and status of each job that belongs on the resumption list.
 pub fn unfinished(jobs: [Job], outcomes: [Outcome]) -> List<(Name, Text)> {
@@ -15,4 +20,79 @@ pub fn unfinished(jobs: [Job], outcomes: [Outcome]) -> List<(Name, Text)> {
   }
 
   statuses
+}
+
+// The summary has a row for each of these.
+table Group   | label: Str {
+  finished    | "finished"
+  saved       | "saved, to resume"
+  cut_off     | "cut off, work lost"
+  failed      | "failed"
+  not_started | "not started"
+}
+
+fn group_of(outcome: Outcome) -> Group {
+  match outcome {
+    :finished => :finished
+    :saved => :saved
+    :not_started | :unfit(_) => :not_started
+    :stopped(_) | :failed(_) => if outcome.is_failure() { :failed } else { :cut_off }
+  }
+}
+
+// Returns a table of where all of the node time went.
+pub fn summary(ended: Allocation) -> Text {
+  nodes = ended.tally.nodes
+  total = ended.tally.elapsed * nodes.size
+
+  var rows: List<List<Text>> = [["", "jobs", "node time", "share"]]
+  for group in Group.all {
+    var count = 0, used = 0s
+    for job, outcome in ended.outcomes {
+      if group_of(outcome) == group {
+        count += 1
+        used += ended.node_times[job]
+      }
+    }
+
+    rows.push(row(group.label, "{count}", used, total))
+  }
+
+  rows.push(row("idle, held for a large job", "", sum(nodes.map(node => node.reserved)), total))
+  rows.push(row("idle, no waiting job fitted", "", sum(nodes.map(node => node.no_fit)), total))
+  rows.push(row("idle, no job was waiting", "", sum(nodes.map(node => node.no_jobs)), total))
+  rows.push(row("total", "{ended.jobs.size}", total, total))
+
+  heading = "Ran for {readable(ended.tally.elapsed)} of {readable(ended.terms.length)} "
+    + "on {nodes.size.with_noun("node", "nodes")}."
+  "{heading}\n{unicode.format_table(rows, [:left, :right, :right, :right])}"
+}
+
+fn row(label: Str, jobs: Str, node_time: Duration, total: Duration) -> List<Text> {
+  share = if total == 0s { 0.0 } else { 100.0 * node_time.float_seconds() / total.float_seconds() }
+  [label, jobs, readable(node_time), "{share.to_fixed(1)}%"]
+}
+
+fn sum(lengths: [Duration]) -> Duration {
+  var total = 0s
+  for length in lengths { total += length }
+  total
+}
+
+fn readable(length: Duration) -> Text { time.format_duration((length + 500ms).round_down(1s)) }
+
+// Returns each node's time in seconds, as CSV.
+pub fn idle_table(hosts: [Text], tally: Tally) -> Text {
+  var writer = csv.Writer.for_programs(',', line_ending: :lf)
+  writer.write_row(["node", "busy", "idle", "idle_reserved", "idle_no_fit", "idle_no_jobs"])
+  for id, node in tally.nodes {
+    writer.write_cell(hosts[id])
+    for length in [node.busy, node.idle(), node.reserved, node.no_fit, node.no_jobs] {
+      writer.write_cell(length.float_seconds().to_fixed(1))
+    }
+
+    writer.end_row()
+  }
+
+  writer.take_text()
 }

@@ -7,6 +7,7 @@
 //   saves/NAME/N/   the same folder, once the save is confirmed. The highest N is the latest
 //   logs/NAME.log   what the job has printed
 //   resume.csv      the jobs that aren't finished, as a job list
+//   idle.csv        where each node's time went
 import io
 
 // The paths that a job is given. They're absolute, since it may change its working folder.
@@ -117,3 +118,5 @@ fn Workspace.promote_draft(self, name: Str, number: Int) {
 fn Workspace.remove_save(self, name: Str, number: Int) { io.remove_tree(@save(name, number)) }
 
 pub fn Workspace.save_resumption_list(self, list: Str) { io.save("{@top}/resume.csv", list) }
+
+pub fn Workspace.save_idle_table(self, table: Str) { io.save("{@top}/idle.csv", table) }
