@@ -264,3 +264,24 @@ test "an empty list is done at once" with scenarios {
     expect result.exit_code == 0 and result.stdout.starts_with("Ran for 0s of 1h0m0s on 4 nodes.")
   })
 }
+
+// The stand-in panics if it's ever given a save that isn't whole.
+test "whatever fails, the jobs are finished later, and none goes back to the start" with scenarios {
+  short = "jobs.csv --nodes hosts --out out --time 4m --bandwidth 1G --save-window 100s"
+  rows = ["a,2,1h,work=5m saves=3s,1G,", "b,1,1h,work=5m saves=3s,1G,", "c,1,3m,work=2m,,"]
+  with_savers(rows[..2], () => {
+    expect run_command(short).exit_code == 3
+    write_file("jobs.csv", "{header},save_size,priority\n{rows.join("\n")}\n")
+
+    _ = simulate(() => run_command(short))
+
+    for name in ["a", "b"] {
+      expect [1, 2].any(
+        n => ["a", "b", "c"].all(part => read_file("out/saves/{name}/{n}/{part}") is not none)
+      )
+    }
+
+    expect run_command(saving).exit_code == 0 and resumption_list().is_empty()
+    for name in ["a", "b", "c"] { expect read_file("out/results/{name}/answer") == "42" }
+  })
+}

@@ -56,7 +56,10 @@ fn save(done: Duration) -> u8 {
 
 fn restore() -> Duration {
   if Env.get("FILL_RESTORE") == "" { return 0s }
-  texts = parts.map(part => io.read_text("{folder("FILL_RESTORE")}/{part}") catch _ { "" })
+  texts = parts.map(part => {
+    io.read_text("{folder("FILL_RESTORE")}/{part}") catch io.Error { reason: :missing, .. } { "" }
+  })
+
   if texts.any(text => text != texts[0]) { panic("the save isn't whole") }
   (texts[0].to_int() else panic("the save is empty")) * 1s
 }

@@ -33,6 +33,8 @@ pub fn Workspace.open(self) -> io.Lock {
     io.make_folders("{@top}/{folder}")
   }
 
+  // An earlier worker may have been killed before it synced a name that this one will rely on.
+  io.sync_all([@top, "{@top}/results", "{@top}/saves"])
   lock
 }
 

@@ -76,3 +76,13 @@ test "whenever the power fails, a job is unfinished or has all of its results" {
     expect ["a", "b"].all(part => io.read_text("out/results/job/{part}") == "42")
   }
 }
+
+test "results that a killed worker hadn't synced are durable before the next relies on them" {
+  _ = folder.open()
+  _ = folder.prepare("job")
+  io.rename_new(folder.output("job"), folder.results("job"), durable: false)
+
+  _ = folder.open()
+  Disk.restart(each(0..10))
+  expect folder.is_finished("job")
+}
