@@ -80,11 +80,15 @@ fn file(workspace: Workspace, name: Str, outcome: Outcome) -> Outcome {
     return :saved
   }
 
+  // Many programs exit with 0 after they save, so its output may be only half done. The draft
+  // stays until the next allocation, in case its owner knows that it's good.
+  if outcome is :finished and has_draft {
+    return :failed("it wrote a save, but exited with 0 and not 75")
+  }
+
   workspace.discard_draft(name)
   match outcome {
     :saved => :failed("it said that it had saved, but its save was empty")
-    // Many programs exit with 0 after they save, so its output may be only half done.
-    :finished if has_draft => :failed("it wrote a save, but exited with 0 and not 75")
     :finished => {
       workspace.publish_results(name)
       :finished

@@ -185,7 +185,8 @@ test "a save that isn't confirmed leaves the previous one, and gives no results"
     _ = run_command(saving)
     expect resumption_list() == ["job: {status}"]
     expect read_file("out/saves/job/1/c") == "3480" and read_file("out/saves/job/2/a") is none
-    expect read_file("out/drafts/job/a") is none and read_file("out/results/job/nodes") is none
+    expect read_file("out/results/job/nodes") is none
+    expect (read_file("out/drafts/job/a") is not none) == command.ends_with("save_exit=0")
   })
 }
 
