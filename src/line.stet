@@ -53,10 +53,16 @@ pub fn Line.start_next(edit self, edit nodes: Nodes, now: Duration) -> Placement
     }
   }
 
-  // A job gets as many nodes as it asked for, and they were all free.
+  // A job gets as many nodes as it asked for, and they were all free. It holds them for as long
+  // as it may run.
   claim if result is some(started) {
     any request in old @waiting {
-      request.job == started.job and request.nodes == started.nodes.size
+      request.job == started.job
+        and request.nodes == started.nodes.size
+        and every node in started.nodes {
+          nodes.leases[node]
+            == some(Lease { job: request.job, until: min(now + request.duration, @end) })
+        }
     }
   }
 

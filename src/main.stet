@@ -11,6 +11,15 @@ import ./terms { Terms }
 import ./worker { Site }
 import ./workspace { Workspace }
 
+// `confirm_save` has the rule for removing a save, and these show that nothing gets around it.
+claim never uses Workspace.remove_save except [Workspace.confirm_save]
+
+claim never uses io.remove_tree except [
+  Workspace.remove_save,
+  Workspace.discard_draft,
+  Workspace.open,
+]
+
 // Packs many jobs into one timed allocation of nodes.
 data Options {
   jobs: cli.File,            // the job list, as CSV
