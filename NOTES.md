@@ -10,6 +10,8 @@
   worker only says which nodes, so it can't stop a command that uses others.
 - **Does a large job that can't start in time keep its reservation?** Here it doesn't get one, if by
   the running jobs' limits its nodes come free too late. Holding them would only leave them idle.
+- **Should a job that reaches its own limit be asked to save?** Here it's stopped and counts as
+  failed. Saves are only for the cutoff, so that they don't interrupt jobs that are about to finish.
 
 ## Rules that must always hold
 1. No node runs two jobs at once.
@@ -18,7 +20,32 @@
    or the power fails.
 4. No job goes missing: each one has finished results or is on the resumption list, and half-done
    work is never shown as finished.
-5. The storage never has more saves to write at once than I allowed, and if it has time for all of
-   them, all are made before the cutoff.
-6. Every job has been stopped, and the reports written, before the allocation ends.
+5. The storage never has more saves to write at once than I allowed, and if their turns all fit
+   in the window and each keeps to its turn, all are made before the cutoff.
+6. Every job has been stopped, and the reports written, before the allocation ends, unless the
+   storage hangs.
 7. The tally adds up: all node time was either a job's or idle.
+
+## Other rules
+- A job is known by its name. One that has a folder in results/ is skipped, and one that has a save
+  resumes from it, even if its command has changed.
+- resume.csv and idle.csv describe only the latest run in a folder. If that was killed, every job
+  that it might have run is listed as `unknown`, and idle.csv is still the one from before.
+- Failed jobs stay on the resumption list, and are tried once in each allocation.
+- A job's output folder is never emptied, so a job that starts again finds what it left there. A
+  finished job's last save is kept.
+- A job that's in the way of other saves, and whose own hasn't changed for a whole turn, is stopped.
+  One that's still writing may overrun its turn, even if that costs others theirs.
+- With several writers, the choice of saves is made for one writer at a time, so it may not be the
+  best one overall.
+- A job that writes a save and exits with 0 counts as neither finished nor saved. Its files stay in
+  drafts/NAME until the worker next starts.
+- Once the worker has been told to stop, no job counts as finished, since a batch system signals
+  the jobs too and many then exit with 0.
+- When a job's command exits, anything that it left running on the worker's machine is killed.
+  Ending its processes on other nodes is up to its launcher.
+- A job's limit counts from when its nodes are assigned. Starting takes about 2 ms for each job, so
+  the last of a thousand that start together loses about two seconds.
+- A node that's listed twice in the host file, in any case, is one node. Ranges aren't expanded.
+- Sizes such as `2G` are in powers of 1,000, and such as `2GiB` in powers of 1,024.
+- A column that isn't known is refused. Only one worker may use an `--out` folder at a time.

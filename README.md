@@ -1,4 +1,88 @@
 # fill
 
-Packs many small jobs into one timed allocation of supercomputer nodes, and staggers their final
-saves so that their progress survives the cutoff.
+Packs many small jobs into one timed allocation of supercomputer nodes. It slips short jobs into the
+gaps ahead of a waiting large one, and staggers the final saves so that progress survives the cutoff.
+
+## Try it
+Build it with `stet release -o out/fill`. This plays a 20-second allocation of four pretend nodes:
+
+    out/fill example/jobs.csv --nodes example/hosts --out run --time 20s \
+      --grace 500ms --bandwidth 100M --save-delay 1s --save-window 4s
+
+Two jobs are saved at the end. A second allocation finishes them:
+
+    out/fill run/resume.csv --nodes example/hosts --out run --time 2h --bandwidth 100M
+
+In a real batch script, give it the allocation's nodes and the time that's left:
+
+    scontrol show hostnames > hosts
+    exec fill jobs.csv --nodes hosts --out run --time 5h59m --bandwidth 2G
+
+## The job list
+It's CSV, in the order of the line. Quote a cell that has commas or quotes, and double its quotes.
+
+| Column | |
+|-|-|
+| `name` | Letters, digits, dots, dashes and underscores |
+| `nodes` | How many nodes it needs at once |
+| `limit` | The longest that it may run in one allocation, such as `90m`. It's stopped then |
+| `command` | A line for `sh`, which runs on the worker's machine and in its working folder |
+| `save_size` | Optional. The size of its save, such as `20G`. Without it, the job can't save |
+| `save_signal` | Optional. `USR1`, `USR2`, `INT` or `TERM`, sent to all its processes when it's asked to save |
+| `priority` | Optional. A whole number that multiplies the worth of its unsaved work |
+
+A job starts only if it can finish before the cutoff, or can save and the save window hasn't opened.
+
+## What a job has to do
+- **Use its own nodes,** as in `srun -N $FILL_NODE_COUNT -w $FILL_NODES ./model`. `$FILL_NODES` has
+  commas between the names, and `$FILL_JOB` is the job's name.
+- **Write its results in `$FILL_OUTPUT`,** and exit with 0 only when it has finished.
+- **Save when the folder `$FILL_SAVE` appears.** It writes its state there, closes the files, and
+  exits with **75** to confirm that the save is complete.
+- **Resume from `$FILL_RESTORE`** unless that's empty, and leave that folder as it is.
+
+[example/count.sh](example/count.sh) is a whole job.
+
+## The final saves
+The cutoff is twice `--grace` (15s) before the end. Each job whose limit runs past it, and that can
+save, gets a turn at the storage: `--save-delay` (30s), plus one and a half times what its size needs
+at its share of `--bandwidth`. Only `--writers` (1) jobs save at once.
+
+The turns begin as late as leaves time for all of them, but take no more than `--save-window` (a
+tenth of `--time`). If they don't all fit, the worker picks the ones that rescue the most work, as
+nodes × time run × priority. The others run to the cutoff, and keep their previous saves.
+
+SIGTERM, SIGHUP or Ctrl-C begins the saves at once, and stops the jobs that can't save. A further
+Ctrl-C stops them all.
+
+## What it puts out
+It logs events to standard error, and prints a tally of node time at the end. In the `--out` folder:
+
+| | |
+|-|-|
+| `results/NAME/` | The output of each finished job. Until then it's in `partial/NAME/` |
+| `resume.csv` | Every unfinished job and its status, as a job list for the next allocation |
+| `idle.csv` | Each node's busy and idle seconds, and why it was idle |
+| `saves/NAME/N/`, `logs/NAME.log` | Each job's latest save, and what it printed |
+
+It exits with 0 if every job has finished, 3 if the rest only need another allocation, and 1 if any
+failed or can't fit. 2 means that it couldn't begin, and 4 that it couldn't write its reports.
+
+## How far to trust it
+**Proved:**
+- A job is given only nodes that no other job holds. That they're freed only once its processes are
+  gone is only tested.
+- By the stated limits, a job that jumps the line never makes the reserved job's nodes come later,
+  and the reserved job starts as soon as they're free. Which job is reserved is only tested.
+- A save is removed only after a newer one of the same job has been synced and renamed into place.
+  That clearing away unconfirmed saves leaves it alone is only tested.
+- Only exit code 75, from a job that was asked to save, is judged to be a save, and only exit code
+  0, from one that wasn't stopped, to be a finish. Passing those facts along is only tested.
+- Each job that didn't finish is picked for the resumption list. Writing the list is only tested.
+- No more turns at the storage are out at once than `--writers`.
+- Each node's busy and idle times add up to the time that has passed.
+
+**Only tested:** the choice of saves (against trying every set, for one writer), their timing,
+ending before the allocation does, the reports, and recovery from kills, power cuts and disk errors.
+Scripts run real processes, up to 1,000 jobs on 128 pretend nodes. It hasn't been run under a real
+batch system.

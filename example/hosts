@@ -1,0 +1,4 @@
+n1
+n2
+n3
+n4
