@@ -38,8 +38,8 @@
   One that's still writing may overrun its turn, even if that costs others theirs.
 - With several writers, the choice of saves is made for one writer at a time, so it may not be the
   best one overall.
-- A job that writes a save and exits with 0 counts as neither finished nor saved. Its files stay in
-  drafts/NAME until the worker next starts.
+- A job that exits with 0 after writing a save, or after its save signal, counts as neither finished
+  nor saved. Its files stay in drafts/NAME until the worker next starts.
 - Once the worker has been told to stop, no job counts as finished, since a batch system signals
   the jobs too and many then exit with 0.
 - When a job's command exits, anything that it left running on the worker's machine is killed.

@@ -76,8 +76,8 @@ failed or can't fit. 2 means that it couldn't begin, and 4 that it couldn't writ
   and the reserved job starts as soon as they're free. Which job is reserved is only tested.
 - A save is removed only after a newer one of the same job has been synced and renamed into place.
   That clearing away unconfirmed saves leaves it alone is only tested.
-- Only exit code 75, from a job that was asked to save, is judged to be a save, and only exit code
-  0, from one that wasn't stopped, to be a finish. Passing those facts along is only tested.
+- Only exit code 75, from a job that was asked to save, is judged to be a save. Only exit code 0,
+  from one that was sent no signal, is judged to be a finish. Passing those facts along is only tested.
 - Each job that didn't finish is picked for the resumption list. Writing the list is only tested.
 - No more turns at the storage are out at once than `--writers`.
 - Each node's busy and idle times add up to the time that has passed.

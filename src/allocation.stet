@@ -3,7 +3,7 @@
 import ./jobs { Job, JobId }
 import ./line { Line, Placement, Request }
 import ./nodes { Nodes }
-import ./outcome { Exit, Outcome, StopReason, judge }
+import ./outcome { Exit, Outcome, SaveRequest, StopReason, judge }
 import ./storage { Storage }
 import ./tally { IdleCause, Tally }
 import ./terms { Terms }
@@ -16,7 +16,7 @@ pub type Stage = working | winding_up | halted
 // A job that has processes.
 type Run {
   started: Duration,
-  was_asked_to_save: Bool = false,
+  save_request: SaveRequest? = none,
   next_check: Duration? = none,  // when to see whether its save is still being written
   is_stalled: Bool = false,      // It isn't writing its save, and is in the way.
   stopped_for: StopReason? = none,
@@ -96,7 +96,7 @@ fn Allocation.start_jobs(edit self, now: Duration) -> List<Order> {
 fn Allocation.begin_saves(edit self, now: Duration) -> List<Order> {
   var orders = List<Order>()
   while @storage.begin_next(@at_risk(now), now) is some(job) {
-    @runs[job].was_asked_to_save = true
+    @runs[job].save_request = if @jobs[job].save_signal is none { :folder } else { :signal }
     @runs[job].next_check = now + @storage.turns[job]
     orders.push(:save(job))
   }
@@ -125,7 +125,7 @@ fn Allocation.why_idle(self, now: Duration) -> IdleCause {
 // Returns the jobs that could save, and that will lose their work at the cutoff if they don't.
 fn Allocation.at_risk(self, now: Duration) -> List<Candidate> {
   @runs.filter_map((id, run) => {
-    if run.was_asked_to_save or run.stopped_for is not none { return none }
+    if run.save_request is not none or run.stopped_for is not none { return none }
     if @stage is :working and @limit_end(id) <= @terms.cutoff() { return none }
     job = @jobs[id]
     worth = F64(job.priority) * F64(job.nodes) * (now - run.started).float_seconds()
@@ -181,7 +181,7 @@ pub fn Allocation.exited(edit self, job: JobId, exit: Exit, now: Duration) -> Ou
 
   // A batch system signals the jobs along with the worker, so they count as stopped from then on.
   interruption: StopReason? = if @stage is :working { none } else { :interruption }
-  judge(exit, run.was_asked_to_save, run.stopped_for else interruption)
+  judge(exit, run.save_request, run.stopped_for else interruption)
 }
 
 // Records a job's final outcome, once its files are in place. Syncing a save is part of its turn.

@@ -94,6 +94,16 @@ test "a job whose limit ends by the cutoff is left to finish" {
   expect allocation.orders_text(54m) == "" and allocation.orders_text(58m) == "stop 0"
 }
 
+test "a job may finish instead of saving, unless it was sent a signal" {
+  is_signaled = each(true, false)
+  asked = Job { ..saver(1, 2h), save_signal: if is_signaled { :term } else { none } }
+  var allocation = Allocation.new([asked], hour)
+  _ = allocation.orders(0s)
+  expect allocation.orders_text(53m) == "save 0"
+  allocation.end(0, 0)
+  expect allocation.outcomes[0] == if is_signaled { :unconfirmed } else { :finished }
+}
+
 test "once the saves have begun, only jobs that can finish are started" {
   var allocation = Allocation.new([saver(4, 2h), saver(1, 2h), saver(1, 2m)], hour)
   _ = allocation.orders(0s)

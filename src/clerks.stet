@@ -82,9 +82,7 @@ fn file(workspace: Workspace, name: Str, outcome: Outcome) -> Outcome {
 
   // Many programs exit with 0 after they save, so its output may be only half done. The draft
   // stays until the next allocation, in case its owner knows that it's good.
-  if outcome is :finished and has_draft {
-    return :failed("it wrote a save, but exited with 0 and not 75")
-  }
+  if outcome is :unconfirmed or (outcome is :finished and has_draft) { return :unconfirmed }
 
   workspace.discard_draft(name)
   match outcome {

@@ -176,7 +176,7 @@ test "a save that isn't confirmed leaves the previous one, and gives no results"
     (command, status) = each(
       ("work=3h saves=10m", "cut off"),
       ("work=3h saves=30s save_exit=1", "failed: exit code 1"),
-      ("work=3h saves=30s save_exit=0", "failed: it wrote a save, but exited with 0 and not 75"),
+      ("work=3h saves=30s save_exit=0", "failed: exited with 0 and not 75 when asked to save"),
       // With 58m behind it, this exits by itself just after it has been asked.
       ("work=117m exit=75", "failed: it said that it had saved, but its save was empty"),
     )

@@ -3,6 +3,9 @@ import ./terms { Obstacle }
 
 pub type Exit = code(Int) | signal(Int) | error(Text)
 
+// How a job was asked to save. A signal is sent as well as the folder being made.
+pub type SaveRequest = folder | signal
+
 pub type StopReason = limit | cutoff | stalled_save | interruption
 
 pub type Outcome =
@@ -10,21 +13,23 @@ pub type Outcome =
   | unfit(Obstacle)
   | finished
   | saved
+  | unconfirmed  // It may have saved or finished, and there's no telling which.
   | stopped(StopReason)
   | failed(Text)
 
 // A job exits with this code to say that its save is complete. It's EX_TEMPFAIL, "try again later".
 const saved_code = 75
 
-// Many programs exit with 0 at SIGTERM, so a job that was stopped never counts as finished.
-pub fn judge(exit: Exit, was_asked_to_save: Bool, stopped_for: StopReason?) -> Outcome {
-  claim (result is :finished) == (exit is :code(0) and stopped_for is none)
-  claim (result is :saved) == (exit is :code(75) and was_asked_to_save)
+// Many programs exit with 0 at a signal, so a job that was sent one never counts as finished.
+pub fn judge(exit: Exit, request: SaveRequest?, stopped_for: StopReason?) -> Outcome {
+  claim (result is :finished)
+    == (exit is :code(0) and stopped_for is none and request is not some(:signal))
+  claim (result is :saved) == (exit is :code(75) and request is not none)
 
-  if was_asked_to_save and exit == :code(saved_code) { return :saved }
+  if request is not none and exit == :code(saved_code) { return :saved }
   if stopped_for is some(reason) { return :stopped(reason) }
   match exit {
-    :code(0) => :finished
+    :code(0) => if request is some(:signal) { :unconfirmed } else { :finished }
     :code(code) => :failed("exit code {code}")
     :signal(number) => :failed("killed by signal {number}")
     :error(message) => :failed(message)
@@ -37,6 +42,7 @@ pub fn Outcome.describe(self) -> Text {
     :unfit(obstacle) => "can't start: {obstacle.message}"
     :finished => "finished"
     :saved => "saved"
+    :unconfirmed => "failed: exited with 0 and not 75 when asked to save"
     :stopped(:limit) => "failed: ran past its limit"
     :stopped(:cutoff) => "cut off"
     :stopped(:interruption) => "interrupted"
@@ -48,7 +54,7 @@ pub fn Outcome.describe(self) -> Text {
 // A failure needs a person's attention, whereas the others just need another allocation.
 pub fn Outcome.is_failure(self) -> Bool {
   match self {
-    :unfit(_) | :stopped(:limit | :stalled_save) | :failed(_) => true
+    :unfit(_) | :unconfirmed | :stopped(:limit | :stalled_save) | :failed(_) => true
     :not_started | :finished | :saved | :stopped(:cutoff | :interruption) => false
   }
 }

@@ -36,7 +36,7 @@ fn group_of(outcome: Outcome) -> Group {
     :finished => :finished
     :saved => :saved
     :not_started | :unfit(_) => :not_started
-    :stopped(_) | :failed(_) => if outcome.is_failure() { :failed } else { :cut_off }
+    :unconfirmed | :stopped(_) | :failed(_) => if outcome.is_failure() { :failed } else { :cut_off }
   }
 }
 
