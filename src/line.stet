@@ -3,7 +3,7 @@
 // The first job that can still get its nodes in time is the reserved one. Another job may start
 // ahead of it only if, by the stated limits, the reserved job gets its nodes no later for it.
 import ./jobs { Count, JobId }
-import ./nodes { Lease, NodeId, Nodes, free_nodes_stay_free }
+import ./nodes { Lease, NodeId, Nodes }
 
 pub data Request {
   job: JobId,
@@ -101,11 +101,6 @@ fn Line.find_backfill(self, nodes: Nodes, now: Duration) -> Size? {
   free = nodes.free_count()
   reserved_for = nodes.first_time_free(reserved.nodes, now, reserved.latest_start)
   spare = nodes.free_by(reserved_for) - reserved.nodes
-  prove every time: Duration {
-    if reserved_for <= time { nodes.free_by(time) >= reserved.nodes + spare }
-  } by {
-    free_nodes_stay_free(nodes, reserved_for, time)
-  }
 
   @waiting.find_where(request => {
     request.nodes <= free

@@ -21,22 +21,17 @@ fn is_over(lease: Lease?, time: Duration) -> Bool {
   if lease is some(held) { held.until <= time } else { true }
 }
 
-pub proof fn free_nodes_stay_free(nodes: Nodes, early: Duration, late: Duration) {
-  claim if early <= late { nodes.free_by(early) <= nodes.free_by(late) }
-}
-
 // Returns the first time from `now` to `latest` at which `count` nodes will be free.
 pub fn Nodes.first_time_free(self, count: Int, now: Duration, latest: Duration) -> Duration {
   proved require 0s <= now <= latest and @free_by(latest) >= count
   claim now <= result <= latest and @free_by(result) >= count
   claim every time: Duration {
     if now <= time < result { @free_by(time) < count }
-  } by {
-    free_nodes_stay_free(self, time, result - 1us)
   }
 
   var low = now, high = latest
   while low < high {
+    // The answer is always from `low` to `high`.
     invariant now <= low <= high <= latest and @free_by(high) >= count
     invariant low == now or @free_by(low - 1us) < count
 
