@@ -97,8 +97,14 @@ pub fn Workspace.confirm_save(self, name: Str) {
       }
   }
 
-  // The job will carry on from its output too, so that has to be as durable as the save.
+  // The job will carry on from its output too, so that has to be durable before the save is. That
+  // includes the folder's own name, which `prepare` doesn't sync.
+  claim before io.rename_new(_, _, _) {
+    io.sync_tree(@output(name)) returned _ and io.sync_parent(@output(name)) returned _
+  }
+
   io.sync_tree(@output(name))
+  io.sync_parent(@output(name))
 
   earlier = @save_numbers(name)
   @promote_draft(name, Int(earlier.max() else 0) + 1)

@@ -58,6 +58,25 @@ test "whenever the power fails, there's a whole save to resume from" {
   expect restored() == "new new" or (restored() == "old old" and not is_confirmed)
 }
 
+test "whenever the power fails, a save is never ahead of the output that it carries on from" {
+  _ = folder.open()
+  write_draft("new")
+  io.make_folders("{folder.output("job")}/steps", durable: false)
+  io.save("{folder.output("job")}/steps/1", "42", durable: false)
+
+  changes = each(0..=25)
+  Disk.power_loss_after = changes
+  var is_confirmed = true
+  folder.confirm_save("job") catch _ { is_confirmed = false }
+  if changes == 25 { expect is_confirmed }
+
+  Disk.restart(each(0..10))
+  _ = folder.open()
+  if is_confirmed or restored() != "nothing" {
+    expect restored() == "new new" and io.read_text("out/partial/job/steps/1") == "42"
+  }
+}
+
 test "whenever the power fails, a job is unfinished or has all of its results" {
   _ = folder.open()
   _ = folder.prepare("job")
