@@ -1,5 +1,6 @@
 // fill JOBS --nodes FILE --time DURATION --out FOLDER
 import cli
+import exec
 import io
 import system
 import ./allocation { Allocation }
@@ -11,7 +12,23 @@ import ./terms { Terms }
 import ./worker { Site }
 import ./workspace { Workspace }
 
-// `confirm_save` has the rule for removing a save, and these show that nothing gets around it.
+// The workspace's functions have claims on what they remove and rename, and when. These show that
+// nothing gets around them.
+claim never uses files except [
+  exec.start,  // It opens the job's log.
+  files.read,
+  io.lock,
+  io.make_folders,
+  io.remove_tree,
+  io.rename_new,
+  io.save,
+  io.sync_all,
+  io.sync_parent,
+  io.sync_tree,
+]
+
+claim never uses io.save except [Workspace.save_resumption_list, Workspace.save_idle_table]
+claim never uses io.rename_new except [Workspace.confirm_save, Workspace.publish_results]
 claim never uses Workspace.remove_save except [Workspace.confirm_save]
 
 claim never uses io.remove_tree except [

@@ -17,18 +17,22 @@ pub data Workspace { top: Path }
 
 fn Workspace.output(self, name: Str) -> Path { "{@top}/partial/{name}" }
 pub fn Workspace.log(self, name: Str) -> Path { "{@top}/logs/{name}.log" }
-fn Workspace.draft(self, name: Str) -> Path { "{@top}/drafts/{name}" }
+fn Workspace.drafts(self) -> Path { "{@top}/drafts" }
+fn Workspace.draft(self, name: Str) -> Path { "{@drafts()}/{name}" }
 fn Workspace.results(self, name: Str) -> Path { "{@top}/results/{name}" }
 fn Workspace.saves(self, name: Str) -> Path { "{@top}/saves/{name}" }
-fn Workspace.save(self, name: Str, number: Int) -> Path { "{@saves(name)}/{number}" }
+fn Workspace.save(self, name: Str, number: u32) -> Path { "{@saves(name)}/{number}" }
 
 // Makes the folders, and keeps other workers out until the lock is dropped.
 pub fn Workspace.open(self) -> io.Lock {
+  // It removes nothing but drafts, and never those of a worker that's still running.
+  claim before io.remove_tree(path, _) { path == @drafts() and io.lock returned _ }
+
   io.make_folders(@top)
   lock = io.lock("{@top}/lock", 0s)
 
   // A draft that an earlier worker left was never confirmed, and would look like a new request.
-  io.remove_tree("{@top}/drafts")
+  io.remove_tree(@drafts())
   for folder in ["partial", "results", "drafts", "saves", "logs"] {
     io.make_folders("{@top}/{folder}")
   }
@@ -45,14 +49,17 @@ pub fn Workspace.prepare(self, name: Str) -> JobFolders {
   io.make_folders(@output(name), durable: false)
   JobFolders {
     output: io.real_path(@output(name)),
-    draft: "{io.real_path("{@top}/drafts")}/{name}",
+    draft: "{io.real_path(@drafts())}/{name}",
     latest_save: if @latest_save(name) is some(save) { io.real_path(save) } else { none },
   }
 }
 
 pub fn Workspace.publish_results(self, name: Str) {
   // A power cut mustn't leave a job marked as finished with only part of its results.
-  claim before io.rename_new(from, _, _) { io.sync_tree(from) returned _ }
+  claim before io.rename_new(from, _, _) { from == @output(name) and io.sync_tree(from) returned _ }
+  claim if succeeds {
+    any io.rename_new(_, to, durable) returned _ { to == @results(name) and durable }
+  }
 
   output = @output(name)
   io.sync_tree(output)
@@ -85,15 +92,21 @@ pub fn Workspace.draft_stats(self, name: Str) -> List<io.Stat> {
   entries.map(entry => entry.stat)
 }
 
-pub fn Workspace.discard_draft(self, name: Str) { io.remove_tree(@draft(name), durable: false) }
+pub fn Workspace.discard_draft(self, name: Str) {
+  claim before io.remove_tree(path, _) { path == @draft(name) }
+
+  io.remove_tree(@draft(name), durable: false)
+}
 
 // Makes a complete draft the job's latest save, and only then removes the earlier ones.
 pub fn Workspace.confirm_save(self, name: Str) {
+  claim if succeeds { Workspace.promote_draft(name: name) returned _ }
   claim before io.rename_new(from, _, _) { from == @draft(name) and io.sync_tree(from) returned _ }
-  claim before Workspace.remove_save(_, owner, number) {
-    owner == name
-      and any Workspace.promote_draft(_, promoted, newer) returned _ {
-        promoted == name and newer > number
+  claim before Workspace.remove_save(workspace, owner, number) {
+    workspace == self
+      and owner == name
+      and any Workspace.promote_draft(place, promoted, newer) returned _ {
+        place == self and promoted == name and newer > number
       }
   }
 
@@ -107,13 +120,14 @@ pub fn Workspace.confirm_save(self, name: Str) {
   io.sync_parent(@output(name))
 
   earlier = @save_numbers(name)
-  @promote_draft(name, Int(earlier.max() else 0) + 1)
+  next = (earlier.max() else 0).checked_add(1) else fail io.error(@saves(name), :too_large)
+  @promote_draft(name, next)
   for number in earlier {
     @remove_save(name, number) catch e { Log.line("an old save is still there: {e}") }
   }
 }
 
-fn Workspace.promote_draft(self, name: Str, number: Int) {
+fn Workspace.promote_draft(self, name: Str, number: u32) {
   claim if succeeds {
     any io.rename_new(_, to, durable) returned _ { to == @save(name, number) and durable }
   }
@@ -123,7 +137,11 @@ fn Workspace.promote_draft(self, name: Str, number: Int) {
   io.rename_new(@draft(name), @save(name, number))
 }
 
-fn Workspace.remove_save(self, name: Str, number: Int) { io.remove_tree(@save(name, number)) }
+fn Workspace.remove_save(self, name: Str, number: u32) {
+  claim before io.remove_tree(path, _) { path == @save(name, number) }
+
+  io.remove_tree(@save(name, number))
+}
 
 pub fn Workspace.save_resumption_list(self, list: Str) { io.save("{@top}/resume.csv", list) }
 

@@ -32,6 +32,36 @@ test "each confirmed save replaces the last, and other files are left alone" {
   expect restored() == "11 11" and io.list_names("out/saves/job") == ["099", "11"]
 }
 
+test "a job's saves are untouched by whatever is done with other files" {
+  _ = folder.open()
+  save("mine")
+
+  other = each("job.1", "jo", "saves", "1")
+  for _ in 0..2 {
+    _ = folder.prepare(other)
+    folder.request_save(other)
+    folder.confirm_save(other)
+  }
+
+  for name in [other, "job"] {
+    folder.request_save(name)
+    folder.discard_draft(name)
+  }
+
+  folder.publish_results("job")
+  _ = folder.open()
+  expect restored() == "mine mine"
+  expect io.list_names("out/saves/{other}") == ["2"] and io.list_names("out/saves/job") == ["1"]
+}
+
+test "a save with the highest number there is isn't replaced by one that couldn't be found" {
+  _ = folder.open()
+  save("old")
+  io.rename_new("out/saves/job/1", "out/saves/job/4294967295")
+  expect save("new") fails io.Error { reason: :too_large, .. }
+  expect restored() == "old old"
+}
+
 test "a draft that was never confirmed is dropped, and the previous save stays" {
   _ = folder.open()
   save("old")
