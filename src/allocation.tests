@@ -259,3 +259,44 @@ test "whatever the jobs do, nodes and storage aren't overbooked, and it all ends
   expect allocation.node_times.sum(time => time.micros()) == busy.micros()
   expect allocation.tally.nodes.sum(node => node.idle().micros()) == (now * 4 - busy).micros()
 }
+
+type Kilobytes = Int where 1 <= it <= 200
+type Quarters = Int where 1 <= it <= 4
+
+// `uses` is how much of its turn the job takes, up to when its files are in place.
+data Saver { size: Kilobytes, priority: Width, uses: Quarters }
+
+test "if the turns just fit in the window and each is kept to, every save is made in time" (
+  drawn: List<Saver>,
+  writers: Width,
+) {
+  savers = drawn.first_items(8)
+  turns = savers.map(sample => 1m + sample.size * writers * 1500ms)  // as the README says
+  longest = turns.max() else 1m
+  save_window = (turns.sum(turn => turn.micros()) * 1us + longest * (writers - 1)) / writers
+  jobs = savers.map(sample => {
+    Job { ..job(1, 9h), save_size: sample.size * 1000, priority: sample.priority }
+  })
+
+  terms = Terms { ..hour, node_count: 8, length: 6h, writers, save_window }
+  var allocation = Allocation.new(jobs, terms), save_ends = Map<JobId, Duration>(), now = 0s
+  loop {
+    for order in allocation.orders(now) {
+      expect order is :start(_) | :save(_)
+      if order is :save(id) { save_ends[id] = now + turns[id] * savers[id].uses / 4 }
+    }
+
+    expect save_ends.size <= writers
+    if allocation.is_over() { break }
+
+    now = min(save_ends.values().min() else forever, allocation.next_deadline(now) else forever)
+    for id, end in copy save_ends {
+      if end == now {
+        save_ends.swap_remove(id)
+        allocation.filed(id, allocation.exited(id, :code(75), now))
+      }
+    }
+  }
+
+  expect allocation.outcomes.all(outcome => outcome is :saved) and now <= 5h + 57m
+}

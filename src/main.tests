@@ -170,6 +170,23 @@ test "saves take turns, and the least important is left out of a full window" wi
   })
 }
 
+test "two writers save two jobs at once, and each gets twice as long to write" with scenarios {
+  rows = [("a", 120), ("b", 135), ("c", 135), ("d", 135)].map(((name, seconds)) => {
+    "{name},1,2h,work=2h saves={seconds}s,4G,"
+  })
+
+  with_savers(rows, () => {
+    result = run_command("{saving} --writers 2 --save-window 7m")
+    expect result.stderr.lines().filter(line => line.contains("asked")) == [
+      "[53m0s] a: asked to save",
+      "[53m0s] b: asked to save",
+      "[55m0s] c: asked to save",
+      "[55m30s] d: asked to save",  // It isn't due when b is done, so it works on.
+    ]
+    expect resumption_list() == ["a: saved", "b: saved", "c: saved", "d: saved"]
+  })
+}
+
 test "a save that isn't confirmed leaves the previous one, and gives no results" with scenarios {
   with_savers(["job,4,3h,work=3h saves=30s,4G,"], () => {
     _ = run_command(saving)

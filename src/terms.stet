@@ -29,9 +29,27 @@ pub fn Terms.window_opens(self) -> Duration { @cutoff() - @save_lead() - @save_w
 // Returns how long to allow for a job's save, or none if it can't save in this allocation. The
 // writing gets half as long again as it should need, since storage is shared with other people.
 pub fn Terms.save_turn(self, job: Job) -> Duration? {
-  seconds = F64(try job.save_size) * F64(@writers) / F64(try @bandwidth) * 1.5
-  turn = @save_delay + try Duration.from_float_seconds(seconds)
-  if turn <= @save_window { turn } else { none }
+  // The turn is the shortest that's enough, and a job only goes without if the window is too short.
+  claim if result is some(turn) {
+    turn <= @save_window
+      and is_enough(self, job, turn.micros())
+      and not is_enough(self, job, turn.micros() - 1)
+  } else {
+    not is_enough(self, job, @save_window.micros())
+  }
+
+  bytes = i128(try job.save_size) * @writers
+  writing = try bytes.mul_div(1_500_000, try @bandwidth, :ceiling)  // in microseconds
+  if writing > @save_window.micros() - @save_delay.micros() { return none }
+  Int(writing + @save_delay.micros()) * 1us
+}
+
+// Whether the storage could take one and a half such saves from every writer in this many
+// microseconds, if none of them began until its delay was up.
+spec fn is_enough(terms: Terms, job: Job, micros: Int) -> Bool {
+  job.save_size is some(size)
+    and terms.bandwidth is some(bandwidth)
+    and 2 * (micros - terms.save_delay.micros()) * bandwidth >= 3 * size * terms.writers * 1_000_000
 }
 
 // Returns the last time at which it's worth starting a job, which is negative if there is none.
