@@ -36,6 +36,39 @@ pub type Allocation {
   runs: Map<JobId, Run> = Map(),
   filing: Set<JobId> = Set(),  // the jobs that have exited, and whose files aren't in place yet
 }
+  // A lease is a running job's, and lasts until a whole grace period after that has to be stopped.
+  claim leases_fit(@nodes, @runs, @jobs, @terms)
+
+  // The line plans with the same times, and has no job twice, nor one that's running.
+  claim line_fits(@line, @runs, @jobs, @terms)
+
+// When a job that's still running has to be told to stop.
+spec fn stop_time(run: Run, job: Job, terms: Terms) -> Duration {
+  min(run.started + job.limit, terms.cutoff())
+}
+
+spec fn leases_fit(nodes: Nodes, runs: Map<JobId, Run>, jobs: [Job], terms: Terms) -> Bool {
+  every lease in nodes.leases {
+    if lease is some(held) {
+      held.job < jobs.size
+        and runs.has(held.job)
+        and held.until == stop_time(runs[held.job], jobs[held.job], terms) + terms.grace
+    }
+  }
+}
+
+spec fn line_fits(line: Line, runs: Map<JobId, Run>, jobs: [Job], terms: Terms) -> Bool {
+  line.end == terms.cutoff() + terms.grace
+    and (every job: JobId {
+      line.places_of(job) <= if runs.has(job) { 0 } else { 1 }
+    })
+    and every request in line.waiting {
+      request.job < jobs.size
+        and request.nodes == jobs[request.job].nodes
+        and request.duration == jobs[request.job].limit + terms.grace
+        and request.latest_start == terms.latest_start(jobs[request.job])
+    }
+}
 
 pub fn Allocation.new(take jobs: List<Job>, terms: Terms) -> Allocation {
   var requests = List<Request>()

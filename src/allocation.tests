@@ -52,6 +52,14 @@ test "a job that couldn't finish by the cutoff isn't started" {
   expect allocation.outcomes == [:unfit(:too_long), :unfit(:too_wide), :finished]
 }
 
+test "a reservation allows for the grace period of the job that's in its way" {
+  // The large job has to start by 48m. If it can't count on that, the last one needn't wait for it.
+  is_in_time = each(true, false)
+  first = job(2, if is_in_time { 47m } else { 47m + 1us })
+  var allocation = Allocation.new([first, job(4, 10m), job(1, 50m)], hour)
+  expect allocation.orders_text(0s) == if is_in_time { "start 0" } else { "start 0, start 2" }
+}
+
 test "nodes are used again while the last job's files are still being filed" {
   var allocation = Allocation.new([job(4, 10m), job(4, 10m)], hour)
   _ = allocation.orders(0s)

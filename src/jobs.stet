@@ -8,6 +8,7 @@ import unix
 pub type JobId = Size
 
 pub type Count = Int where it >= 1
+pub type Period = Duration where it > 0s, "must be longer than 0s"
 
 // A name becomes the name of folders and of a log, so it has to be safe and short enough for that.
 pub type Name = Text where is_name(it)
@@ -15,7 +16,7 @@ pub type Name = Text where is_name(it)
 pub data Job {
   name: Name,
   nodes: Count,
-  limit: Duration,  // The job is stopped once it has run this long.
+  limit: Period,  // The job is stopped once it has run this long.
   command: Text,
   save_size: Count? = none,              // in bytes, or none if the job can't save
   priority: Count = 1,                   // multiplies the worth of its unsaved work
@@ -133,10 +134,7 @@ fn parse_count(text: Str) -> Count? { Count.of(try text.to_int()) }
 
 pub fn parse_size(text: Str) -> Count? { Count.of(try settings.SizeBase.decimal.parse_size(text)) }
 
-fn parse_limit(text: Str) -> Duration? {
-  limit = try time.parse_duration(text)
-  if limit > 0s { limit } else { none }
-}
+fn parse_limit(text: Str) -> Period? { Period.of(try time.parse_duration(text)) }
 
 table parse_signal(text: Str) -> unix.SignalKind? {
   "USR1" => :usr1

@@ -16,10 +16,15 @@ pub data Placement { job: JobId, nodes: List<NodeId> }
 
 pub type Line {
   pub readonly waiting: List<Request>,
-  end: Duration,  // Every job is gone by this time, whatever its limit.
+  pub readonly end: Duration,  // Every job is gone by this time, whatever its limit.
 }
 
 pub fn Line.new(take waiting: List<Request>, end: Duration) -> Line { Line { waiting, end } }
+
+// How many times a job is in the line.
+pub spec fn Line.places_of(self, job: JobId) -> Int {
+  @waiting.count(request => request.job == job)
+}
 
 // Returns the reserved job's position, or none if no waiting job can count on starting.
 pub fn Line.find_reserved(self, nodes: Nodes, now: Duration) -> Size? {
@@ -58,6 +63,7 @@ pub fn Line.start_next(edit self, edit nodes: Nodes, now: Duration) -> Placement
   claim if result is some(started) {
     any request in old @waiting {
       request.job == started.job
+        and now <= request.latest_start
         and request.nodes == started.nodes.size
         and every node in started.nodes {
           nodes.leases[node]
@@ -68,6 +74,18 @@ pub fn Line.start_next(edit self, edit nodes: Nodes, now: Duration) -> Placement
 
   claim if result is some(started) {
     every node in started.nodes { (old nodes).leases[node] is none }
+  }
+
+  // Nothing else changes hands, and only the job that starts leaves the line.
+  claim nodes.leases.size == (old nodes).leases.size and @end == old @end
+  claim every node, lease in nodes.leases {
+    lease == (old nodes).leases[node] or (result is some(started) and started.nodes.has(node))
+  }
+
+  claim every request in @waiting { (old @waiting).has(request) }
+  claim every job: JobId {
+    has_started = result is some(started) and started.job == job
+    @places_of(job) == (old self).places_of(job) - if has_started { 1 } else { 0 }
   }
 
   // At the front, it can't lose its reservation to a job that was passed over earlier.
@@ -85,7 +103,9 @@ pub fn Line.start_next(edit self, edit nodes: Nodes, now: Duration) -> Placement
 fn Line.find_backfill(self, nodes: Nodes, now: Duration) -> Size? {
   proved require now >= 0s and @find_reserved(nodes, now) == some(0)
   claim if result is some(position) {
-    position < @waiting.size and @waiting[position].nodes <= nodes.free_count()
+    position < @waiting.size
+      and @waiting[position].nodes <= nodes.free_count()
+      and now <= @waiting[position].latest_start
   }
 
   claim if result is some(position) {

@@ -5,7 +5,7 @@ import io
 import system
 import ./allocation { Allocation }
 import ./hosts { InvalidHosts }
-import ./jobs { Count, InvalidList, JobList }
+import ./jobs { Count, InvalidList, JobList, Period }
 import ./outcome { Outcome }
 import ./report
 import ./terms { Terms }
@@ -60,8 +60,6 @@ Options is cli.Cli {
   save_delay as "--save-delay DURATION"
   save_window as "--save-window DURATION"
 }
-
-type Period = Duration where it > 0s, "must be longer than 0s"
 
 table Verdict  | exit_code: u8 {
   all_finished | 0

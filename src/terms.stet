@@ -1,5 +1,5 @@
 // The allocation's terms, and what they allow each job. Times are measured from its start.
-import ./jobs { Count, Job }
+import ./jobs { Count, Job, Period }
 
 pub table Obstacle | message: Str {
   too_wide         | "it needs more nodes than there are"
@@ -9,11 +9,11 @@ pub table Obstacle | message: Str {
 
 pub data Terms {
   node_count: Size,
-  length: Duration,
-  grace: Duration,        // how long a job has between SIGTERM and SIGKILL
+  length: Period,
+  grace: Period,          // how long a job has between SIGTERM and SIGKILL
   bandwidth: Count?,      // in bytes a second, for all saves together
   writers: Count,         // how many saves share that at once
-  save_delay: Duration,   // how long a job may take to begin writing
+  save_delay: Period,     // how long a job may take to begin writing
   save_window: Duration,  // how long the final saves may take together
 }
 
