@@ -39,6 +39,8 @@ pub type Allocation {
   // A lease is a running job's, and lasts until a whole grace period after that has to be stopped.
   claim leases_fit(@nodes, @runs, @jobs, @terms)
 
+  claim every job, _ in @runs { job < @jobs.size }
+
   // The line plans with the same times, and has no job twice, nor one that's running.
   claim line_fits(@line, @runs, @jobs, @terms)
 
@@ -99,15 +101,54 @@ fn outcome_before_start(job: Job, terms: Terms) -> Outcome {
 
 // Returns what has to be done now. Call it after each event, and at `next_deadline`.
 pub fn Allocation.orders(edit self, now: Duration) -> List<Order> {
+  // Every job whose time is up has now been told to stop, by these orders or by earlier ones.
+  claim every job: JobId {
+    not @is_overdue(job, now)
+      and if @is_stopping(job) { result.has(:stop(job)) or (old self).is_stopping(job) }
+  }
+
   @tally.advance(now, @nodes, @idle_cause)
   orders = @stop_jobs(now) + @start_jobs(now) + @begin_saves(now) + @check_saves(now)
   @idle_cause = @why_idle(now)
   orders
 }
 
+spec fn Allocation.is_stopping(self, job: JobId) -> Bool {
+  @runs.get(job) is some(run) and run.stopped_for is not none
+}
+
+// The job's time is up, and it hasn't been told to stop.
+spec fn Allocation.is_overdue(self, job: JobId, now: Duration) -> Bool {
+  @runs.get(job) is some(run)
+    and run.stopped_for is none
+    and now >= stop_time(run, @jobs[job], @terms)
+}
+
+// No more jobs are overdue or stopping than were before.
+spec fn Allocation.adds_no_stops(self, before: Allocation, now: Duration) -> Bool {
+  every job: JobId {
+    (if @is_overdue(job, now) { before.is_overdue(job, now) })
+      and if @is_stopping(job) { before.is_stopping(job) }
+  }
+}
+
 fn Allocation.stop_jobs(edit self, now: Duration) -> List<Order> {
+  claim every job: JobId {
+    not @is_overdue(job, now)
+      and if @is_stopping(job) { result.has(:stop(job)) or (old self).is_stopping(job) }
+  }
+
   var orders = List<Order>()
-  for job in @runs.keys() {
+  running = @runs.keys()
+  for position, job in running {
+    invariant every other: JobId {
+      if @is_overdue(other, now) { running[position..].has(other) }
+    }
+
+    invariant every other: JobId {
+      if @is_stopping(other) { orders.has(:stop(other)) or (old self).is_stopping(other) }
+    }
+
     reason = @reason_to_stop(job, now) else continue
     @runs[job].stopped_for = reason
     orders.push(:stop(job))
@@ -117,6 +158,8 @@ fn Allocation.stop_jobs(edit self, now: Duration) -> List<Order> {
 }
 
 fn Allocation.start_jobs(edit self, now: Duration) -> List<Order> {
+  claim @adds_no_stops(old self, now)
+
   var orders = List<Order>()
   while @stage is :working and @line.start_next(edit @nodes, now) is some(placement) {
     @runs[placement.job] = Run { started: now }
@@ -127,6 +170,8 @@ fn Allocation.start_jobs(edit self, now: Duration) -> List<Order> {
 }
 
 fn Allocation.begin_saves(edit self, now: Duration) -> List<Order> {
+  claim @adds_no_stops(old self, now)
+
   var orders = List<Order>()
   while @storage.begin_next(@at_risk(now), now) is some(job) {
     @runs[job].save_request = if @jobs[job].save_signal is none { :folder } else { :signal }
@@ -138,6 +183,8 @@ fn Allocation.begin_saves(edit self, now: Duration) -> List<Order> {
 }
 
 fn Allocation.check_saves(edit self, now: Duration) -> List<Order> {
+  claim @adds_no_stops(old self, now)
+
   var orders = List<Order>()
   for job, edit run in @runs {
     if run.next_check is some(time) and time <= now {
@@ -180,8 +227,17 @@ fn Allocation.limit_end(self, job: JobId) -> Duration { @runs[job].started + @jo
 
 // Returns the next time after `now` at which there may be orders, even if nothing has happened.
 pub fn Allocation.next_deadline(self, now: Duration) -> Duration? {
+  // The worker never sleeps past the time to stop a job.
+  claim every job, run in @runs {
+    due = stop_time(run, @jobs[job], @terms)
+    due <= now or (result is some(next) and now < next <= due)
+  }
+
   var times: List<Duration> = [@terms.cutoff()]
   for job, run in @runs {
+    invariant times.has(@terms.cutoff())
+    invariant every other, _ in @runs { _rest.has(other) or times.has(@limit_end(other)) }
+
     times.push(@limit_end(job))
     if run.next_check is some(time) { times.push(time) }
   }

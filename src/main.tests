@@ -66,6 +66,32 @@ test "a job that fails or runs past its limit has no results, and the rest go on
   })
 }
 
+test "jobs that ignore SIGTERM keep their nodes for the grace period, no longer" with scenarios {
+  stubborn = "2,10m,work=1h ignores=TERM"
+  with_jobs(["first,{stubborn}", "large,4,10m,work=1m", "jumper,{stubborn}"], () => {
+    expect run_command(arguments).stderr.lines().filter(line => line.contains("started")) == [
+      "[0s] first: started on n1,n2",
+      "[0s] jumper: started on n3,n4",
+      "[10m15s] large: started on n1,n2,n3,n4",
+    ]
+  })
+}
+
+test "whatever the jobs ignore, the reports are written with time to spare" with scenarios {
+  rows = [
+    "deaf,1,2h,work=2h ignores=TERM,4G,1",
+    "slow,1,2h,work=2h ignores=TERM saves=1h,4G,9",
+    "overruns,1,59m29s,work=2h ignores=TERM,,",
+  ]
+
+  with_savers(rows, () => {
+    expect start_command(saving).wait_for_exit(59m + 46s) == 1
+    expect resumption_list()
+      == ["deaf: cut off", "slow: cut off", "overruns: failed: ran past its limit"]
+    expect read_file("out/idle.csv") is not none
+  })
+}
+
 test "the next allocation runs only what the last one didn't finish" with scenarios {
   with_jobs(["a,4,40m,work=35m", "b,4,40m,work=35m"], () => {
     expect run_command(arguments).exit_code == 3

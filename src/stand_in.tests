@@ -5,7 +5,9 @@
 // - exit: its exit code when that's done
 // - saves: how long it takes to save. Without this it ignores a request to
 // - save_exit: its exit code after it has saved
+// - ignores=TERM: it carries on at SIGTERM
 import io
+import sockets
 import tasks
 import time
 
@@ -21,7 +23,11 @@ fn length(name: Str) -> Duration {
 fn folder(variable: Literal) -> Path { "{Env.get(variable) else panic("the worker sets it")}" }
 
 pub fn run_job() -> u8 {
-  work() catch io.Error(_) { 1 }
+  {
+    if word("ignores") == "TERM" { sockets.receive_signals([:term], _ => work()) } else { work() }
+  } catch io.Error(_) {
+    1
+  }
 }
 
 fn exit_code(name: Str, usual: Str) -> u8 {

@@ -19,7 +19,11 @@ pub data Terms {
 
 // When the last jobs are stopped. That leaves one grace period for them to exit, and another for
 // the worker to write its reports.
-pub fn Terms.cutoff(self) -> Duration { @length - @grace * 2 }
+pub fn Terms.cutoff(self) -> Duration {
+  claim result < 0s or result.micros() + 2 * @grace.micros() == @length.micros()
+
+  @length - @grace - @grace
+}
 
 // The saves are planned to end this long before the cutoff.
 pub fn Terms.save_lead(self) -> Duration { @grace }
@@ -55,6 +59,8 @@ spec fn is_enough(terms: Terms, job: Job, micros: Int) -> Bool {
 // Returns the last time at which it's worth starting a job, which is negative if there is none.
 // It has to be able to finish, or else to be running when the final saves begin.
 pub fn Terms.latest_start(self, job: Job) -> Duration {
+  claim result < 0s or result < @cutoff()
+
   to_finish = @cutoff() - job.limit
   if @save_turn(job) is none { to_finish } else { max(to_finish, @window_opens()) }
 }
