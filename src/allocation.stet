@@ -107,10 +107,31 @@ pub fn Allocation.orders(edit self, now: Duration) -> List<Order> {
       and if @is_stopping(job) { result.has(:stop(job)) or (old self).is_stopping(job) }
   }
 
+  // No job loses a node, and one that's started has as many as it needs, which were all free.
+  claim @keeps_leases(old self)
+  claim every order in result {
+    if order is :start(placement) { @is_newly_leased(placement, old self) }
+  }
+
   @tally.advance(now, @nodes, @idle_cause)
   orders = @stop_jobs(now) + @start_jobs(now) + @begin_saves(now) + @check_saves(now)
   @idle_cause = @why_idle(now)
   orders
+}
+
+spec fn Allocation.keeps_leases(self, before: Allocation) -> Bool {
+  @nodes.leases.size == before.nodes.leases.size
+    and every node, lease in before.nodes.leases { lease is none or @nodes.leases[node] == lease }
+}
+
+spec fn Allocation.is_newly_leased(self, placement: Placement, before: Allocation) -> Bool {
+  placement.job < @jobs.size
+    and placement.nodes.size == @jobs[placement.job].nodes
+    and every node in placement.nodes {
+      before.nodes.leases.get(node) is some(none)
+        and @nodes.leases.get(node) is some(some(held))
+        and held.job == placement.job
+    }
 }
 
 spec fn Allocation.is_stopping(self, job: JobId) -> Bool {
@@ -158,7 +179,10 @@ fn Allocation.stop_jobs(edit self, now: Duration) -> List<Order> {
 }
 
 fn Allocation.start_jobs(edit self, now: Duration) -> List<Order> {
-  claim @adds_no_stops(old self, now)
+  claim @adds_no_stops(old self, now) and @keeps_leases(old self)
+  claim every order in result {
+    order is :start(placement) and @is_newly_leased(placement, old self)
+  }
 
   var orders = List<Order>()
   while @stage is :working and @line.start_next(edit @nodes, now) is some(placement) {
@@ -262,6 +286,10 @@ pub fn Allocation.save_checked(edit self, job: JobId, has_changed: Bool, now: Du
 
 // Records that all of a job's processes are gone, and returns how its files should be filed.
 pub fn Allocation.exited(edit self, job: JobId, exit: Exit, now: Duration) -> Outcome {
+  // Only this job's nodes are freed.
+  claim @nodes.leases
+    == (old @nodes).leases.map(lease => if lease?.job == job { none } else { lease })
+
   @tally.advance(now, @nodes, @idle_cause)
   run = @runs.swap_remove(job) else panic("only a running job can exit")
   @node_times[job] = (now - run.started) * @jobs[job].nodes

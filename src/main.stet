@@ -6,6 +6,8 @@ import system
 import ./allocation { Allocation }
 import ./hosts { InvalidHosts }
 import ./jobs { Count, InvalidList, JobList, Period }
+import ./line
+import ./nodes
 import ./outcome { Outcome }
 import ./report
 import ./terms { Terms }
@@ -36,6 +38,11 @@ claim never uses io.remove_tree except [
   Workspace.discard_draft,
   Workspace.open,
 ]
+
+// Nodes only change hands through the line, and when the worker sees a job exit.
+claim never uses nodes.Nodes.lease except [line.Line.start_next]
+claim never uses nodes.Nodes.release except [Allocation.exited]
+claim never uses Allocation.exited except [worker.Worker.handle_exits]
 
 // Packs many jobs into one timed allocation of nodes.
 data Options {
