@@ -41,6 +41,10 @@ pub type Allocation {
 
   claim every job, _ in @runs { job < @jobs.size }
 
+  // A running job that's been asked to save has a turn, and Storage limits those to its writers.
+  claim @storage.writers == @terms.writers
+  claim every job, run in @runs { run.save_request is none or @storage.turns.has(job) }
+
   // The line plans with the same times, and has no job twice, nor one that's running.
   claim line_fits(@line, @runs, @jobs, @terms)
 
@@ -113,6 +117,12 @@ pub fn Allocation.orders(edit self, now: Duration) -> List<Order> {
     if order is :start(placement) { @is_newly_leased(placement, old self) }
   }
 
+  // Each request to save is on record, and no turn is taken back.
+  claim every job: JobId {
+    (if result.has(:save(job)) { @is_saving(job) })
+      and if (old @storage).turns.has(job) { @storage.turns.has(job) }
+  }
+
   @tally.advance(now, @nodes, @idle_cause)
   orders = @stop_jobs(now) + @start_jobs(now) + @begin_saves(now) + @check_saves(now)
   @idle_cause = @why_idle(now)
@@ -132,6 +142,10 @@ spec fn Allocation.is_newly_leased(self, placement: Placement, before: Allocatio
         and @nodes.leases.get(node) is some(some(held))
         and held.job == placement.job
     }
+}
+
+spec fn Allocation.is_saving(self, job: JobId) -> Bool {
+  @runs.get(job) is some(run) and run.save_request is not none
 }
 
 spec fn Allocation.is_stopping(self, job: JobId) -> Bool {
@@ -154,6 +168,7 @@ spec fn Allocation.adds_no_stops(self, before: Allocation, now: Duration) -> Boo
 }
 
 fn Allocation.stop_jobs(edit self, now: Duration) -> List<Order> {
+  claim every order in result { order is :stop(_) }
   claim every job: JobId {
     not @is_overdue(job, now)
       and if @is_stopping(job) { result.has(:stop(job)) or (old self).is_stopping(job) }
@@ -195,6 +210,8 @@ fn Allocation.start_jobs(edit self, now: Duration) -> List<Order> {
 
 fn Allocation.begin_saves(edit self, now: Duration) -> List<Order> {
   claim @adds_no_stops(old self, now)
+  claim every order in result { order is :save(job) and @is_saving(job) }
+  claim every job, _ in (old @storage).turns { @storage.turns.has(job) }
 
   var orders = List<Order>()
   while @storage.begin_next(@at_risk(now), now) is some(job) {
@@ -208,6 +225,8 @@ fn Allocation.begin_saves(edit self, now: Duration) -> List<Order> {
 
 fn Allocation.check_saves(edit self, now: Duration) -> List<Order> {
   claim @adds_no_stops(old self, now)
+  claim every order in result { order is :check_save(_) }
+  claim every job: JobId { @is_saving(job) == (old self).is_saving(job) }
 
   var orders = List<Order>()
   for job, edit run in @runs {
@@ -286,7 +305,8 @@ pub fn Allocation.save_checked(edit self, job: JobId, has_changed: Bool, now: Du
 
 // Records that all of a job's processes are gone, and returns how its files should be filed.
 pub fn Allocation.exited(edit self, job: JobId, exit: Exit, now: Duration) -> Outcome {
-  // Only this job's nodes are freed.
+  // Only this job's nodes are freed. It keeps any turn that it has until it's `filed`.
+  claim identical(@storage, old @storage)
   claim @nodes.leases
     == (old @nodes).leases.map(lease => if lease?.job == job { none } else { lease })
 
@@ -303,6 +323,11 @@ pub fn Allocation.exited(edit self, job: JobId, exit: Exit, now: Duration) -> Ou
 
 // Records a job's final outcome, once its files are in place. Syncing a save is part of its turn.
 pub fn Allocation.filed(edit self, job: JobId, outcome: Outcome) {
+  require not @runs.has(job)
+  claim every other: JobId {
+    @storage.turns.has(other) == ((old @storage).turns.has(other) and other != job)
+  }
+
   @filing.swap_remove(job)
   @storage.release(job)
   @outcomes[job] = outcome

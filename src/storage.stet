@@ -3,7 +3,7 @@ import ./jobs { Count, JobId }
 import ./triage { Candidate }
 
 pub type Storage {
-  writers: Count,
+  pub readonly writers: Count,
   window: Duration,  // the most time that the saves may take from the jobs' work
   lead: Duration,    // how much earlier than they strictly need to the saves begin
   cutoff: Duration,
@@ -30,6 +30,9 @@ pub fn Storage.hurry(edit self) { @is_hurried = true }
 
 // Gives a turn to one of the waiting jobs, if one is due and the storage has room.
 pub fn Storage.begin_next(edit self, waiting: [Candidate], now: Duration) -> JobId? {
+  claim @writers == old @writers
+  claim every job: JobId { @turns.has(job) == ((old @turns).has(job) or result == job) }
+
   if @turns.size == @writers or now < try @next_due(waiting) { return none }
   job = try triage.next_save(waiting, @cutoff - now)
   chosen = waiting.first_where(candidate => candidate.job == job) else panic("it's one of them")
