@@ -2,7 +2,7 @@
 import csv
 import sim
 import server/scenarios {
-  CommandResult, read_file, run_command, set_disk_fault, start_command, wait, write_file,
+  CommandResult, main_host, read_file, run_command, set_disk_fault, start_command, wait, write_file,
 }
 import ./stand_in
 
@@ -238,6 +238,32 @@ test "a job that ignores the request doesn't cost the others their saves" with s
     expect run_command(saving).exit_code == 1
     expect resumption_list()
       == ["deaf: failed: wrote nothing for a whole turn when asked to save", "other: saved"]
+  })
+}
+
+test "a save that has begun and then stands still for a whole turn is stopped" with scenarios {
+  with_savers(["job,4,2h,work=2h saves=1h,4G,"], () => {
+    process = start_command(saving)
+    wait(10m + 10s)
+    process.signal(:term)
+    expect process.wait_for_exit(1h) == 1
+    expect process.stderr().contains("[13m10s] job: failed: wrote nothing for a whole turn")
+  })
+}
+
+test "a save isn't stopped because the worker can't read it" with scenarios {
+  with_savers(["job,4,2h,work=2h saves=5m,4G,"], () => {
+    process = start_command(saving)
+    wait(10m + 10s)
+    process.signal(:term)
+
+    // The job is done in its fourth turn, and the three checks before that all fail.
+    wait(1m)
+    write_file("out/drafts/job/more/d", "")
+    main_host().edit_disk(disk => { disk.denied = ["out/drafts/job/more"] })
+    wait(4m)
+    main_host().edit_disk(disk => { disk.denied = [] })
+    expect process.wait_for_exit(1h) == 3 and resumption_list() == ["job: saved"]
   })
 }
 
