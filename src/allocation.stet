@@ -305,6 +305,14 @@ pub fn Allocation.save_checked(edit self, job: JobId, has_changed: Bool, now: Du
 
 // Records that all of a job's processes are gone, and returns how its files should be filed.
 pub fn Allocation.exited(edit self, job: JobId, exit: Exit, now: Duration) -> Outcome {
+  // A job only counts as finished if nobody has told it, or the worker, to stop.
+  claim (result is :finished)
+    == (exit is :code(0)
+      and old @stage is :working
+      and not (old self).is_stopping(job)
+      and (old @runs)[job].save_request is not some(:signal))
+  claim (result is :saved) == (exit is :code(75) and (old self).is_saving(job))
+
   // Only this job's nodes are freed. It keeps any turn that it has until it's `filed`.
   claim identical(@storage, old @storage)
   claim @nodes.leases

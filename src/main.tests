@@ -293,6 +293,21 @@ test "a signal brings the final saves forward, and only Ctrl-C then skips them" 
   })
 }
 
+test "a job that exits with 0 at the same SIGTERM as the worker's isn't finished" with scenarios {
+  with_jobs(["job,4,50m,work=10m"], () => {
+    process = start_command(arguments)
+    wait(9m)
+
+    // The worker is held still, so that it finds the signal and the exit together.
+    process.signal(:stop)
+    process.signal(:term)
+    wait(2m)
+    expect read_file("out/partial/job/answer") == "42"
+    process.signal(:cont)
+    expect process.wait_for_exit(1m) == 3 and resumption_list() == ["job: interrupted"]
+  })
+}
+
 test "the summary and the idle table account for all of the node time" with scenarios {
   sim.set_max_delay(0ms)  // The figures are exact, so the fakes mustn't take any time.
   rows = [

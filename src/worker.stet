@@ -43,11 +43,18 @@ pub fn run(site: Site, take allocation: Allocation) -> Allocation {
 fn Worker.now(self) -> Duration { Clock.monotonic() - @site.began }
 
 fn Worker.serve(edit self, signals: SignalQueue) {
+  // Once a signal has been read, no exit is judged as if the allocation were still working.
+  claim before Allocation.exited(allocation, _, _, _) {
+    allocation.stage is not :working or SignalQueue.next never returned some(_)
+  }
+
   for job, outcome in @allocation.outcomes {
     if outcome is :unfit(_) { @note(job, outcome.describe()) }
   }
 
   loop {
+    invariant @allocation.stage is not :working or SignalQueue.next never returned some(_)
+
     now = @now()
     for order in @allocation.orders(now) { @carry_out(order) }
     if @allocation.is_over() { return }
@@ -125,6 +132,8 @@ fn Worker.ask_to_save(self, job: JobId) {
 
 // Only Ctrl-C gives up on the saves. A batch system and a wrapper script may each send a SIGTERM.
 fn Worker.handle_signal(edit self, signal: unix.SignalKind) {
+  claim @allocation.stage is not :working
+
   if @allocation.stage is :working {
     @log("ending early: making the final saves now. Ctrl-C skips them")
     @allocation.wind_up()
@@ -135,6 +144,8 @@ fn Worker.handle_signal(edit self, signal: unix.SignalKind) {
 }
 
 fn Worker.handle_exits(edit self) {
+  claim before Allocation.exited(allocation, _, _, _) { allocation.stage == old @allocation.stage }
+
   while @commands.next() is some(event) {
     :exited(job, result) = event else continue
     outcome = @allocation.exited(job, exit_of(result), @now())
