@@ -77,6 +77,9 @@ spec fn line_fits(line: Line, runs: Map<JobId, Run>, jobs: [Job], terms: Terms) 
 }
 
 pub fn Allocation.new(take jobs: List<Job>, terms: Terms) -> Allocation {
+  claim result.jobs == old jobs and result.outcomes.size == result.jobs.size
+  claim every outcome in result.outcomes { outcome is :not_started | :unfit(_) }
+
   var requests = List<Request>()
   for id, job in jobs {
     requests.push(Request {
@@ -332,6 +335,8 @@ pub fn Allocation.exited(edit self, job: JobId, exit: Exit, now: Duration) -> Ou
 // Records a job's final outcome, once its files are in place. Syncing a save is part of its turn.
 pub fn Allocation.filed(edit self, job: JobId, outcome: Outcome) {
   require not @runs.has(job)
+  claim @outcomes[job] == outcome
+  claim every other, before in old @outcomes { other == job or @outcomes[other] == before }
   claim every other: JobId {
     @storage.turns.has(other) == ((old @storage).turns.has(other) and other != job)
   }

@@ -58,6 +58,14 @@ pub fn work(workspace: Workspace) {
 }
 
 fn do_chore(workspace: Workspace, chore: Chore) -> Reply {
+  // A job is reported as finished or saved just when its files have been put in place.
+  claim if chore is :file(job, name, _) {
+    result is :filed(filed_job, final)
+      and filed_job == job
+      and (final is :finished) == (Workspace.publish_results(name: name) returned _)
+      and (final is :saved) == (Workspace.confirm_save(name: name) returned _)
+  }
+
   match chore {
     :file(job, name, outcome) => {
       final = file(workspace, name, outcome) catch io.Error(e) { :failed(e.unquoted()) }
@@ -69,9 +77,12 @@ fn do_chore(workspace: Workspace, chore: Chore) -> Reply {
 
 // Puts the files of a job that has exited in their place, and returns its final outcome.
 fn file(workspace: Workspace, name: Str, outcome: Outcome) -> Outcome {
-  claim before Workspace.publish_results(_, _) { outcome is :finished }
-  claim before Workspace.confirm_save(_, _) {
-    outcome is :saved and last Workspace.has_written_draft returned true
+  claim before Workspace.publish_results(_, owner) {
+    owner == name and outcome is :finished and last Workspace.has_written_draft returned false
+  }
+
+  claim before Workspace.confirm_save(_, owner) {
+    owner == name and outcome is :saved and last Workspace.has_written_draft returned true
   }
 
   has_draft = workspace.has_written_draft(name)

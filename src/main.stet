@@ -4,6 +4,7 @@ import exec
 import io
 import system
 import ./allocation { Allocation }
+import ./clerks
 import ./hosts { InvalidHosts }
 import ./jobs { Count, InvalidList, JobList, Period }
 import ./line
@@ -32,6 +33,8 @@ claim never uses files except [
 claim never uses io.save except [Workspace.save_resumption_list, Workspace.save_idle_table]
 claim never uses io.rename_new except [Workspace.confirm_save, Workspace.publish_results]
 claim never uses Workspace.remove_save except [Workspace.confirm_save]
+claim never uses Workspace.confirm_save except [clerks.file]
+claim never uses Workspace.publish_results except [clerks.file]
 
 claim never uses io.remove_tree except [
   Workspace.remove_save,
@@ -120,6 +123,12 @@ fn read_terms(options: Options, list: JobList, node_count: Size) -> Terms {
 }
 
 fn fill(options: Options) -> Verdict {
+  // No job starts before there's a resumption list, and no verdict is given without a new one.
+  claim before worker.run(_, _) { Workspace.save_resumption_list returned _ }
+  claim if succeeds {
+    after worker.run(_, _) returned _ { Workspace.save_resumption_list returned _ }
+  }
+
   began = Clock.monotonic()
   list = read_jobs(options.jobs)
   host_names = read_hosts(options.nodes)
@@ -149,6 +158,8 @@ fn write_reports(site: Site, list: JobList, ended: Allocation) {
 }
 
 fn verdict_on(outcomes: [Outcome]) -> Verdict {
+  claim (result is :all_finished) == every outcome in outcomes { outcome is :finished }
+
   if outcomes.any(outcome => outcome.is_failure()) { return :some_failed }
   if outcomes.all(outcome => outcome is :finished) { :all_finished } else { :more_to_do }
 }

@@ -129,6 +129,17 @@ test "a worker that's killed has left a resumption list" with scenarios {
   })
 }
 
+test "a job whose results can't be put in place stays on the resumption list" with scenarios {
+  with_jobs(["a,2,10m,work=5m", "b,2,10m,work=5m"], () => {
+    process = start_command(arguments)
+    wait(1m)
+    main_host().edit_disk(disk => { disk.denied = ["out/results/a"] })
+    expect process.wait_for_exit(1h) == 1
+    expect resumption_list() == ["a: failed: out/partial/a: access is denied"]
+    expect read_file("out/partial/a/answer") == "42" and read_file("out/results/b/answer") == "42"
+  })
+}
+
 test "a report that can't be written has an exit code of its own" with scenarios {
   with_jobs(["a,4,10m,work=5m"], () => {
     process = start_command(arguments)
