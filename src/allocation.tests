@@ -149,6 +149,15 @@ test "a save that's in nobody's way has until the cutoff" {
   expect allocation.orders_text(57m) == "" and allocation.orders_text(58m) == "stop 0"
 }
 
+test "a check that comes back after its job has exited is ignored" {
+  var allocation = Allocation.new([saver(1, 2h)], hour)
+  _ = allocation.orders(0s)
+  expect allocation.orders_text(53m) == "save 0" and allocation.orders_text(57m) == "check 0"
+  allocation.end(0, 75)
+  allocation.save_checked(0, each(true, false), 57m)
+  expect allocation.orders_text(57m) == "" and allocation.outcomes == [:saved]
+}
+
 test "winding up saves every job that can, stops the rest, and trusts no exit with 0" {
   var allocation = Allocation.new([saver(2, 20m), saver(1, 20m), job(1, 20m), job(1, 1m)], hour)
   _ = allocation.orders(0s)

@@ -60,7 +60,9 @@ test "a save's size and a priority may be given, or left empty" {
 
 test "a save's signal has to be one that a job can handle" {
   columns = "name,nodes,limit,command,save_size,save_signal\n"
-  expect JobList.parse("{columns}a,1,1h,x,1G,USR2").jobs[0].save_signal == :usr2
+  name = each("USR1", "USR2", "INT", "TERM")
+  signal = JobList.parse("{columns}a,1,1h,x,1G,{name}").jobs[0].save_signal
+  expect signal is some(kind) and kind.name == name.lower_ascii()
   expect refusal("{columns}a,1,1h,x,1G,KILL").starts_with("2: save_signal must")
   expect refusal("{columns}a,1,1h,x,,USR1") == "2: a job with a save_signal needs a save_size"
 }

@@ -1,5 +1,6 @@
 // These tests run the real main on a simulated machine with four nodes.
 import csv
+import exec { Exec, Script }
 import sim
 import server/scenarios {
   CommandResult, main_host, read_file, run_command, set_disk_fault, start_command, wait, write_file,
@@ -126,6 +127,32 @@ test "a worker that's killed has left a resumption list" with scenarios {
 
     result = run_command("out/resume.csv --nodes hosts --out out --time 1h")
     expect result.exit_code == 0 and not result.stderr.contains(" a: ")
+  })
+}
+
+test "a job that can't be started isn't finished" with scenarios {
+  with_jobs(["a,1,1m,work=1s"], () => {
+    Exec.only_scripts = true
+    is_missing = each(true, false)
+    if not is_missing { Exec.register("sh", Script { runnable: false }) }
+
+    expect run_command(arguments).exit_code == 1
+    why = if is_missing { "couldn't start: no such file or folder" } else { "sh can't be run" }
+    expect resumption_list() == ["a: failed: {why}"]
+  })
+}
+
+test "storage that hangs on one job's results doesn't keep another past its limit" with scenarios {
+  with_jobs(["a,2,10m,work=5m", "b,2,10m,work=1h"], () => {
+    process = start_command(arguments)
+    wait(1m)
+    write_file("out/partial/a/more/big", "")
+    set_disk_fault(:stalled("out/partial/a/more"))
+    wait(19m)
+    set_disk_fault(:ok)
+    expect process.wait_for_exit(1m) == 1
+    expect process.stderr().lines()[2..]
+      == ["[10m0s] b: failed: ran past its limit", "[20m0s] a: finished"]
   })
 }
 
@@ -259,6 +286,40 @@ test "a save that has begun and then stands still for a whole turn is stopped" w
     process.signal(:term)
     expect process.wait_for_exit(1h) == 1
     expect process.stderr().contains("[13m10s] job: failed: wrote nothing for a whole turn")
+  })
+}
+
+test "a save goes on while any file in it is growing, however deep" with scenarios {
+  with_savers(["job,4,2h,work=2h saves=30m,4G,"], () => {
+    process = start_command(saving)
+    wait(10m + 10s)
+    process.signal(:term)
+
+    // The stand-in's own files come ten minutes apart.
+    for minute in 1..=30 {
+      wait(1m)
+      write_file("out/drafts/job/more/d", "x".repeat(minute))
+    }
+
+    expect process.wait_for_exit(1h) == 3 and resumption_list() == ["job: saved"]
+  })
+}
+
+test "a save that's confirmed in the grace period after the cutoff counts" with scenarios {
+  with_savers(["job,4,2h,work=2h saves=99s ignores=TERM,4G,"], () => {
+    expect run_command(saving).stderr.contains("[59m39s] job: saved")
+  })
+}
+
+test "a job isn't sent its save signal if it has no folder to save in" with scenarios {
+  with_list("{header},save_size,save_signal\njob,4,2h,work=2h,4G,USR1\n", () => {
+    process = start_command(saving)
+    wait(1m)
+    main_host().edit_disk(disk => { disk.denied = ["out/drafts/job"] })
+    wait(57m)
+    main_host().edit_disk(disk => { disk.denied = [] })
+    expect process.wait_for_exit(1h) == 3 and resumption_list() == ["job: cut off"]
+    expect process.stderr().contains("job: couldn't be asked to save")
   })
 }
 

@@ -49,6 +49,16 @@ test "a full window goes to the most valuable, and time that they leave goes to 
   expect saves_made([exact(20, 1), quick, exact(20, 2)], 1, 45s).map(s => s.job) == [1, 2, 0]
 }
 
+test "saves only hold up a job that has time for its own, and no free writer" {
+  writers = each(1, 2)
+  var storage = Storage.new(writers, 1m, 1s, cutoff)
+  expect storage.begin_next([Candidate { job: 0, turn: 20s, worth: 1.0 }], 179s) == 0
+
+  waiting = [Candidate { job: 1, turn: 10s, worth: 1.0 }]
+  expect storage.is_holding_up(waiting, 190s) == (writers == 1)
+  expect not storage.is_holding_up(waiting, 191s)
+}
+
 test "saves keep to the window and the writers, and all are made if there's time" (
   drawn: List<Sample>,
   writers: Writers,

@@ -72,6 +72,18 @@ test "a draft that was never confirmed is dropped, and the previous save stays" 
   expect not io.exists(folder.draft("job")) and restored() == "old old"
 }
 
+test "a folder that can't be read isn't taken for an empty one" {
+  _ = folder.open()
+  save("old")
+  write_draft("new")
+
+  // The job would start again from nothing, or its half-done output would be published.
+  Fs.denied = ["out/saves/job"]
+  expect folder.prepare("job") fails io.Error { reason: :denied, .. }
+  Fs.denied = ["out/drafts/job"]
+  expect folder.has_written_draft("job") fails io.Error { reason: :denied, .. }
+}
+
 test "whenever the power fails, there's a whole save to resume from" {
   _ = folder.open()
   save("old")
