@@ -120,6 +120,8 @@ pub fn Allocation.orders(edit self, now: Duration) -> List<Order> {
     if order is :start(placement) { @is_newly_leased(placement, old self) }
   }
 
+  claim @has_tallied(old self, now)
+
   // Each request to save is on record, and no turn is taken back.
   claim every job: JobId {
     (if result.has(:save(job)) { @is_saving(job) })
@@ -130,6 +132,15 @@ pub fn Allocation.orders(edit self, now: Duration) -> List<Order> {
   orders = @stop_jobs(now) + @start_jobs(now) + @begin_saves(now) + @check_saves(now)
   @idle_cause = @why_idle(now)
   orders
+}
+
+// The time up to `now` has been counted, and as busy on just the nodes that had a job during it.
+spec fn Allocation.has_tallied(self, before: Allocation, now: Duration) -> Bool {
+  @tally.elapsed == now and every node, lease in before.nodes.leases {
+    @tally.nodes.get(node) is some(time)
+      and before.tally.nodes.get(node) is some(earlier)
+      and time.busy - earlier.busy == if lease is none { 0s } else { now - before.tally.elapsed }
+  }
 }
 
 spec fn Allocation.keeps_leases(self, before: Allocation) -> Bool {
@@ -315,6 +326,8 @@ pub fn Allocation.exited(edit self, job: JobId, exit: Exit, now: Duration) -> Ou
       and not (old self).is_stopping(job)
       and (old @runs)[job].save_request is not some(:signal))
   claim (result is :saved) == (exit is :code(75) and (old self).is_saving(job))
+
+  claim @has_tallied(old self, now)
 
   // Only this job's nodes are freed. It keeps any turn that it has until it's `filed`.
   claim identical(@storage, old @storage)
