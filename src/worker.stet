@@ -63,11 +63,20 @@ fn Worker.serve(edit self, signals: SignalQueue) {
     (_, _, signal) =
       tasks.race(() => @commands.wait(), () => clerks.wait_for_reply(timeout), () => signals.next())
 
-    // A signal comes first, since it may be the reason for the exits that came with it.
-    if (signal else signals.next(wait: 0s)) is some(received) { @handle_signal(received) }
-    @handle_exits()
-    @handle_replies()
+    @handle_events(signal, signals)
   }
+}
+
+// A signal comes first, since it may be the reason for the exits that came with it. If the wait
+// didn't bring one, it may have arrived as the wait ended.
+fn Worker.handle_events(edit self, signal: unix.SignalKind?, signals: SignalQueue) {
+  claim before Allocation.exited(allocation, _, _, _) {
+    allocation.stage is not :working or (signal is none and last SignalQueue.next returned none)
+  }
+
+  if (signal else signals.next(wait: 0s)) is some(received) { @handle_signal(received) }
+  @handle_exits()
+  @handle_replies()
 }
 
 fn Worker.carry_out(edit self, order: Order) {
