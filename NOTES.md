@@ -17,7 +17,7 @@
 1. No node runs two jobs at once.
 2. A job jumps the line only if its stated time limit won't delay the reserved job.
 3. My previous save is kept until the new one is confirmed complete, whenever the worker is killed
-   or the power fails.
+   or the power fails. A save is never ahead of the output that it carries on from.
 4. No job goes missing: each one has finished results or is on the resumption list, and half-done
    work is never shown as finished.
 5. The storage never has more saves to write at once than I allowed, and if their turns all fit
@@ -44,6 +44,8 @@
   the jobs too and many then exit with 0.
 - When a job's command exits, anything that it left running on the worker's machine is killed.
   Ending its processes on other nodes is up to its launcher.
+- A process that can't be killed, such as one that's stuck in a disk call, is given up on after
+  about 10 seconds, and its job's nodes are then used again.
 - A job's limit counts from when its nodes are assigned. Starting takes about 2 ms for each job, so
   the last of a thousand that start together loses about two seconds.
 - A node that's listed twice in the host file, in any case, is one node. Ranges aren't expanded.

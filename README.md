@@ -69,20 +69,59 @@ It exits with 0 if every job has finished, 3 if the rest only need another alloc
 failed or can't fit. 2 means that it couldn't begin, and 4 that it couldn't write its reports.
 
 ## How far to trust it
-**Proved:**
-- A job is given only nodes that no other job holds. That they're freed only once its processes are
-  gone is only tested.
-- By the stated limits, a job that jumps the line never makes the reserved job's nodes come later,
-  and the reserved job starts as soon as they're free. Which job is reserved is only tested.
-- A save is removed only after a newer one of the same job has been synced and renamed into place.
-  That clearing away unconfirmed saves leaves it alone is only tested.
-- Only exit code 75, from a job that was asked to save, is judged to be a save. Only exit code 0,
-  from one that was sent no signal, is judged to be a finish. Passing those facts along is only tested.
-- Each job that didn't finish is picked for the resumption list. Writing the list is only tested.
-- No more turns at the storage are out at once than `--writers`.
-- Each node's busy and idle times add up to the time that has passed.
+The proofs are about the worker's decisions, and the order of its file operations. That it then
+starts, signals and kills the right processes on time is only tested.
 
-**Only tested:** the choice of saves (against trying every set, for one writer), their timing,
-ending before the allocation does, the reports, and recovery from kills, power cuts and disk errors.
+**Nodes**
+- Proved: a job is given as many nodes as it needs, none of which another job holds. It keeps them
+  until its exit is recorded, and that frees no others.
+- Only tested: that an exit is recorded only once the job's processes are gone, and that it's told
+  the right host names.
+
+**The reservation**
+- Proved: a job that jumps the line never makes the reserved job's nodes come later, counting each
+  job for its limit plus `--grace`, or until `--grace` after the cutoff if that's sooner. The line
+  gives the reserved job its nodes as soon as they're free.
+- Only tested: which job is reserved, and the count of free nodes that the proof shares with the code.
+
+**Stopping on time**
+- Proved: the cutoff is twice `--grace` before the end. Each round of decisions orders a stop for
+  every job that has reached its limit or the cutoff, and the next round is due no later than the
+  next such time.
+- Only tested: that no job is stopped early without cause, that one which ignores SIGTERM is killed
+  after `--grace`, and that the reports are then written in time.
+
+**Keeping saves**
+- Proved: the worker removes nothing but drafts and numbered saves. It removes a save only after a
+  newer one of the same job has been synced and renamed into place. The job's output folder, and
+  that folder's name, are synced before that rename.
+- Only tested: that the paths of different saves and drafts are really apart, that a job resumes from
+  its latest save, and recovery from kills, power cuts and disk errors.
+
+**Finished or not**
+- Proved: only exit code 75, from a job that was asked to save, is judged to be a save. Only exit
+  code 0, from one that was neither stopped nor asked by a signal, is judged to be a finish, and not
+  once the worker has had a signal. It looks for one before it judges any exit.
+- Proved: filing a job's files gives "finished" or "saved" just when they've been synced and renamed
+  into place. Each job that isn't finished is picked for the resumption list, and a list is written
+  before the first job starts and again before the worker exits with 0, 1 or 3.
+- Only tested: reading the exit code, passing each outcome from one of those steps to the next, and
+  the text of the list.
+
+**Sharing the storage**
+- Proved: each running job that's asked to save has a turn, which lasts until its files are in place,
+  and no more turns are out than `--writers`. The length that's worked out for a turn is exactly what
+  "The final saves" says, rounded up to a microsecond.
+- Only tested: when the turns begin, that all are made if they fit, the choice of saves (against
+  trying every set, for one writer), and telling a stalled save from a slow or unreadable one.
+
+**The tally**
+- Proved: each node's busy and idle times add up to the time that has passed, and it's counted as
+  busy just while a job holds it.
+- Only tested: why a node was idle, each job's share, and the figures as they're printed.
+
+**Checked as it runs,** by a panic: time doesn't go backward, only a running job exits, and a job's
+turn isn't ended while it's still running.
+
 Scripts run real processes, up to 1,000 jobs on 128 pretend nodes. It hasn't been run under a real
-batch system.
+batch system, or on a parallel file system.

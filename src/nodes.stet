@@ -33,6 +33,8 @@ pub fn Nodes.first_time_free(self, count: Int, now: Duration, latest: Duration) 
   while low < high {
     // The answer is always from `low` to `high`.
     invariant now <= low <= high <= latest and @free_by(high) >= count
+
+    // No earlier time will do.
     invariant low == now or @free_by(low - 1us) < count
 
     middle = low + (high - low) / 2
