@@ -308,6 +308,9 @@ pub fn Allocation.next_deadline(self, now: Duration) -> Duration? {
 // A slow save is left to finish. If the storage is slower than it was said to be, then stopping
 // each save at the end of its turn would lose them all.
 pub fn Allocation.save_checked(edit self, job: JobId, has_changed: Bool, now: Duration) {
+  // Only `orders` may mark a job as stopping, or it would never be told.
+  claim @adds_no_stops(old self, now)
+
   if not @runs.has(job) { return }  // It exited during the check.
   is_in_the_way = @stage is :winding_up or @storage.is_holding_up(@at_risk(now), now)
   if is_in_the_way and not has_changed {

@@ -11,6 +11,7 @@ import ./line
 import ./nodes
 import ./outcome { Outcome }
 import ./report
+import ./storage
 import ./terms { Terms }
 import ./worker { Site }
 import ./workspace { Workspace }
@@ -46,6 +47,9 @@ claim never uses io.remove_tree except [
 claim never uses nodes.Nodes.lease except [line.Line.start_next]
 claim never uses nodes.Nodes.release except [Allocation.exited]
 claim never uses Allocation.exited except [worker.Worker.handle_exits]
+
+// A turn at the storage only ends when its job's files are in place.
+claim never uses storage.Storage.release except [Allocation.filed]
 
 // Packs many jobs into one timed allocation of nodes.
 data Options {
