@@ -185,6 +185,14 @@ test "a second worker is kept out of the folder" with scenarios {
   })
 }
 
+test "a researcher's own drafts folder survives a run in the folder that holds it" with scenarios {
+  with_jobs(["a,1,1m,work=1s"], () => {
+    write_file("drafts/thesis.tex", "mine")
+    expect run_command("jobs.csv --nodes hosts --out . --time 1h").exit_code == 0
+    expect read_file("drafts/thesis.tex") == "mine"
+  })
+}
+
 test "bad input is refused before any job starts" with scenarios {
   with_jobs(["a,1,1m,work=1s"], () => {
     expect run_command("x --nodes hosts --out out --time 1h")
