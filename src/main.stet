@@ -37,11 +37,8 @@ claim never uses Workspace.remove_save except [Workspace.confirm_save]
 claim never uses Workspace.confirm_save except [clerks.file]
 claim never uses Workspace.publish_results except [clerks.file]
 
-claim never uses io.remove_tree except [
-  Workspace.remove_save,
-  Workspace.discard_draft,
-  Workspace.open,
-]
+// All that's ever removed is one job's draft, or one of its saves.
+claim never uses io.remove_tree except [Workspace.remove_save, Workspace.discard_draft]
 
 // Nodes only change hands through the line, and when the worker sees a job exit.
 claim never uses nodes.Nodes.lease except [line.Line.start_next]

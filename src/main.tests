@@ -193,6 +193,17 @@ test "a researcher's own drafts folder survives a run in the folder that holds i
   })
 }
 
+test "whatever isn't a listed job's is left alone, wherever it is in the folder" with scenarios {
+  places = ["", "partial/", "results/", "drafts/", "saves/", "logs/"]
+  others = places.flat_map(place => ["out/{place}notes.txt", "out/{place}other/1/state"])
+  rows = ["done,1,1m,work=1s,,", "bad,1,1m,exit=1,,", "saver,1,3h,work=3h saves=30s,4G,"]
+  with_savers(rows, () => {
+    for path in others { write_file(path, "mine") }
+    for _ in 0..2 { expect run_command(saving).exit_code == 1 }
+    expect others.filter(path => read_file(path) != "mine") == []
+  })
+}
+
 test "bad input is refused before any job starts" with scenarios {
   with_jobs(["a,1,1m,work=1s"], () => {
     expect run_command("x --nodes hosts --out out --time 1h")
