@@ -39,7 +39,9 @@
 - With several writers, the choice of saves is made for one writer at a time, so it may not be the
   best one overall.
 - A job that exits with 0 after writing a save, or after its save signal, counts as neither finished
-  nor saved. Its files stay in drafts/NAME until the worker next starts.
+  nor saved. Its files stay in drafts/NAME until a worker next starts with that job on its list.
+- The `--out` folder may hold other files. The worker only touches its reports, its lock, and what's
+  under the names of the listed jobs.
 - Once the worker has been told to stop, no job counts as finished, since a batch system signals
   the jobs too and many then exit with 0.
 - When a job's command exits, anything that it left running on the worker's machine is killed.

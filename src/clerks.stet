@@ -92,7 +92,7 @@ fn file(workspace: Workspace, name: Str, outcome: Outcome) -> Outcome {
   }
 
   // Many programs exit with 0 after they save, so its output may be only half done. The draft
-  // stays until the next allocation, in case its owner knows that it's good.
+  // stays until the job is next listed, in case its owner knows that it's good.
   if outcome is :unconfirmed or (outcome is :finished and has_draft) { return :unconfirmed }
 
   workspace.discard_draft(name)

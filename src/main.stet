@@ -136,7 +136,7 @@ fn fill(options: Options) -> Verdict {
   terms = read_terms(options, list, host_names.size)
 
   folder = Workspace { top: options.out.path() }
-  _lock = folder.open() catch io.Error { reason: :busy, .. } {
+  _lock = folder.open(list.jobs.map(job => job.name)) catch io.Error { reason: :busy, .. } {
     fail Refused { reason: "another worker is using {options.out}" }
   }
 

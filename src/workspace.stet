@@ -23,22 +23,22 @@ fn Workspace.results(self, name: Str) -> Path { "{@top}/results/{name}" }
 fn Workspace.saves(self, name: Str) -> Path { "{@top}/saves/{name}" }
 fn Workspace.save(self, name: Str, number: u32) -> Path { "{@saves(name)}/{number}" }
 
-// Makes the folders, and keeps other workers out until the lock is dropped.
-pub fn Workspace.open(self) -> io.Lock {
-  // It removes nothing but drafts, and never those of a worker that's still running.
-  claim before io.remove_tree(path, _) { path == @drafts() and io.lock returned _ }
+// Makes the folders for the named jobs, and keeps other workers out until the lock is dropped.
+pub fn Workspace.open(self, names: [Text]) -> io.Lock {
+  // It only removes these jobs' drafts, and never those of a worker that's still running.
+  claim before Workspace.discard_draft(_, name) { names.has(name) and io.lock returned _ }
 
   io.make_folders(@top)
   lock = io.lock("{@top}/lock", 0s)
-
-  // A draft that an earlier worker left was never confirmed, and would look like a new request.
-  io.remove_tree(@drafts())
   for folder in ["partial", "results", "drafts", "saves", "logs"] {
     io.make_folders("{@top}/{folder}")
   }
 
+  // A draft that an earlier worker left was never confirmed, and would look like a new request.
+  for name in names { @discard_draft(name) }
+
   // An earlier worker may have been killed before it synced a name that this one will rely on.
-  io.sync_all([@top, "{@top}/results", "{@top}/saves"])
+  io.sync_all([@top, @drafts(), "{@top}/results", "{@top}/saves"])
   lock
 }
 
