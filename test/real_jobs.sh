@@ -55,6 +55,12 @@ check [ "$(echo saving/saves/*/*)" = 'saving/saves/listener/2 saving/saves/watch
 fill 0 saving/resume.csv $options
 check [ "$(cat saving/results/watcher/runs) $(cat saving/results/listener/runs)" = '2 2' ]
 
+# Once a job's results have been taken away, its last save has no output to carry on from.
+mv saving/results/watcher archived
+fill 1 jobs.csv $options
+check [ ! -e saving/results/watcher ]
+check grep -q 'save has no output folder. Put back partial/watcher, or remove' saving/resume.csv
+
 # SIGTERM has the jobs save at once. SIGKILL takes them down with the worker.
 cat > jobs.csv <<'END'
 name,nodes,limit,save_size,command
