@@ -46,6 +46,12 @@ pub fn Workspace.is_finished(self, name: Str) -> Bool { io.exists(@results(name)
 
 // Whatever an earlier run of the job put out stays in the folder, for this one to add to.
 pub fn Workspace.prepare(self, name: Str) -> JobFolders {
+  // A job is only given a save along with the output that it carries on from. An empty folder is
+  // never made in that one's place, since the next allocation couldn't tell them apart.
+  claim if succeeds and result.latest_save is not none {
+    io.exists(@output(name)) returned true and io.make_folders never called
+  }
+
   io.make_folders(@output(name), durable: false)
   JobFolders {
     output: io.real_path(@output(name)),

@@ -72,6 +72,38 @@ test "a draft that was never confirmed is dropped, and the previous save stays" 
   expect not io.exists(folder.draft("job")) and restored() == "old old"
 }
 
+type Step = runs | saves | finishes | results_taken | output_taken | saves_taken
+
+// Each run of the job adds a step to its output, and a save holds how many there were.
+test "whatever is taken away, a job never resumes ahead of its output" (steps: List<Step>) {
+  _ = folder.open(["job"])
+  for step in steps.first_items(12) {
+    match step {
+      :results_taken => io.remove_tree(folder.results("job"))
+      :output_taken => io.remove_tree(folder.output("job"))
+      :saves_taken => io.remove_tree(folder.saves("job"))
+      :runs | :saves | :finishes => if not folder.is_finished("job") { run_job(step) }
+    }
+  }
+}
+
+fn run_job(step: Step) {
+  is_lost = restored() != "nothing" and not io.exists(folder.output("job"))
+  given = folder.prepare("job") catch _ {
+    expect is_lost and not io.exists(folder.output("job"))
+    return
+  }
+
+  done = io.list_names(folder.output("job")).size
+  if given.latest_save is not none {
+    expect restored().words().all(count => count.to_int() is some(saved) and saved <= done)
+  }
+
+  io.save("{folder.output("job")}/{done}", "")
+  if step is :saves { save("{done + 1}") }
+  if step is :finishes { folder.publish_results("job") }
+}
+
 test "a folder that can't be read isn't taken for an empty one" {
   _ = folder.open(["job"])
   save("old")
