@@ -34,6 +34,8 @@
 - Failed jobs stay on the resumption list, and are tried once in each allocation.
 - A job's output folder is never emptied, so a job that starts again finds what it left there. A
   finished job's last save is kept.
+- A job that has a save but no partial/NAME, as when its results were moved away, fails without
+  being started. Its owner has to put the output back, or remove the save to start it afresh.
 - A job that's in the way of other saves, and whose own hasn't changed for a whole turn, is stopped.
   One that's still writing may overrun its turn, even if that costs others theirs.
 - With several writers, the choice of saves is made for one writer at a time, so it may not be the

@@ -12,7 +12,7 @@ import ./clerks { Desk, Trays }
 import ./jobs { Job, JobId }
 import ./line { Placement }
 import ./outcome { Exit }
-import ./workspace { Workspace }
+import ./workspace { OutputMissing, Workspace }
 
 pub data Site {
   workspace: Workspace,
@@ -25,6 +25,7 @@ type Worker {
   allocation: Allocation,
   commands: children.Children<JobId>,
   drafts: Map<JobId, List<io.Stat>> = Map(),  // how each slow save looked when it was last checked
+  start_errors: Map<JobId, Text> = Map(),     // for the jobs whose folders weren't fit to start in
 }
 
 // Runs jobs until none is running and no more can start.
@@ -94,7 +95,16 @@ fn Worker.start(edit self, placement: Placement) {
   @note(placement.job, "started on {hosts.join(",")}")
 
   // A start that fails is reported later, as an exit.
-  started = launch(@site.workspace, job, hosts) catch io.Error(e) { :failed(e.reason) }
+  started = launch(@site.workspace, job, hosts) catch e {
+    @start_errors[placement.job] = match e {
+      io.Error(cause) => "couldn't start: {cause.unquoted()}"
+      OutputMissing(_) =>
+        "its save has no output folder. Put back partial/{job.name}, or remove saves/{job.name}"
+    }
+
+    :not_runnable
+  }
+
   stop = exec.StopOptions { grace: @allocation.terms.grace }
   if not @commands.add(placement.job, started, forever, stop) { panic("a job starts only once") }
 }
@@ -157,7 +167,8 @@ fn Worker.handle_exits(edit self) {
 
   while @commands.next() is some(event) {
     :exited(job, result) = event else continue
-    outcome = @allocation.exited(job, exit_of(result), @now())
+    exit: Exit = if @start_errors.get(job) is some(why) { :error(why) } else { exit_of(result) }
+    outcome = @allocation.exited(job, exit, @now())
     Desk.add_chore(:file(job, @allocation.jobs[job].name, outcome))
   }
 }

@@ -13,6 +13,9 @@ import io
 // The paths that a job is given. They're absolute, since it may change its working folder.
 pub data JobFolders { output: Text, draft: Text, latest_save: Text? }
 
+// The job has a save, but its output was taken away, as when its results have been archived.
+pub data OutputMissing {}
+
 pub data Workspace { top: Path }
 
 fn Workspace.output(self, name: Str) -> Path { "{@top}/partial/{name}" }
@@ -52,11 +55,17 @@ pub fn Workspace.prepare(self, name: Str) -> JobFolders {
     io.exists(@output(name)) returned true and io.make_folders never called
   }
 
-  io.make_folders(@output(name), durable: false)
+  latest = @latest_save(name)
+  if latest is none {
+    io.make_folders(@output(name), durable: false)
+  } else if not io.exists(@output(name)) {
+    fail OutputMissing {}
+  }
+
   JobFolders {
     output: io.real_path(@output(name)),
     draft: "{io.real_path(@drafts())}/{name}",
-    latest_save: if @latest_save(name) is some(save) { io.real_path(save) } else { none },
+    latest_save: if latest is some(save) { io.real_path(save) } else { none },
   }
 }
 
