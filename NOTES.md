@@ -44,6 +44,7 @@
   nor saved. Its files stay in drafts/NAME until a worker next starts with that job on its list.
 - The `--out` folder may hold other files. The worker only touches its reports, its lock, and what's
   under the names of the listed jobs.
+- A save that's confirmed after its job was told to stop, within `--grace`, still counts.
 - Once the worker has been told to stop, no job counts as finished, since a batch system signals
   the jobs too and many then exit with 0.
 - When a job's command exits, anything that it left running on the worker's machine is killed.

@@ -18,7 +18,7 @@ pub type Outcome =
   | failed(Text)
 
 // A job exits with this code to say that its save is complete. It's EX_TEMPFAIL, "try again later".
-const saved_code = 75
+pub const saved_code = 75
 
 // Many programs exit with 0 at a signal, so a job that was sent one never counts as finished.
 pub fn judge(exit: Exit, request: SaveRequest?, stopped_for: StopReason?) -> Outcome {

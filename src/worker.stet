@@ -11,7 +11,7 @@ import ./allocation { Allocation, Order }
 import ./clerks { Desk, Trays }
 import ./jobs { Job, JobId }
 import ./line { Placement }
-import ./outcome { Exit }
+import ./outcome { Exit, saved_code }
 import ./workspace { OutputMissing, Workspace }
 
 pub data Site {
@@ -129,11 +129,13 @@ fn launch(workspace: Workspace, job: Job, hosts: [Text]) -> exec.StartResult {
   exec.start(exec.any_program("sh", ["-c", shell_line(job)]), options)
 }
 
-// The save signal goes to the job's whole process group. The shell has to survive it, in order to
-// pass on the program's exit code.
+// Signals go to the job's whole process group. The shell has to survive them, in order to pass on
+// the program's exit code. When it's stopped, it waits for the step that's running, and only goes
+// on if that has saved, since the rest of the line may complete the save.
 fn shell_line(job: Job) -> Text {
-  signal = job.save_signal else return job.command
-  "trap : {signal.name.upper_ascii()}; {job.command}"
+  on_stop = "trap '[ $? = {saved_code} ] || exit 143' TERM"
+  signal = job.save_signal else return "{on_stop}; {job.command}"
+  "{on_stop}; trap : {signal.name.upper_ascii()}; {job.command}"
 }
 
 fn Worker.ask_to_save(self, job: JobId) {
