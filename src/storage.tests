@@ -49,6 +49,11 @@ test "a full window goes to the most valuable, and time that they leave goes to 
   expect saves_made([exact(20, 1), quick, exact(20, 2)], 1, 45s).map(s => s.job) == [1, 2, 0]
 }
 
+test "two short saves don't take both writers from a long one that has to begin now" {
+  saves = saves_made([exact(10, 1), exact(10, 1), exact(20, 1)], 2, 20s)
+  expect saves.map(save => (save.job, save.from)) == [(0, 179s), (2, 179s), (1, 189s)]
+}
+
 test "saves only hold up a job that has time for its own, and no free writer" {
   writers = each(1, 2)
   var storage = Storage.new(writers, 1m, 1s, cutoff)
