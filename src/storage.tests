@@ -81,3 +81,19 @@ test "saves keep to the window and the writers, and all are made if there's time
     expect saves.size == samples.size
   }
 }
+
+test "all saves are made if the window holds them longest first, however early they end" (
+  drawn: List<Sample>,
+  writers: Writers,
+) {
+  samples = drawn.first_items(8)
+  var loads = List.filled(writers, 0s)
+  for sample in samples.sorted_by(other => -other.turn) {
+    loads.sort()
+    loads[0] += sample.turn * 1s
+  }
+
+  window = loads.max() else panic("there's a writer")
+  saves = saves_made(samples, writers, window)
+  expect saves.size == samples.size and saves.all(save => save.to <= cutoff)
+}
