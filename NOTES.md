@@ -21,7 +21,7 @@
 4. No job goes missing: each one has finished results or is on the resumption list, and half-done
    work is never shown as finished.
 5. The storage never has more saves to write at once than I allowed, and if their turns all fit
-   in the window and each keeps to its turn, all are made before the cutoff.
+   in the window, taken longest first, and each keeps to its turn, all are made before the cutoff.
 6. Every job has been stopped, and the reports written, before the allocation ends, unless the
    storage hangs.
 7. The tally adds up: all node time was either a job's or idle.
@@ -38,8 +38,8 @@
   being started. Its owner has to put the output back, or remove the save to start it afresh.
 - A job that's in the way of other saves, and whose own hasn't changed for a whole turn, is stopped.
   One that's still writing may overrun its turn, even if that costs others theirs.
-- With several writers, the choice of saves is made for one writer at a time, so it may not be the
-  best one overall.
+- With several writers and too little time for all the saves, they're chosen for one writer at a
+  time, so the choice may not be the best one overall.
 - A job that exits with 0 after writing a save, or after its save signal, counts as neither finished
   nor saved. Its files stay in drafts/NAME until a worker next starts with that job on its list.
 - The `--out` folder may hold other files. The worker only touches its reports, its lock, and what's

@@ -230,7 +230,7 @@ fn Allocation.begin_saves(edit self, now: Duration) -> List<Order> {
   var orders = List<Order>()
   while @storage.begin_next(@at_risk(now), now) is some(job) {
     @runs[job].save_request = if @jobs[job].save_signal is none { :folder } else { :signal }
-    @runs[job].next_check = now + @storage.turns[job]
+    @runs[job].next_check = now + @storage.turns[job].length
     orders.push(:save(job))
   }
 
@@ -316,7 +316,7 @@ pub fn Allocation.save_checked(edit self, job: JobId, has_changed: Bool, now: Du
   if is_in_the_way and not has_changed {
     @runs[job].is_stalled = true
   } else {
-    @runs[job].next_check = now + @storage.turns[job]
+    @runs[job].next_check = now + @storage.turns[job].length
   }
 }
 

@@ -2,13 +2,15 @@
 import ./jobs { Count, JobId }
 import ./triage { Candidate }
 
+pub data Turn { began: Duration, length: Duration }
+
 pub type Storage {
   pub readonly writers: Count,
   window: Duration,  // the most time that the saves may take from the jobs' work
   lead: Duration,    // how much earlier than they strictly need to the saves begin
   cutoff: Duration,
   is_hurried: Bool = false,
-  pub readonly turns: Map<JobId, Duration> = Map(),  // the saves under way, and their lengths
+  pub readonly turns: Map<JobId, Turn> = Map(),  // the saves under way
 }
   claim @turns.size <= @writers
 
@@ -21,7 +23,7 @@ pub fn Storage.new(writers: Count, window: Duration, lead: Duration, cutoff: Dur
 pub fn Storage.next_due(self, waiting: [Candidate]) -> Duration? {
   if waiting.is_empty() { return none }
   if @is_hurried { return 0s }
-  turns = @turns.values() + waiting.map(candidate => candidate.turn)
+  turns = @turns.map((_, turn) => turn.length) + waiting.map(candidate => candidate.turn)
   @cutoff - @lead - min(triage.time_for_all(turns, @writers), @window)
 }
 
@@ -34,11 +36,40 @@ pub fn Storage.begin_next(edit self, waiting: [Candidate], now: Duration) -> Job
   claim every job: JobId { @turns.has(job) == ((old @turns).has(job) or result == job) }
 
   if @turns.size == @writers or now < try @next_due(waiting) { return none }
-  job = try triage.next_save(waiting, @cutoff - now)
-  chosen = waiting.first_where(candidate => candidate.job == job) else panic("it's one of them")
-  @turns[job] = chosen.turn
-  job
+  chosen = try @choose(waiting, now)
+  @turns[chosen.job] = Turn { began: now, length: chosen.turn }
+  chosen.job
 }
+
+// The most urgent save goes first, unless that would put off a long one for too long. That can only
+// happen with several writers, since the order makes no difference to how long one takes.
+fn Storage.choose(self, waiting: [Candidate], now: Duration) -> Candidate? {
+  job = try triage.next_save(waiting, @cutoff - now)
+  urgent = waiting.first_where(candidate => candidate.job == job) else panic("it's one of them")
+  longest = waiting.max_by(candidate => candidate.turn) else panic("there's at least that one")
+
+  planned_end = @end_of_saves(longest, waiting, now)
+  is_too_late = @end_of_saves(urgent, waiting, now) > max(planned_end, @cutoff - @lead)
+  if planned_end <= @cutoff and is_too_late { longest } else { urgent }
+}
+
+// Returns when the waiting saves would all be made, if `first` began now and the rest followed
+// longest first, each on the next writer to come free.
+fn Storage.end_of_saves(self, first: Candidate, waiting: [Candidate], now: Duration) -> Duration {
+  var ends = Heap.of(@turns.map((_, turn) => max(turn.began + turn.length, now)), is_earlier)
+  var last = now + first.turn
+  ends.push(last, is_earlier)
+  for candidate in reverse waiting.sorted_by(other => other.turn) {
+    if candidate.job == first.job { continue }
+    begins = if ends.size < @writers { now } else { ends.pop(is_earlier) else panic("it's full") }
+    ends.push(begins + candidate.turn, is_earlier)
+    last = max(last, begins + candidate.turn)
+  }
+
+  last
+}
+
+fn is_earlier(time: Duration, other: Duration) -> Bool { time < other }
 
 // Returns whether a waiting job could still save in time, if only a writer were free.
 pub fn Storage.is_holding_up(self, waiting: [Candidate], now: Duration) -> Bool {
