@@ -30,6 +30,12 @@ type Worker {
 
 // Runs jobs until none is running and no more can start.
 pub fn run(site: Site, take allocation: Allocation) -> Allocation {
+  // Printing blocks until someone reads it, and the deadlines can't wait for that.
+  claim never uses Stderr
+  claim never uses Stdout
+  claim never uses Console
+  claim never uses Log
+
   // Jobs aren't sent any input, so they need no room to queue it.
   var worker = Worker { site, allocation, commands: children.Children<JobId>.new(0) }
   with Desk = Trays.new() {
