@@ -29,6 +29,8 @@
 ## Other rules
 - A job is known by its name. One that has a folder in results/ is skipped, and one that has a save
   resumes from it, even if its command has changed.
+- If nobody is reading the log, its lines wait in memory and the work goes on. The worker writes its
+  reports, and then waits for the log to be read before it exits.
 - resume.csv and idle.csv describe only the latest run in a folder. If that was killed, every job
   that it might have run is listed as `unknown`, and idle.csv is still the one from before.
 - Failed jobs stay on the resumption list, and are tried once in each allocation.

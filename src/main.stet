@@ -8,6 +8,7 @@ import ./clerks
 import ./hosts { InvalidHosts }
 import ./jobs { Count, InvalidList, JobList, Period }
 import ./line
+import ./logbook { Backlog, Logbook }
 import ./nodes
 import ./outcome { Outcome }
 import ./report
@@ -146,16 +147,26 @@ fn fill(options: Options) -> Verdict {
   folder.save_resumption_list(list.resumption_list(unfinished.map(job => (job.name, "unknown"))))
 
   site = Site { workspace: folder, hosts: host_names, began }
-  ended = worker.run(site, Allocation.new(unfinished, terms))
-  write_reports(site, list, ended) catch io.Error(e) { fail ReportLost { reason: e.unquoted() } }
-  verdict_on(ended.outcomes)
+  {
+    ended = with Logbook = Backlog.new() {
+      logbook.print_during(worker.error_stream(), () => {
+        run_and_report(site, list, Allocation.new(unfinished, terms))
+      })
+    }
+
+    io.write_stdout(report.summary(ended))
+    verdict_on(ended.outcomes)
+  } catch io.Error(e) {
+    fail ReportLost { reason: e.unquoted() }
+  }
 }
 
-fn write_reports(site: Site, list: JobList, ended: Allocation) {
+fn run_and_report(site: Site, list: JobList, take allocation: Allocation) -> Allocation {
+  ended = worker.run(site, allocation)
   statuses = report.unfinished(ended.jobs, ended.outcomes)
   site.workspace.save_resumption_list(list.resumption_list(statuses))
   site.workspace.save_idle_table(report.idle_table(site.hosts, ended.tally))
-  io.write_stdout(report.summary(ended))
+  ended
 }
 
 fn verdict_on(outcomes: [Outcome]) -> Verdict {

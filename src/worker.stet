@@ -3,6 +3,7 @@
 import children
 import exec
 import io
+import net
 import sockets { SignalQueue }
 import tasks
 import time
@@ -11,6 +12,7 @@ import ./allocation { Allocation, Order }
 import ./clerks { Desk, Trays }
 import ./jobs { Job, JobId }
 import ./line { Placement }
+import ./logbook { Logbook }
 import ./outcome { Exit, saved_code }
 import ./workspace { OutputMissing, Workspace }
 
@@ -45,6 +47,11 @@ pub fn run(site: Site, take allocation: Allocation) -> Allocation {
   }
 
   take worker.allocation
+}
+
+// Returns standard error in a form that can be written to without blocking other tasks.
+pub fn error_stream() -> net.ConnId? {
+  if Exec.standard_stream(:error) is :ok(stream) { stream } else { none }
 }
 
 fn Worker.now(self) -> Duration { Clock.monotonic() - @site.began }
@@ -214,5 +221,5 @@ fn Worker.handle_replies(edit self) {
 fn Worker.note(self, job: JobId, event: Str) { @log("{@allocation.jobs[job].name}: {event}") }
 
 fn Worker.log(self, message: Str) {
-  io.print_error("[{time.format_duration(@now().round_down(1s))}] {message}")
+  Logbook.add("[{time.format_duration(@now().round_down(1s))}] {message}")
 }

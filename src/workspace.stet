@@ -9,6 +9,7 @@
 //   resume.csv      the jobs that aren't finished, as a job list
 //   idle.csv        where each node's time went
 import io
+import ./logbook { Logbook }
 
 // The paths that a job is given. They're absolute, since it may change its working folder.
 pub data JobFolders { output: Text, draft: Text, latest_save: Text? }
@@ -138,7 +139,7 @@ pub fn Workspace.confirm_save(self, name: Str) {
   next = (earlier.max() else 0).checked_add(1) else fail io.error(@saves(name), :too_large)
   @promote_draft(name, next)
   for number in earlier {
-    @remove_save(name, number) catch e { Log.line("an old save is still there: {e}") }
+    @remove_save(name, number) catch e { Logbook.add("an old save is still there: {e}") }
   }
 }
 

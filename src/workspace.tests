@@ -1,8 +1,9 @@
-import system { FakeDisk, FakeLog }
+import system { FakeDisk }
+import ./logbook { Backlog }
 
 const folder = Workspace { top: "out" }
 
-with Fs, Disk, FileInfo, FileControl = FakeDisk.new(), Log = FakeLog.new()
+with Fs, Disk, FileInfo, FileControl = FakeDisk.new(), Logbook = Backlog.new()
 
 // Writes a draft of two files as a job would, without syncing them.
 fn write_draft(contents: Str) {
@@ -125,7 +126,9 @@ test "whenever the power fails, there's a whole save to resume from" {
   Disk.power_loss_after = changes
   var is_confirmed = true
   folder.confirm_save("job") catch _ { is_confirmed = false }
-  if changes == 25 { expect is_confirmed and Log.lines.is_empty() }  // So no moment was left out.
+
+  // So no moment was left out.
+  if changes == 25 { expect is_confirmed and Logbook.oldest() is none }
 
   Disk.restart(each(0..10))
   _ = folder.open(["job"])
