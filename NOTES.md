@@ -12,6 +12,10 @@
   the running jobs' limits its nodes come free too late. Holding them would only leave them idle.
 - **Should a job that reaches its own limit be asked to save?** Here it's stopped and counts as
   failed. Saves are only for the cutoff, so that they don't interrupt jobs that are about to finish.
+- **What if a job has a save, but its output is gone,** as when its results were moved away? Here it
+  fails without being started, until its owner puts partial/NAME back or removes the save. It could
+  start afresh, but its next save would then replace that one.
+- REVIEWS.md has more questions for the owner, each with what happened when it was tried.
 
 ## Rules that must always hold
 1. No node runs two jobs at once.
@@ -36,8 +40,6 @@
 - Failed jobs stay on the resumption list, and are tried once in each allocation.
 - A job's output folder is never emptied, so a job that starts again finds what it left there. A
   finished job's last save is kept.
-- A job that has a save but no partial/NAME, as when its results were moved away, fails without
-  being started. Its owner has to put the output back, or remove the save to start it afresh.
 - A job that's in the way of other saves, and whose own hasn't changed for a whole turn, is stopped.
   One that's still writing may overrun its turn, even if that costs others theirs.
 - With several writers and too little time for all the saves, they're chosen for one writer at a
@@ -50,9 +52,12 @@
 - Once the worker has been told to stop, no job counts as finished, since a batch system signals
   the jobs too and many then exit with 0.
 - When a job's command exits, anything that it left running on the worker's machine is killed.
-  Ending its processes on other nodes is up to its launcher.
+  Ending its processes on other nodes is up to its launcher. After a SIGTERM from the worker, even
+  as a `save_signal`, what's left first gets up to 60 seconds from that signal, or `--grace` if the
+  job is being stopped and that's less.
 - A process that can't be killed, such as one that's stuck in a disk call, is given up on after
-  about 10 seconds, and its job's nodes are then used again.
+  about 10 seconds, and its job's nodes are then used again. They're also used again at once if the
+  worker's helper process that tracks the job is killed with SIGKILL, though the job may live on.
 - A job's limit counts from when its nodes are assigned. Starting takes about 2 ms for each job, so
   the last of a thousand that start together loses about two seconds.
 - A node that's listed twice in the host file, in any case, is one node. Ranges aren't expanded.

@@ -28,7 +28,7 @@ It's CSV, in the order of the line. Quote a cell that has commas or quotes, and 
 | `limit` | The longest that it may run in one allocation, such as `90m`. It's stopped then |
 | `command` | A line for `sh`, which runs on the worker's machine and in its working folder |
 | `save_size` | Optional. The size of its save, such as `20G`. Without it, the job can't save |
-| `save_signal` | Optional. `USR1`, `USR2`, `INT` or `TERM`, sent to all its processes when it's asked to save |
+| `save_signal` | Optional. `USR1`, `USR2`, `INT` or `TERM`, sent to its process group when it's asked to save |
 | `priority` | Optional. A whole number that multiplies the worth of its unsaved work |
 
 A job starts only if it can finish before the cutoff, or can save and the save window hasn't opened.
@@ -40,6 +40,9 @@ A job starts only if it can finish before the cutoff, or can save and the save w
 - **Save when the folder `$FILL_SAVE` appears.** It writes its state there, closes the files, and
   exits with **75** to confirm that the save is complete.
 - **Resume from `$FILL_RESTORE`** unless that's empty, and leave that folder as it is.
+- **Survive its signals.** SIGTERM and any `save_signal` go to its whole process group. A wrapper
+  script has to `exec` the program or trap them, or it dies and the 75 is lost. So does `| tee`, and
+  `& wait` returns early. Under `timeout` or `setsid`, a program never gets its `save_signal`.
 
 [example/count.sh](example/count.sh) is a whole job.
 
@@ -89,14 +92,17 @@ starts, signals and kills the right processes on time is only tested.
   every job that has reached its limit or the cutoff, and the next round is due no later than the
   next such time.
 - Only tested: that no job is stopped early without cause, that one which ignores SIGTERM is killed
-  after `--grace`, and that the reports are then written in time.
+  after `--grace`, and that the reports are then written in time, even if nobody reads the log.
 
 **Keeping saves**
-- Proved: the worker removes nothing but drafts and numbered saves. It removes a save only after a
-  newer one of the same job has been synced and renamed into place. The job's output folder, and
-  that folder's name, are synced before that rename.
-- Only tested: that the paths of different saves and drafts are really apart, that a job resumes from
-  its latest save, and recovery from kills, power cuts and disk errors.
+- Proved: all that the worker ever removes is a job's draft or one of its numbered saves. It removes
+  a save only after a newer one of the same job has been synced and renamed into place. The job's
+  output folder, and that folder's name, are synced before that rename.
+- Proved: a save is only picked to resume from if the job's output folder is still there. What's in
+  that folder isn't checked.
+- Only tested: that the paths of different saves and drafts are really apart, that other files are
+  left alone, that a job resumes from its latest save, and recovery from kills, power cuts and disk
+  errors.
 
 **Finished or not**
 - Proved: only exit code 75, from a job that was asked to save, is judged to be a save. Only exit
@@ -105,8 +111,8 @@ starts, signals and kills the right processes on time is only tested.
 - Proved: filing a job's files gives "finished" or "saved" just when they've been synced and renamed
   into place. Each job that isn't finished is picked for the resumption list, and a list is written
   before the first job starts and again before the worker exits with 0, 1 or 3.
-- Only tested: reading the exit code, passing each outcome from one of those steps to the next, and
-  the text of the list.
+- Only tested: reading the exit code, passing each outcome from one of those steps to the next,
+  which jobs are skipped as already finished, and the text of the list.
 
 **Sharing the storage**
 - Proved: each running job that's asked to save has a turn, which lasts until its files are in place,
@@ -124,4 +130,4 @@ starts, signals and kills the right processes on time is only tested.
 turn isn't ended while it's still running.
 
 Scripts run real processes, up to 1,000 jobs on 128 pretend nodes. It hasn't been run under a real
-batch system, or on a parallel file system.
+batch system, or on a parallel file system. [REVIEWS.md](REVIEWS.md) lists the known gaps.
