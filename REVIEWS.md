@@ -1,0 +1,66 @@
+# Reviews
+
+## Independent review, 2027-01-07
+I read all of the code and its claims, and ran the built program with real shell jobs. I tried the
+gaps that README.md and NOTES.md name, odd job lists and extreme options, 3,000 jobs on 1,500 nodes,
+1,200 saves on 600 writers, signals to each process, closed, full and unread output, slow storage,
+and a file system that lacks a rename that won't replace. `stet test --for 3m` found nothing.
+
+### Bugs, worst first
+All five are fixed.
+1. **The researcher's own files were deleted.** With `--out .`, in a folder that had a drafts/ of
+   its own, everything in that was removed without a word.
+2. **Partial results were shown as finished.** A job saved, finished, and had its results moved
+   away. Run again, it resumed from its old save with no output, and "finished" with 11 rows of 30.
+3. **A complete save was thrown away.** A job that finished its save during `--grace` and exited
+   with 75 was "cut off", because the worker's own shell had died at the SIGTERM. For the same
+   reason, a job got only 60 s of `--grace 90s`.
+4. **An unread log froze the worker.** With its output in a full pipe, it made no saves, stopped no
+   jobs and wrote no reports.
+5. **A save that fitted wasn't made.** With two writers, turns of 3, 3 and 6 s and a window of 6.5 s,
+   the short ones went first and the long one was cut off.
+
+### For the owner to decide
+These can hurt a user, but the spec doesn't settle them. I saw each one happen, except the last.
+
+**Work that's lost**
+- **A job that reaches its own limit isn't asked to save,** even with a `save_size` and idle storage.
+  One that needs longer than its limit never gets anywhere. It could be given a turn before then.
+- **SIGUSR1 kills the worker, and all its jobs, unsaved.** Batch systems often send it as a warning,
+  as with Slurm's `--signal=B:USR1`. It could begin the saves, as SIGTERM does.
+- **A job whose `save_signal` is TERM can't tell a stop from a request,** except by the folder. When
+  all processes got SIGTERM, three such jobs saved at once, past `--writers`, and the two that hadn't
+  been asked had their saves discarded. Those could be accepted, or TERM could be refused.
+- **With TERM, a background helper that ignores it holds the job's turn** for up to 60 s after the
+  job has saved. That cost the next job its save.
+- **A `save_signal` goes to the whole process group.** A wrapper script, `| tee`, `& wait`, `timeout`
+  and `setsid` each lost the save. An earlier step of the command is killed by it, and the next step
+  then begins. The job list could name a command that asks for the save.
+- **A save that never ends, but keeps writing, keeps its turn** until the cutoff, and those behind it
+  are lost too. It could be stopped after some number of turns.
+
+**Results that may be wrong**
+- **A job is known only by its name.** A second list in the same `--out` had a job skipped, silently
+  and with exit code 0, because the first had used its name for another command. A results/NAME of
+  the researcher's own does the same. That run also took the first list's unfinished jobs off
+  resume.csv. The worker could record each command, and refuse a list that doesn't match.
+- **A command that exits with 0 and leaves work in the background is finished,** though that work is
+  killed half done. It could count as failed, but so would a job that leaves a harmless helper.
+- **A job that exits with 0 at an outside SIGTERM is finished** if it gets the signal before the
+  worker does. 50 ms was enough. The worker could wait a moment before it publishes results.
+- **A job that starts again finds its old output.** One that appends ended with 30 rows, not 20.
+  The folder could be emptied when there's no save to resume from.
+
+**Nodes and time**
+- **A large job gets no reservation if the stated limits say that it can't start in time.** One was
+  then kept out by a later job, though the job ahead of it ended early enough for it to run.
+- **Starting a job waits for the storage, and the whole worker waits with it.** When making a folder
+  took 2 s, a running job was stopped 3 s late, and a short one failed for running past its limit.
+- **Each running job takes a file descriptor.** With a hard limit of 1,024 and 1,500 nodes, two
+  thirds of 3,000 jobs failed at once. They stay on the resumption list, but could wait instead.
+- **A job's node names have to fit in one variable,** of 128 KB. A job on 10,000 nodes couldn't start.
+- **Two jobs can share a node if the first can't be killed.** When the helper process that tracks a
+  job was killed with SIGKILL, the job's program lived on and the next job got its node. The worker
+  could leave such nodes unused.
+- By std's docs, the same happens after 10 s with a process that's stuck in a disk call. I couldn't
+  make one on this machine.
