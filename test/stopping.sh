@@ -18,7 +18,7 @@ trap : USR1 USR2 INT TERM
 touch "$FILL_JOB.started"
 until [ -d "$FILL_SAVE" ]; do sleep 0.05; done
 echo first > "$FILL_SAVE/state"
-touch "$FILL_JOB.saving"
+: > "$FILL_JOB.saving"  # The save signal could kill a `touch`.
 until [ -e go ]; do sleep 0.05; done
 echo last >> "$FILL_SAVE/state"
 exit 75
