@@ -41,8 +41,8 @@ A job starts only if it can finish before the cutoff, or can save and the save w
   exits with **75** to confirm that the save is complete.
 - **Resume from `$FILL_RESTORE`** unless that's empty, and leave that folder as it is.
 - **Survive its signals.** SIGTERM and any `save_signal` go to its whole process group. A wrapper
-  script has to `exec` the program or trap them, or it dies and the 75 is lost. So does `| tee`, and
-  `& wait` returns early. Under `timeout` or `setsid`, a program never gets its `save_signal`.
+  script has to `exec` the program or trap them, or it dies and the 75 is lost. With a `save_signal`,
+  don't use `| tee` or `& wait`, which it cuts short, or `timeout` or `setsid`, which keep it away.
 
 [example/count.sh](example/count.sh) is a whole job.
 
