@@ -118,6 +118,25 @@ test "the resumption list says why each job is on it, and can be run as it is" w
   })
 }
 
+test "results or a save that another command made aren't taken for a job's" with scenarios {
+  with_savers(["run1,1,1m,heat=300K,,", "run2,1,2h,work=2h saves=30s,4G,"], () => {
+    expect run_command(saving).exit_code == 3
+
+    rows = ["other,1,1m,work=1s,", "run1,1,1m,heat=350K,", "run2,1,2h,work=1h saves=30s,4G"]
+    write_file("jobs.csv", "{header},save_size\n{rows.join("\n")}\n")
+    expect run_command(saving) == refusal(
+      "a different command made the results or save of run1, run2. Use another name or --out, "
+        + "or pass --accept-changed to keep that work for the new command"
+    )
+
+    accepted = run_command("{saving} --accept-changed")
+    expect accepted.exit_code == 0 and accepted.stderr.contains("other: finished")
+    expect accepted.stderr.contains("[2m0s] run2: finished")
+      and not accepted.stderr.contains("run1")
+    expect run_command(saving).exit_code == 0
+  })
+}
+
 test "a worker that's killed has left a resumption list" with scenarios {
   with_jobs(["a,4,10m,work=5m", "b,4,10m,work=5m"], () => {
     process = start_command(arguments)
