@@ -29,10 +29,14 @@
 6. Every job has been stopped, and the reports written, before the allocation ends, unless the
    storage hangs.
 7. The tally adds up: all node time was either a job's or idle.
+8. I'm never given one command's results or save as another's, unless I accepted that or the command
+   is unknown.
 
 ## Other rules
 - A job is known by its name. One that has a folder in results/ is skipped, and one that has a save
-  resumes from it, even if its command has changed.
+  resumes from it.
+- Work whose command is unknown stays unknown, and so trusted, until its job next saves or finishes.
+  Results that are put back by hand count as the work of the command that's in made-by/NAME.
 - If nobody is reading the log, its lines wait in memory and the work goes on. The worker writes its
   reports, and then waits for the log to be read before it exits.
 - resume.csv and idle.csv describe only the latest run in a folder. If that was killed, every job

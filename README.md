@@ -33,6 +33,11 @@ It's CSV, in the order of the line. Quote a cell that has commas or quotes, and 
 
 A job starts only if it can finish before the cutoff, or can save and the save window hasn't opened.
 
+If a different command made a listed job's results or save, the worker names each such job and exits
+with 2, having changed nothing. `--accept-changed` lets it go on, and that work then belongs to the
+new commands. Only the command's text is compared, so an edited script isn't noticed. Work whose
+command isn't on record, such as an older version's, is trusted.
+
 ## What a job has to do
 - **Use its own nodes,** as in `srun -N $FILL_NODE_COUNT -w $FILL_NODES ./model`. `$FILL_NODES` has
   commas between the names, and `$FILL_JOB` is the job's name.
@@ -67,6 +72,7 @@ It logs events to standard error, and prints a tally of node time at the end. In
 | `resume.csv` | Every unfinished job and its status, as a job list for the next allocation |
 | `idle.csv` | Each node's busy and idle seconds, and why it was idle |
 | `saves/NAME/N/`, `logs/NAME.log` | Each job's latest save, and what it printed |
+| `made-by/NAME` | The command that made the job's results or save |
 
 It exits with 0 if every job has finished, 3 if the rest only need another allocation, and 1 if any
 failed or can't fit. 2 means that it couldn't begin, and 4 that it couldn't write its reports.

@@ -12,7 +12,9 @@ const clerk_count = 32
 const chore_added = tasks.Notify.new()
 const reply_added = tasks.Notify.new()
 
-pub type Chore = file(job: JobId, name: Text, outcome: Outcome) | check_save(job: JobId, name: Text)
+pub type Chore =
+  | file(job: JobId, name: Text, command: Text, outcome: Outcome)
+  | check_save(job: JobId, name: Text)
 
 pub type Reply =
   | filed(job: JobId, outcome: Outcome)
@@ -59,7 +61,7 @@ pub fn work(workspace: Workspace) {
 
 fn do_chore(workspace: Workspace, chore: Chore) -> Reply {
   // A job is reported as finished or saved just when its files have been put in place.
-  claim if chore is :file(job, name, _) {
+  claim if chore is :file(job, name, _, _) {
     result is :filed(filed_job, final)
       and filed_job == job
       and (final is :finished) == (Workspace.publish_results(name: name) returned _)
@@ -67,8 +69,8 @@ fn do_chore(workspace: Workspace, chore: Chore) -> Reply {
   }
 
   match chore {
-    :file(job, name, outcome) => {
-      final = file(workspace, name, outcome) catch io.Error(e) { :failed(e.unquoted()) }
+    :file(job, name, command, outcome) => {
+      final = file(workspace, name, command, outcome) catch io.Error(e) { :failed(e.unquoted()) }
       :filed(job, final)
     }
     :check_save(job, name) => :checked(job, workspace.draft_stats(name) catch io.Error(_) { none })
@@ -76,7 +78,7 @@ fn do_chore(workspace: Workspace, chore: Chore) -> Reply {
 }
 
 // Puts the files of a job that has exited in their place, and returns its final outcome.
-fn file(workspace: Workspace, name: Str, outcome: Outcome) -> Outcome {
+fn file(workspace: Workspace, name: Str, command: Str, outcome: Outcome) -> Outcome {
   claim before Workspace.publish_results(_, owner) {
     owner == name and outcome is :finished and last Workspace.has_written_draft returned false
   }
@@ -85,8 +87,14 @@ fn file(workspace: Workspace, name: Str, outcome: Outcome) -> Outcome {
     owner == name and outcome is :saved and last Workspace.has_written_draft returned true
   }
 
+  // No results or save are put in place until it's on record which command made them.
+  claim before io.rename_new(_, _, _) {
+    Workspace.record_command(workspace, name, command) returned _
+  }
+
   has_draft = workspace.has_written_draft(name)
   if outcome is :saved and has_draft {
+    workspace.record_command(name, command)
     workspace.confirm_save(name)
     return :saved
   }
@@ -99,6 +107,7 @@ fn file(workspace: Workspace, name: Str, outcome: Outcome) -> Outcome {
   match outcome {
     :saved => :failed("it said that it had saved, but its save was empty")
     :finished => {
+      workspace.record_command(name, command)
       workspace.publish_results(name)
       :finished
     }

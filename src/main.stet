@@ -6,7 +6,7 @@ import system
 import ./allocation { Allocation }
 import ./clerks
 import ./hosts { InvalidHosts }
-import ./jobs { Count, InvalidList, JobList, Period }
+import ./jobs { Count, InvalidList, Job, JobList, Period }
 import ./line
 import ./logbook { Backlog, Logbook }
 import ./nodes
@@ -32,7 +32,12 @@ claim never uses files except [
   io.sync_tree,
 ]
 
-claim never uses io.save except [Workspace.save_resumption_list, Workspace.save_idle_table]
+claim never uses io.save except [
+  Workspace.record_command,
+  Workspace.save_idle_table,
+  Workspace.save_resumption_list,
+]
+
 claim never uses io.rename_new except [Workspace.confirm_save, Workspace.publish_results]
 claim never uses Workspace.remove_save except [Workspace.confirm_save]
 claim never uses Workspace.confirm_save except [clerks.file]
@@ -60,6 +65,7 @@ data Options {
   writers: Count = 1,        // how many saves share that bandwidth at once
   save_delay: Period = 30s,  // how long a job may take to begin its save
   save_window: Period?,      // the most time for the final saves (a tenth of --time by default)
+  accept_changed: Bool,      // let a job keep results or a save that another command made
 }
 
 Options is cli.Cli {
@@ -124,6 +130,20 @@ fn read_terms(options: Options, list: JobList, node_count: Size) -> Terms {
   terms
 }
 
+// Returns the jobs whose results or save another command made, if they're to be accepted.
+fn changed_jobs(folder: Workspace, list: JobList, are_accepted: Bool) -> List<Job> {
+  claim if succeeds { are_accepted or result.is_empty() }
+
+  changed = list.jobs.filter(job => folder.has_changed(job.name, job.command))
+  if are_accepted or changed.is_empty() { return changed }
+
+  names = changed.map(job => job.name).join(", ")
+  fail Refused {
+    reason: "a different command made the results or save of {names}. Use another name or --out, "
+      + "or pass --accept-changed to keep that work for the new command",
+  }
+}
+
 fn fill(options: Options) -> Verdict {
   // No job starts before there's a resumption list, and no verdict is given without a new one.
   claim before worker.run(_, _) { Workspace.save_resumption_list returned _ }
@@ -131,15 +151,24 @@ fn fill(options: Options) -> Verdict {
     after worker.run(_, _) returned _ { Workspace.save_resumption_list returned _ }
   }
 
+  // The drafts of a worker that's still running are never removed.
+  claim before Workspace.discard_draft(_, _) { io.lock returned _ }
+
   began = Clock.monotonic()
   list = read_jobs(options.jobs)
   host_names = read_hosts(options.nodes)
   terms = read_terms(options, list, host_names.size)
 
   folder = Workspace { top: options.out.path() }
-  _lock = folder.open(list.jobs.map(job => job.name)) catch io.Error { reason: :busy, .. } {
+  _lock = folder.lock() catch io.Error { reason: :busy, .. } {
     fail Refused { reason: "another worker is using {options.out}" }
   }
+
+  changed = changed_jobs(folder, list, options.accept_changed)
+
+  // Up to here nothing in the folder has changed, so a refusal leaves it as it was.
+  folder.open(list.jobs.map(job => job.name))
+  for job in changed { folder.record_command(job.name, job.command) }
 
   unfinished = list.jobs.filter(job => not folder.is_finished(job.name))
 

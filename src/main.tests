@@ -1,6 +1,7 @@
 // These tests run the real main on a simulated machine with four nodes.
 import csv
 import exec { Exec, Script }
+import io
 import sim
 import server/scenarios {
   CommandResult, main_host, read_file, run_command, set_disk_fault, start_command, wait, write_file,
@@ -137,6 +138,19 @@ test "results or a save that another command made aren't taken for a job's" with
   })
 }
 
+test "whatever fails, results are never left looking like another command's" with scenarios {
+  with_jobs(["job,1,1m,heat=300K"], () => {
+    expect run_command(arguments).exit_code == 0
+    main_host().run_function(() => io.remove_tree("out/results/job"))
+    write_file("jobs.csv", "{header}\njob,1,1m,heat=350K\n")
+    _ = simulate(() => run_command(arguments))
+
+    has_results = read_file("out/results/job/answer") is not none
+    write_file("jobs.csv", "{header}\njob,1,1m,heat=300K\n")
+    expect run_command(arguments).exit_code == if has_results { 2 } else { 0 }
+  })
+}
+
 test "a worker that's killed has left a resumption list" with scenarios {
   with_jobs(["a,4,10m,work=5m", "b,4,10m,work=5m"], () => {
     process = start_command(arguments)
@@ -213,7 +227,7 @@ test "a researcher's own drafts folder survives a run in the folder that holds i
 }
 
 test "whatever isn't a listed job's is left alone, wherever it is in the folder" with scenarios {
-  places = ["", "partial/", "results/", "drafts/", "saves/", "logs/"]
+  places = ["", "partial/", "results/", "drafts/", "saves/", "made-by/", "logs/"]
   others = places.flat_map(place => ["out/{place}notes.txt", "out/{place}other/1/state"])
   rows = ["done,1,1m,work=1s,,", "bad,1,1m,exit=1,,", "saver,1,3h,work=3h saves=30s,4G,"]
   with_savers(rows, () => {
@@ -301,7 +315,7 @@ test "a save that isn't confirmed leaves the previous one, and gives no results"
     )
 
     write_file("jobs.csv", "{header},save_size\njob,4,3h,{command},4G\n")
-    _ = run_command(saving)
+    _ = run_command("{saving} --accept-changed")
     expect resumption_list() == ["job: {status}"]
     expect read_file("out/saves/job/1/c") == "3480" and read_file("out/saves/job/2/a") is none
     expect read_file("out/results/job/nodes") is none
@@ -442,12 +456,14 @@ test "the summary and the idle table account for all of the node time" with scen
       total                           4    3h54m0s  100.0%
 
       """
+
+    // The tenth of a second is while the simulated disk syncs the last save.
     expect read_file("out/idle.csv") == """
       node,busy,idle,idle_reserved,idle_no_fit,idle_no_jobs
-      n1,3510.0,0.0,0.0,0.0,0.0
-      n2,3510.0,0.0,0.0,0.0,0.0
-      n3,2910.0,600.0,600.0,0.0,0.0
-      n4,2310.0,1200.0,1200.0,0.0,0.0
+      n1,3510.0,0.1,0.0,0.1,0.0
+      n2,3510.0,0.1,0.0,0.1,0.0
+      n3,2910.0,600.1,600.0,0.1,0.0
+      n4,2310.0,1200.1,1200.0,0.1,0.0
 
       """
   })

@@ -184,7 +184,8 @@ fn Worker.handle_exits(edit self) {
     :exited(job, result) = event else continue
     exit: Exit = if @start_errors.get(job) is some(why) { :error(why) } else { exit_of(result) }
     outcome = @allocation.exited(job, exit, @now())
-    Desk.add_chore(:file(job, @allocation.jobs[job].name, outcome))
+    Job { name, command, .. } = @allocation.jobs[job]
+    Desk.add_chore(:file(job, name, command, outcome))
   }
 }
 

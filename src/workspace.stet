@@ -5,6 +5,7 @@
 //   results/NAME/   the same folder, once the job has finished
 //   drafts/NAME/    a save that's being written. Making this folder is what asks for one
 //   saves/NAME/N/   the same folder, once the save is confirmed. The highest N is the latest
+//   made-by/NAME    the command that made the job's results or save, if that's known
 //   logs/NAME.log   what the job has printed
 //   resume.csv      the jobs that aren't finished, as a job list
 //   idle.csv        where each node's time went
@@ -23,18 +24,23 @@ fn Workspace.output(self, name: Str) -> Path { "{@top}/partial/{name}" }
 pub fn Workspace.log(self, name: Str) -> Path { "{@top}/logs/{name}.log" }
 fn Workspace.drafts(self) -> Path { "{@top}/drafts" }
 fn Workspace.draft(self, name: Str) -> Path { "{@drafts()}/{name}" }
+fn Workspace.maker(self, name: Str) -> Path { "{@top}/made-by/{name}" }
 fn Workspace.results(self, name: Str) -> Path { "{@top}/results/{name}" }
 fn Workspace.saves(self, name: Str) -> Path { "{@top}/saves/{name}" }
 fn Workspace.save(self, name: Str, number: u32) -> Path { "{@saves(name)}/{number}" }
 
-// Makes the folders for the named jobs, and keeps other workers out until the lock is dropped.
-pub fn Workspace.open(self, names: [Text]) -> io.Lock {
-  // It only removes these jobs' drafts, and never those of a worker that's still running.
-  claim before Workspace.discard_draft(_, name) { names.has(name) and io.lock returned _ }
-
+// Keeps other workers out until the lock is dropped.
+pub fn Workspace.lock(self) -> io.Lock {
   io.make_folders(@top)
-  lock = io.lock("{@top}/lock", 0s)
-  for folder in ["partial", "results", "drafts", "saves", "logs"] {
+  io.lock("{@top}/lock", 0s)
+}
+
+// Makes the folders for the named jobs.
+pub fn Workspace.open(self, names: [Text]) {
+  // It only removes these jobs' drafts.
+  claim before Workspace.discard_draft(_, name) { names.has(name) }
+
+  for folder in ["partial", "results", "drafts", "saves", "made-by", "logs"] {
     io.make_folders("{@top}/{folder}")
   }
 
@@ -42,11 +48,26 @@ pub fn Workspace.open(self, names: [Text]) -> io.Lock {
   for name in names { @discard_draft(name) }
 
   // An earlier worker may have been killed before it synced a name that this one will rely on.
-  io.sync_all([@top, @drafts(), "{@top}/results", "{@top}/saves"])
-  lock
+  io.sync_all([@top, @drafts(), "{@top}/results", "{@top}/saves", "{@top}/made-by"])
 }
 
 pub fn Workspace.is_finished(self, name: Str) -> Bool { io.exists(@results(name)) }
+
+// Whether the job has results or a save that a different command is known to have made.
+pub fn Workspace.has_changed(self, name: Str, command: Str) -> Bool {
+  maker = @recorded_command(name) else return false
+  maker != command and (@is_finished(name) or @latest_save(name) is not none)
+}
+
+fn Workspace.recorded_command(self, name: Str) -> Text? {
+  io.read_text(@maker(name)) catch io.Error { reason: :missing, .. } { none }
+}
+
+// Makes the job's results and save this command's. Call it before they're put in place, so that a
+// kill can't leave them looking like another's.
+pub fn Workspace.record_command(self, name: Str, command: Str) {
+  if @recorded_command(name) != command { io.save(@maker(name), command) }
+}
 
 // Whatever an earlier run of the job put out stays in the folder, for this one to add to.
 pub fn Workspace.prepare(self, name: Str) -> JobFolders {

@@ -25,7 +25,7 @@ fn restored() -> Text {
 }
 
 test "each confirmed save replaces the last, and other files are left alone" {
-  _ = folder.open(["job"])
+  folder.open(["job"])
   expect restored() == "nothing"
   save("1")
   io.save("out/saves/job/099", "mine")
@@ -34,7 +34,7 @@ test "each confirmed save replaces the last, and other files are left alone" {
 }
 
 test "a job's saves are untouched by whatever is done with other files" {
-  _ = folder.open(["job"])
+  folder.open(["job"])
   save("mine")
 
   other = each("job.1", "jo", "saves", "1")
@@ -50,13 +50,13 @@ test "a job's saves are untouched by whatever is done with other files" {
   }
 
   folder.publish_results("job")
-  _ = folder.open(["job", other])
+  folder.open(["job", other])
   expect restored() == "mine mine"
   expect io.list_names("out/saves/{other}") == ["2"] and io.list_names("out/saves/job") == ["1"]
 }
 
 test "a save with the highest number there is isn't replaced by one that couldn't be found" {
-  _ = folder.open(["job"])
+  folder.open(["job"])
   save("old")
   io.rename_new("out/saves/job/1", "out/saves/job/4294967295")
   expect save("new") fails io.Error { reason: :too_large, .. }
@@ -64,12 +64,12 @@ test "a save with the highest number there is isn't replaced by one that couldn'
 }
 
 test "a draft that was never confirmed is dropped, and the previous save stays" {
-  _ = folder.open(["job"])
+  folder.open(["job"])
   save("old")
   write_draft("new")
   expect folder.has_written_draft("job")
 
-  _ = folder.open(["job"])
+  folder.open(["job"])
   expect not io.exists(folder.draft("job")) and restored() == "old old"
 }
 
@@ -77,7 +77,7 @@ type Step = runs | saves | finishes | results_taken | output_taken | saves_taken
 
 // Each run of the job adds a step to its output, and a save holds how many there were.
 test "whatever is taken away, a job never resumes ahead of its output" (steps: List<Step>) {
-  _ = folder.open(["job"])
+  folder.open(["job"])
   for step in steps.first_items(12) {
     match step {
       :results_taken => io.remove_tree(folder.results("job"))
@@ -106,7 +106,7 @@ fn run_job(step: Step) {
 }
 
 test "a folder that can't be read isn't taken for an empty one" {
-  _ = folder.open(["job"])
+  folder.open(["job"])
   save("old")
   write_draft("new")
 
@@ -118,7 +118,7 @@ test "a folder that can't be read isn't taken for an empty one" {
 }
 
 test "whenever the power fails, there's a whole save to resume from" {
-  _ = folder.open(["job"])
+  folder.open(["job"])
   save("old")
   write_draft("new")
 
@@ -131,12 +131,12 @@ test "whenever the power fails, there's a whole save to resume from" {
   if changes == 25 { expect is_confirmed and Logbook.oldest() is none }
 
   Disk.restart(each(0..10))
-  _ = folder.open(["job"])
+  folder.open(["job"])
   expect restored() == "new new" or (restored() == "old old" and not is_confirmed)
 }
 
 test "whenever the power fails, a save is never ahead of the output that it carries on from" {
-  _ = folder.open(["job"])
+  folder.open(["job"])
   write_draft("new")
   io.make_folders("{folder.output("job")}/steps", durable: false)
   io.save("{folder.output("job")}/steps/1", "42", durable: false)
@@ -148,14 +148,14 @@ test "whenever the power fails, a save is never ahead of the output that it carr
   if changes == 25 { expect is_confirmed }
 
   Disk.restart(each(0..10))
-  _ = folder.open(["job"])
+  folder.open(["job"])
   if is_confirmed or restored() != "nothing" {
     expect restored() == "new new" and io.read_text("out/partial/job/steps/1") == "42"
   }
 }
 
 test "whenever the power fails, a job is unfinished or has all of its results" {
-  _ = folder.open(["job"])
+  folder.open(["job"])
   _ = folder.prepare("job")
   for part in ["a", "b"] {
     io.save("{folder.output("job")}/{part}", "42", durable: false)
@@ -174,11 +174,11 @@ test "whenever the power fails, a job is unfinished or has all of its results" {
 }
 
 test "results that a killed worker hadn't synced are durable before the next relies on them" {
-  _ = folder.open(["job"])
+  folder.open(["job"])
   _ = folder.prepare("job")
   io.rename_new(folder.output("job"), folder.results("job"), durable: false)
 
-  _ = folder.open(["job"])
+  folder.open(["job"])
   Disk.restart(each(0..10))
   expect folder.is_finished("job")
 }
