@@ -4,7 +4,8 @@ import exec { Exec, Script }
 import io
 import sim
 import server/scenarios {
-  CommandResult, main_host, read_file, run_command, set_disk_fault, start_command, wait, write_file,
+  CommandResult, main_host, read_file, read_file_bytes, run_command, set_disk_fault, start_command,
+  wait, write_file,
 }
 import ./stand_in
 
@@ -148,6 +149,41 @@ test "whatever fails, results are never left looking like another command's" wit
     has_results = read_file("out/results/job/answer") is not none
     write_file("jobs.csv", "{header}\njob,1,1m,heat=300K\n")
     expect run_command(arguments).exit_code == if has_results { 2 } else { 0 }
+  })
+}
+
+test "another list's unfinished jobs stay on the resumption list, and aren't run" with scenarios {
+  with_savers(["done,1,1m,work=1s,,", "late,1,90m,work=70m saves=30s,4G,2"], () => {
+    expect run_command(saving).exit_code == 3
+
+    write_file("jobs.csv", "command,limit,nodes,name\nwork=5m,10m,1,other\n")
+    process = start_command(arguments)
+    wait(1m)
+    columns = "command,limit,nodes,name,save_size,priority,status\n"
+    late = "work=70m saves=30s,90m,1,late,4G,2,saved\n"
+    expect read_file("out/resume.csv") == "{columns}work=5m,10m,1,other,,,unknown\n{late}"
+
+    expect process.wait_for_exit(1h) == 0 and not process.stderr().contains("late")
+    expect process.stdout().lines().last()?.words().get(1) == "1"
+    expect read_file("out/resume.csv") == "{columns}{late}"
+
+    result = run_command("out/resume.csv --nodes hosts --out out --time 1h --bandwidth 100M")
+    expect result.exit_code == 0 and result.stderr.contains("[12m0s] late: finished")
+  })
+}
+
+test "a resumption list that can't be read is refused, and left alone" with scenarios {
+  with_jobs(["a,1,1m,work=1s"], () => {
+    (contents, problem) = each(
+      (concat(["{header}\nlate,0,1m,true\n"]), "line 2: nodes must be 1 or more"),
+      (concat(["my notes\n"]), `line 1: the column "name" is missing`),
+      (concat([header, [0xff]]), "it isn't valid UTF-8"),
+    )
+
+    write_file("out/resume.csv", contents)
+    write_file("out/drafts/a/half", "")
+    expect run_command(arguments) == refusal("out/resume.csv: {problem}")
+    expect read_file_bytes("out/resume.csv") == contents and read_file("out/drafts/a/half") == ""
   })
 }
 
