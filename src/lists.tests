@@ -1,6 +1,7 @@
 // Runs one generated list after another in the same --out folder, with the real main.
+import csv
 import io
-import server/scenarios { main_host, read_file, run_command, write_file }
+import server/scenarios { main_host, read_file, run_command, start_command, wait, write_file }
 import ./main
 import ./stand_in
 
@@ -71,5 +72,94 @@ test "a job is refused just when its work is known to be another command's" (
         if has_made or changed.has(job) { makers[job] = work }
       }
     }
+  })
+}
+
+// A row's cells by their columns, without the empty ones.
+type Cells = Map<Text, Text>
+
+fn resumption_rows() -> List<Cells> {
+  text = read_file("out/resume.csv") else return []
+  rows = csv.rows(text, ',')
+  rows[1..].map(row => {
+    var cells = Cells()
+    for at, cell in row {
+      if not cell.is_empty() { cells[rows[0][at]] = cell }
+    }
+
+    cells
+  })
+}
+
+fn cells_of(job: JobName, work: Work, extra: ExtraColumn) -> Cells {
+  var cells = Cells()
+  cells[extra.name] = extra.cell
+  for (column, cell) in [
+    ("name", job.name),
+    ("nodes", "1"),
+    ("limit", "2m"),
+    ("command", work.command),
+  ] {
+    cells[column] = cell
+  }
+
+  cells
+}
+
+table ExtraColumn | cell: Str {
+  priority        | "7"
+  save_size       | "1G"
+}
+
+data Attempt { jobs: Map<JobName, Work>, extra: ExtraColumn, is_killed: Bool, deletes: JobName? }
+
+fn has_results(name: Str) -> Bool { read_file("out/results/{name}/answer") is not none }
+
+test "whichever lists are run, a job has results or keeps its row until that's deleted" (
+  attempts: List<Attempt>,
+) with scenarios {
+  with_folder(() => {
+    var submitted = Map<Text, Cells>()
+    for Attempt { jobs, extra, is_killed, deletes } in attempts.first_items(6) {
+      if deletes is some(job) and read_file("out/resume.csv") is some(text) {
+        lines = text.lines().filter(line => not line.split(',').has(job.name))
+        write_file("out/resume.csv", lines.join("\n"))
+        submitted.swap_remove(job.name)
+      }
+
+      rows = jobs.map((job, work) => cells_of(job, work, extra))
+      lines = rows.map(row => "{row.values().join(",")}\n")
+      write_file("jobs.csv", "{extra.name},name,nodes,limit,command\n{lines.join("")}")
+      for row in rows { submitted[row["name"]] = row }
+
+      others = resumption_rows().filter(row => {
+        not rows.any(own => own["name"] == row["name"]) and not has_results(row["name"])
+      })
+
+      process = start_command("{arguments} --accept-changed")
+      wait(30s)
+      if is_killed and process.exit_code() is none { process.signal(:kill) }
+      expect process.wait_for_exit(4m) is some(code) and code != 2
+
+      after = resumption_rows()
+      expect after.last_items(others.size) == others
+      expect after.all(row => submitted.has(row["name"]))
+      for name, cells in submitted {
+        expect has_results(name)
+          or after.any(row => cells.all((column, cell) => row.get(column) == cell))
+      }
+    }
+  })
+}
+
+test "whatever fails, another list's job keeps its row" with scenarios {
+  with_folder(() => {
+    write_file("jobs.csv", "name,nodes,limit,command\na,1,1m,exit=1\n")
+    expect run_command(arguments).exit_code == 1
+    before = resumption_rows()
+
+    write_file("jobs.csv", "name,nodes,limit,command\nb,1,1m,exit=1\n")
+    _ = simulate(() => run_command(arguments))
+    expect resumption_rows().last_items(1) == before
   })
 }
