@@ -22,8 +22,8 @@
 2. A job jumps the line only if its stated time limit won't delay the reserved job.
 3. My previous save is kept until the new one is confirmed complete, whenever the worker is killed
    or the power fails. A save is never ahead of the output that it carries on from.
-4. No job goes missing: each one has finished results or is on the resumption list, and half-done
-   work is never shown as finished.
+4. No job goes missing from an `--out` folder, whichever lists I run there: it has results, or stays
+   on resume.csv until I delete it. Half-done work is never shown as finished.
 5. The storage never has more saves to write at once than I allowed, and if their turns all fit
    in the window, taken longest first, and each keeps to its turn, all are made before the cutoff.
 6. Every job has been stopped, and the reports written, before the allocation ends, unless the
@@ -39,8 +39,10 @@
   Results that are put back by hand count as the work of the command that's in made-by/NAME.
 - If nobody is reading the log, its lines wait in memory and the work goes on. The worker writes its
   reports, and then waits for the log to be read before it exits.
-- resume.csv and idle.csv describe only the latest run in a folder. If that was killed, every job
-  that it might have run is listed as `unknown`, and idle.csv is still the one from before.
+- idle.csv describes only the latest run in a folder. If that was killed, idle.csv is still the one
+  from before, and every job that it might have run is listed in resume.csv as `unknown`.
+- resume.csv is read once, at the start, so an edit that's made during a run is lost. If it keeps
+  another list's rows, it has that list's columns too.
 - Failed jobs stay on the resumption list, and are tried once in each allocation.
 - A job's output folder is never emptied, so a job that starts again finds what it left there. A
   finished job's last save is kept.

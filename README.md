@@ -74,6 +74,10 @@ It logs events to standard error, and prints a tally of node time at the end. In
 | `saves/NAME/N/`, `logs/NAME.log` | Each job's latest save, and what it printed |
 | `made-by/NAME` | The command that made the job's results or save |
 
+resume.csv keeps the unfinished jobs of earlier lists, after this run's own. They aren't run, and
+don't affect the tally or the exit code. To drop one, delete its row between runs. If resume.csv
+can't be read as a job list, the worker leaves it alone and doesn't begin.
+
 It exits with 0 if every job has finished, 3 if the rest only need another allocation, and 1 if any
 failed or can't fit. 2 means that it couldn't begin, and 4 that it couldn't write its reports.
 

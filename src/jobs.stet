@@ -23,10 +23,14 @@ pub data Job {
   save_signal: unix.SignalKind? = none,  // also sent when it's asked to save
 }
 
+// A job's cells as they were written, by their columns.
+type Row = Map<Text, Text>
+
 pub type JobList {
   pub readonly jobs: List<Job>,
   columns: List<Text>,
-  rows: Map<Text, List<Text>>,  // each job's cells as they were written, by its name
+  rows: Map<Text, Row>,       // by the job's name
+  kept_rows: List<Row> = [],  // of other lists' jobs, which aren't run
 }
 
 pub data InvalidList { line: Int, problem: Text }
@@ -55,23 +59,37 @@ fn read_rows(text: Str) -> JobList {
 
   columns = reader.names.filter(column => column != status_column)
 
-  var jobs = List<Job>(), rows = Map<Text, List<Text>>()
+  var jobs = List<Job>(), rows = Map<Text, Row>()
   while reader.next() {
     job = read_job(reader)
     if rows.has(job.name) { fail invalid(reader, "another job is named {job.name}") }
-    rows[job.name] = columns.map(column => cell(reader, column))
+    rows[job.name] = Map.of(reader.names, column => (column, cell(reader, column)))
     jobs.push(job)
   }
 
   JobList { jobs, columns, rows }
 }
 
-// Writes a job list of just the named jobs, each with its status.
+pub fn JobList.has(self, name: Str) -> Bool { @rows.has(name) }
+
+// Has each resumption list end with a job's row from an earlier one, which may have other columns.
+pub fn JobList.keep_row(edit self, earlier: JobList, name: Str) {
+  for column in earlier.columns { @columns.push_unique(column) }
+  @kept_rows.push(earlier.rows[name])
+}
+
+// Writes a job list of the named jobs, each with its status, and then the rows that were kept.
 pub fn JobList.resumption_list(self, statuses: [(Name, Text)]) -> Text {
   var writer = csv.Writer.for_programs(',', line_ending: :lf)
-  writer.write_row(@columns + [status_column])
-  for (name, status) in statuses { writer.write_row(@rows[name] + [status]) }
+  header = @columns + [status_column]
+  writer.write_row(header)
+  for (name, status) in statuses { writer.write_row(cells_in(@rows[name], @columns) + [status]) }
+  for row in @kept_rows { writer.write_row(cells_in(row, header)) }
   writer.take_text()
+}
+
+fn cells_in(row: Row, columns: [Text]) -> List<Text> {
+  columns.map(column => row.get(column) else "")
 }
 
 // An unknown column is refused, since a misspelled one would otherwise be ignored for every job.

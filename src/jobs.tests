@@ -66,3 +66,19 @@ test "a save's signal has to be one that a job can handle" {
   expect refusal("{columns}a,1,1h,x,1G,KILL").starts_with("2: save_signal must")
   expect refusal("{columns}a,1,1h,x,,USR1") == "2: a job with a save_signal needs a save_size"
 }
+
+test "a kept row has its own cells and status, under the columns of both lists" {
+  var list = JobList.parse("{header}a,1,1h,x\n")
+  has_status = each(true, false)
+  (column, status) = if has_status { ("status,", `"failed: a, b",`) } else { ("", "") }
+  list.keep_row(
+    JobList.parse("{column}priority,command,name,limit,nodes\n{status}3,y,b,90m,2\n"),
+    "b",
+  )
+  expect list.jobs.map(job => job.name) == ["a"]
+  expect list.resumption_list([("a", "saved")]).lines() == [
+    "name,nodes,limit,command,priority,status",
+    "a,1,1h,x,,saved",
+    "b,2,90m,y,3,{status.trim_suffix(",")}",
+  ]
+}

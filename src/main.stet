@@ -93,8 +93,8 @@ data Refused { reason: Text }
 // The jobs have run, but a report couldn't be written.
 data ReportLost { reason: Text }
 
-fn read_jobs(file: cli.File) -> JobList {
-  JobList.parse(io.read_text(file.path())) catch InvalidList(e) {
+fn parse_jobs(file: Str, text: Str) -> JobList {
+  JobList.parse(text) catch InvalidList(e) {
     fail Refused { reason: "{file}: line {e.line}: {e.problem}" }
   }
 }
@@ -144,6 +144,17 @@ fn changed_jobs(folder: Workspace, list: JobList, are_accepted: Bool) -> List<Jo
   }
 }
 
+// Keeps the unfinished jobs of earlier lists on this one's resumption lists.
+fn keep_other_jobs(edit list: JobList, folder: Workspace, out: cli.File) {
+  text = folder.read_resumption_list() else return
+  earlier = parse_jobs("{out}/resume.csv", text)
+  for job in earlier.jobs {
+    if not list.has(job.name) and not folder.is_finished(job.name) {
+      list.keep_row(earlier, job.name)
+    }
+  }
+}
+
 fn fill(options: Options) -> Verdict {
   // No job starts before there's a resumption list, and no verdict is given without a new one.
   claim before worker.run(_, _) { Workspace.save_resumption_list returned _ }
@@ -155,7 +166,7 @@ fn fill(options: Options) -> Verdict {
   claim before Workspace.discard_draft(_, _) { io.lock returned _ }
 
   began = Clock.monotonic()
-  list = read_jobs(options.jobs)
+  var list = parse_jobs("{options.jobs}", io.read_text(options.jobs.path()))
   host_names = read_hosts(options.nodes)
   terms = read_terms(options, list, host_names.size)
 
@@ -165,6 +176,7 @@ fn fill(options: Options) -> Verdict {
   }
 
   changed = changed_jobs(folder, list, options.accept_changed)
+  keep_other_jobs(edit list, folder, options.out)
 
   // Up to here nothing in the folder has changed, so a refusal leaves it as it was.
   folder.open(list.jobs.map(job => job.name))

@@ -177,7 +177,7 @@ test "a resumption list that can't be read is refused, and left alone" with scen
     (contents, problem) = each(
       (concat(["{header}\nlate,0,1m,true\n"]), "line 2: nodes must be 1 or more"),
       (concat(["my notes\n"]), `line 1: the column "name" is missing`),
-      (concat([header, [0xff]]), "it isn't valid UTF-8"),
+      (concat([header, [0xff]]), "it isn't UTF-8 text"),
     )
 
     write_file("out/resume.csv", contents)

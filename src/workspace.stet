@@ -7,7 +7,7 @@
 //   saves/NAME/N/   the same folder, once the save is confirmed. The highest N is the latest
 //   made-by/NAME    the command that made the job's results or save, if that's known
 //   logs/NAME.log   what the job has printed
-//   resume.csv      the jobs that aren't finished, as a job list
+//   resume.csv      the jobs that aren't finished, whichever list they came from, as a job list
 //   idle.csv        where each node's time went
 import io
 import ./logbook { Logbook }
@@ -26,6 +26,7 @@ fn Workspace.drafts(self) -> Path { "{@top}/drafts" }
 fn Workspace.draft(self, name: Str) -> Path { "{@drafts()}/{name}" }
 fn Workspace.maker(self, name: Str) -> Path { "{@top}/made-by/{name}" }
 fn Workspace.results(self, name: Str) -> Path { "{@top}/results/{name}" }
+fn Workspace.resumption_list(self) -> Path { "{@top}/resume.csv" }
 fn Workspace.saves(self, name: Str) -> Path { "{@top}/saves/{name}" }
 fn Workspace.save(self, name: Str, number: u32) -> Path { "{@saves(name)}/{number}" }
 
@@ -180,6 +181,10 @@ fn Workspace.remove_save(self, name: Str, number: u32) {
   io.remove_tree(@save(name, number))
 }
 
-pub fn Workspace.save_resumption_list(self, list: Str) { io.save("{@top}/resume.csv", list) }
+pub fn Workspace.read_resumption_list(self) -> Text? {
+  io.read_text(@resumption_list()) catch io.Error { reason: :missing, .. } { none }
+}
+
+pub fn Workspace.save_resumption_list(self, list: Str) { io.save(@resumption_list(), list) }
 
 pub fn Workspace.save_idle_table(self, table: Str) { io.save("{@top}/idle.csv", table) }
