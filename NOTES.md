@@ -61,9 +61,10 @@
   Ending its processes on other nodes is up to its launcher. After a SIGTERM from the worker, even
   as a `save_signal`, what's left first gets up to 60 seconds from that signal, or `--grace` if the
   job is being stopped and that's less.
-- A process that can't be killed, such as one that's stuck in a disk call, is given up on after
-  about 10 seconds, and its job's nodes are then used again. They're also used again at once if the
-  worker's helper process that tracks the job is killed with SIGKILL, though the job may live on.
+- A job whose helper process is killed has the rest of its processes killed, with no chance to save.
+- A job with a process that outlives SIGKILL is judged by its exit after 5 to 10 seconds, or sooner
+  at the cutoff. Its nodes count as its own in the tally until they're back in use. No reservation
+  counts on them, and the worker doesn't wait for them if nothing else is running.
 - A job's limit counts from when its nodes are assigned. Starting takes about 2 ms for each job, so
   the last of a thousand that start together loses about two seconds.
 - A node that's listed twice in the host file, in any case, is one node. Ranges aren't expanded.

@@ -63,6 +63,20 @@ nodes × time run × priority. The others run to the cutoff, and keep their prev
 SIGTERM, SIGHUP or Ctrl-C begins the saves at once, and stops the jobs that can't save. A further
 Ctrl-C stops them all.
 
+## When a node is used again
+Only once all of its last job's processes on the worker's machine are gone. A helper process tracks
+each job. If that's killed, or gives up on a process, the worker takes over and kills what's left.
+Where it can't be sure, as with a process that's stuck in a disk call, it logs that and keeps the
+nodes out of use until it is. Everything else carries on. There are limits:
+- It can't see processes on other nodes, or those that a service such as `sshd` or `at` starts for a
+  job. Nor can it see what an earlier worker left, if that was killed along with its helpers or
+  ended with nodes out of use.
+- It can't tell whose a leftover process is, so one may hold up other jobs that end at the same time.
+  It spares what the batch script started before `exec fill`, but if that leaves an orphan shortly
+  before a job is killed, or while nodes are out of use, the orphan may be taken for the job's.
+- Taking over needs Linux and /proc. Without them, the nodes of any job that was stopped or killed,
+  or that left a process behind, stay out of use.
+
 ## What it puts out
 It logs events to standard error, and prints a tally of node time at the end. In the `--out` folder:
 

@@ -24,11 +24,13 @@ type Run {
 
 pub type Allocation {
   pub readonly jobs: List<Job>,
-  pub readonly outcomes: List<Outcome>,     // one for each job
-  pub readonly node_times: List<Duration>,  // for each job, its nodes times how long it held them
+  pub readonly outcomes: List<Outcome>,  // one for each job
   pub readonly tally: Tally,
   pub readonly terms: Terms,
   pub readonly stage: Stage = :working,
+  // The jobs that keep their nodes, as they may still have processes, and when each one started.
+  pub readonly withheld: Map<JobId, Duration> = Map(),
+  node_times: List<Duration>,  // for each job that has given its nodes back
   nodes: Nodes,
   idle_cause: IdleCause = :no_fit,  // as of the last orders
   line: Line,
@@ -36,8 +38,10 @@ pub type Allocation {
   runs: Map<JobId, Run> = Map(),
   filing: Set<JobId> = Set(),  // the jobs that have exited, and whose files aren't in place yet
 }
-  // A lease is a running job's, and lasts until a whole grace period after that has to be stopped.
-  claim leases_fit(@nodes, @runs, @jobs, @terms)
+  // A withheld lease has no end. Any other is a running job's, and lasts until a whole grace period
+  // after that has to be stopped.
+  claim leases_fit(@nodes, @runs, @withheld, @jobs, @terms)
+  claim every job, _ in @withheld { job < @jobs.size and @line.places_of(job) == 0 }
 
   claim every job, _ in @runs { job < @jobs.size }
 
@@ -53,12 +57,22 @@ spec fn stop_time(run: Run, job: Job, terms: Terms) -> Duration {
   min(run.started + job.limit, terms.cutoff())
 }
 
-spec fn leases_fit(nodes: Nodes, runs: Map<JobId, Run>, jobs: [Job], terms: Terms) -> Bool {
+spec fn leases_fit(
+  nodes: Nodes,
+  runs: Map<JobId, Run>,
+  withheld: Map<JobId, Duration>,
+  jobs: [Job],
+  terms: Terms,
+) -> Bool {
   every lease in nodes.leases {
     if lease is some(held) {
       held.job < jobs.size
-        and runs.has(held.job)
-        and held.until == stop_time(runs[held.job], jobs[held.job], terms) + terms.grace
+        and if withheld.has(held.job) {
+          held.until == forever
+        } else {
+          runs.has(held.job)
+            and held.until == stop_time(runs[held.job], jobs[held.job], terms) + terms.grace
+        }
     }
   }
 }
@@ -320,7 +334,45 @@ pub fn Allocation.save_checked(edit self, job: JobId, has_changed: Bool, now: Du
   }
 }
 
-// Records that all of a job's processes are gone, and returns how its files should be filed.
+pub fn Allocation.running_jobs(self) -> List<JobId> { @runs.keys() }
+
+// Has a job keep its nodes past its exit, until `restore`.
+pub fn Allocation.withhold(edit self, job: JobId) {
+  claim @withheld.has(job) and @has_same_holders(old self)
+
+  @withheld[job] = @runs[job].started
+  @nodes.withhold(job)
+}
+
+// Frees the nodes that were withheld, once the job's processes are all gone.
+pub fn Allocation.restore(edit self, job: JobId, now: Duration) {
+  require not @runs.has(job)
+  claim @has_tallied(old self, now)
+  claim @frees_only(job, old self)
+
+  @tally.advance(now, @nodes, @idle_cause)
+  @node_times[job] = @node_time(job)
+  @withheld.swap_remove(job)
+  @nodes.release(job)
+}
+
+spec fn Allocation.has_same_holders(self, before: Allocation) -> Bool {
+  @nodes.leases.size == before.nodes.leases.size
+    and every node, lease in before.nodes.leases { @nodes.leases[node]?.job == lease?.job }
+}
+
+spec fn Allocation.frees_only(self, job: JobId, before: Allocation) -> Bool {
+  @nodes.leases == before.nodes.leases.map(lease => if lease?.job == job { none } else { lease })
+}
+
+// Returns a job's nodes times how long it has held them, once it has exited.
+pub fn Allocation.node_time(self, job: JobId) -> Duration {
+  started = @withheld.get(job) else return @node_times[job]
+  (@tally.elapsed - started) * @jobs[job].nodes
+}
+
+// Records a job's exit, and returns how its files should be filed. Unless its nodes have been
+// withheld, all of its processes have to be gone.
 pub fn Allocation.exited(edit self, job: JobId, exit: Exit, now: Duration) -> Outcome {
   // A job only counts as finished if nobody has told it, or the worker, to stop.
   claim (result is :finished)
@@ -334,13 +386,16 @@ pub fn Allocation.exited(edit self, job: JobId, exit: Exit, now: Duration) -> Ou
 
   // Only this job's nodes are freed. It keeps any turn that it has until it's `filed`.
   claim identical(@storage, old @storage)
-  claim @nodes.leases
-    == (old @nodes).leases.map(lease => if lease?.job == job { none } else { lease })
+  claim if (old @withheld).has(job) {
+    @nodes.leases == (old @nodes).leases
+  } else {
+    @frees_only(job, old self)
+  }
 
   @tally.advance(now, @nodes, @idle_cause)
   run = @runs.swap_remove(job) else panic("only a running job can exit")
   @node_times[job] = (now - run.started) * @jobs[job].nodes
-  @nodes.release(job)
+  if not @withheld.has(job) { @nodes.release(job) }
   @filing.add(job)
 
   // A batch system signals the jobs along with the worker, so they count as stopped from then on.

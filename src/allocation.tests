@@ -72,6 +72,23 @@ test "nodes are used again while the last job's files are still being filed" {
   expect allocation.is_over() and allocation.outcomes == [:finished, :failed("exit code 3")]
 }
 
+test "withheld nodes are the job's until they're restored, and nobody waits for them" {
+  var allocation = Allocation.new([job(2, 10m), job(4, 10m), job(2, 40m), job(2, 5m)], hour)
+  expect allocation.orders_text(0s) == "start 0, start 3"
+  allocation.withhold(0)
+  allocation.filed(0, allocation.exited(0, :code(0), 1m))
+  allocation.end(3, 0)
+  expect allocation.orders_text(1m) == "start 2"
+
+  allocation.filed(2, allocation.exited(2, :code(0), 3m))
+  expect allocation.orders_text(3m) == "" and allocation.is_over() and allocation.node_time(0) == 6m
+
+  allocation.restore(0, 4m)
+  expect allocation.orders_text(4m) == "start 1"
+  allocation.filed(1, allocation.exited(1, :code(0), 5m))
+  expect allocation.node_time(0) == 8m
+}
+
 test "the work that matters most is saved, one job at a time, and the rest is cut off" {
   urgent = Job { ..saver(1, 2h), priority: 3 }
   var allocation = Allocation.new([saver(1, 2h), saver(2, 2h), urgent], hour)

@@ -46,10 +46,11 @@ claim never uses Workspace.publish_results except [clerks.file]
 // All that's ever removed is one job's draft, or one of its saves.
 claim never uses io.remove_tree except [Workspace.remove_save, Workspace.discard_draft]
 
-// Nodes only change hands through the line, and when the worker sees a job exit.
+// Nodes only change hands through the line, and when the worker sees that a job is gone.
 claim never uses nodes.Nodes.lease except [line.Line.start_next]
-claim never uses nodes.Nodes.release except [Allocation.exited]
+claim never uses nodes.Nodes.release except [Allocation.exited, Allocation.restore]
 claim never uses Allocation.exited except [worker.Worker.handle_exits]
+claim never uses Allocation.restore except [worker.Worker.handle_exits]
 
 // A turn at the storage only ends when its job's files are in place.
 claim never uses storage.Storage.release except [Allocation.filed]

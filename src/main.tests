@@ -1,6 +1,6 @@
 // These tests run the real main on a simulated machine with four nodes.
 import csv
-import exec { Exec, Script }
+import exec { Exec, Orphan, Script }
 import io
 import sim
 import server/scenarios {
@@ -92,6 +92,63 @@ test "whatever the jobs ignore, the reports are written with time to spare" with
     expect resumption_list()
       == ["deaf: cut off", "slow: cut off", "overruns: failed: ran past its limit"]
     expect read_file("out/idle.csv") is not none
+  })
+}
+
+const stray = Orphan { pid: 70_000, is_running: true, ignores_signals: true }
+
+fn ignore_kills(count: Size) {
+  for _ in 0..count { Exec.signal_adopted.answer_next(:done) }
+}
+
+test "a process that dies slowly holds its job's nodes and their reservation" with scenarios {
+  with_jobs(["a,3,10m,work=1h", "large,4,10m,work=1m", "long,1,40m,work=1m"], () => {
+    process = start_command(arguments)
+    wait(1m)
+    Exec.orphans.push(stray)
+    ignore_kills(150)
+    expect process.wait_for_exit(1h) == 1
+    starts = process.stderr().lines().filter(line => line.contains("started"))
+    expect starts[1] == "[10m1s] large: started on n1,n2,n3,n4"
+  })
+}
+
+test "nodes are out of use while a process can't be killed, and the rest go on" with scenarios {
+  sim.set_max_delay(0ms)  // When the kills run out depends on how often the worker wakes.
+  rows = ["a,2,10m,work=1h", "b,2,20m,work=11m", "large,4,10m,work=1m", "c,2,10m,work=9m"]
+  with_jobs(rows, () => {
+    process = start_command(arguments)
+    wait(1m)
+    Exec.orphans.push(stray)
+    ignore_kills(600)
+    expect process.wait_for_exit(1h) == 1
+    expect process.stderr().lines()[2..] == [
+      "[10m5s] a: may still have processes, so its nodes are out of use",
+      "[10m5s] a: failed: ran past its limit",
+      "[11m0s] c: started on n3,n4",
+      "[11m0s] b: finished",
+      "[11m44s] a: its processes are gone, so its nodes are back in use",
+      "[20m0s] large: started on n1,n2,n3,n4",
+      "[20m0s] c: finished",
+      "[21m0s] large: finished",
+    ]
+  })
+}
+
+test "a doubt about a job at the cutoff leaves time for the reports" with scenarios {
+  with_savers(["deaf,2,2h,work=2h ignores=TERM,1G,", "saver,2,2h,work=2h saves=9s,1G,9"], () => {
+    Exec.adopt_orphans.answer_next(:failed(:unsupported))
+    process = start_command("{saving} --grace 3s")
+    expect process.wait_for_exit(1h - 500ms) == 3 and process.stderr().contains("out of use")
+    expect resumption_list() == ["deaf: cut off", "saver: saved"]
+  })
+}
+
+test "a worker that can't look for strays only trusts a job that left nothing" with scenarios {
+  with_jobs(["tidy,4,1m,work=1s", "slow,4,1m,work=1h", "next,1,1m,work=1s"], () => {
+    Exec.adopt_orphans.answer_next(:failed(:unsupported))
+    expect run_command(arguments).stderr.contains("slow: may still have processes")
+    expect resumption_list() == ["slow: failed: ran past its limit", "next: not started"]
   })
 }
 

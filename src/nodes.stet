@@ -77,6 +77,18 @@ pub fn Nodes.lease(edit self, count: Size, lease: Lease) -> List<NodeId> {
   taken
 }
 
+// Has a job keep its nodes with no end in sight, so that no reservation counts on them.
+pub fn Nodes.withhold(edit self, job: JobId) {
+  claim @leases.size == (old @leases).size
+  claim every node, before in old @leases {
+    @leases[node] == if before?.job == job { some(Lease { job, until: forever }) } else { before }
+  }
+
+  for edit lease in @leases {
+    if lease?.job == job { lease = Lease { job, until: forever } }
+  }
+}
+
 // Frees the nodes of a job whose processes are all gone.
 pub fn Nodes.release(edit self, job: JobId) {
   claim @leases.size == (old @leases).size

@@ -51,7 +51,7 @@ pub fn summary(ended: Allocation) -> Text {
     for job, outcome in ended.outcomes {
       if group_of(outcome) == group {
         count += 1
-        used += ended.node_times[job]
+        used += ended.node_time(job)
       }
     }
 

@@ -7,6 +7,9 @@ pub table Obstacle | message: Str {
   save_too_long    | "its save wouldn't fit in --save-window"
 }
 
+// A process that has been killed can take this long to go, if it has a lot of memory to give back.
+const dying_time = 5s
+
 pub data Terms {
   node_count: Size,
   length: Period,
@@ -23,6 +26,15 @@ pub fn Terms.cutoff(self) -> Duration {
   claim result < 0s or result.micros() + 2 * @grace.micros() == @length.micros()
 
   @length - @grace - @grace
+}
+
+// How long to wait for a job's helper once it has been killed at the end of a grace period. At the
+// cutoff, this and the wait for strays come out of the time for the reports.
+pub fn Terms.wait_for_helper(self) -> Duration { min(dying_time, @grace / 2) }
+
+// When to stop waiting for the strays of a job that exited at this time.
+pub fn Terms.give_up_time(self, exited: Duration) -> Duration {
+  min(exited + dying_time, @length - @grace / 3)
 }
 
 // The saves are planned to end this long before the cutoff.

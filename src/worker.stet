@@ -14,6 +14,7 @@ import ./jobs { Job, JobId }
 import ./line { Placement }
 import ./logbook { Logbook }
 import ./outcome { Exit, saved_code }
+import ./strays { Look, Strays }
 import ./workspace { OutputMissing, Workspace }
 
 pub data Site {
@@ -22,12 +23,17 @@ pub data Site {
   began: MonotonicTime,  // the start of the allocation
 }
 
+// The exit of a job that may have left processes behind. It isn't recorded until that's settled.
+data DoubtfulExit { exit: Exit, give_up_time: Duration }
+
 type Worker {
   site: Site,
   allocation: Allocation,
   commands: children.Children<JobId>,
   drafts: Map<JobId, List<io.Stat>> = Map(),  // how each slow save looked when it was last checked
   start_errors: Map<JobId, Text> = Map(),     // for the jobs whose folders weren't fit to start in
+  doubtful: Map<JobId, DoubtfulExit> = Map(),
+  strays: Strays = Strays.new(),
 }
 
 // Runs jobs until none is running and no more can start.
@@ -40,6 +46,12 @@ pub fn run(site: Site, take allocation: Allocation) -> Allocation {
 
   // Jobs aren't sent any input, so they need no room to queue it.
   var worker = Worker { site, allocation, commands: children.Children<JobId>.new(0) }
+
+  // If this fails then so does every look for strays, and no doubt about a job is ever cleared. The
+  // first look finds what the batch script had started before it became the worker.
+  _ = Exec.adopt_orphans()
+  _ = worker.kill_strays([])
+
   with Desk = Trays.new() {
     sockets.receive_signals([:int, :term, :hup], signals => {
       tasks.cancel_when(() => worker.serve(signals), () => clerks.work(site.workspace))
@@ -73,12 +85,19 @@ fn Worker.serve(edit self, signals: SignalQueue) {
     for order in @allocation.orders(now) { @carry_out(order) }
     if @allocation.is_over() { return }
 
-    timeout = if @allocation.next_deadline(now) is some(next) { next - @now() } else { forever }
+    time_left = if @allocation.next_deadline(now) is some(next) { next - @now() } else { forever }
+    timeout = min(time_left, @time_between_looks())
     (_, _, signal) =
       tasks.race(() => @commands.wait(), () => clerks.wait_for_reply(timeout), () => signals.next())
 
     @handle_events(signal, signals)
   }
+}
+
+// Nothing wakes the worker when a stray exits.
+fn Worker.time_between_looks(self) -> Duration {
+  if not @doubtful.is_empty() { return 10ms }
+  if @allocation.withheld.is_empty() { forever } else { 1s }
 }
 
 // A signal comes first, since it may be the reason for the exits that came with it. If the wait
@@ -118,7 +137,8 @@ fn Worker.start(edit self, placement: Placement) {
     :not_runnable
   }
 
-  stop = exec.StopOptions { grace: @allocation.terms.grace }
+  terms = @allocation.terms
+  stop = exec.StopOptions { grace: terms.grace, after_kill: terms.wait_for_helper() }
   if not @commands.add(placement.job, started, forever, stop) { panic("a job starts only once") }
 }
 
@@ -127,7 +147,7 @@ fn launch(workspace: Workspace, job: Job, hosts: [Text]) -> exec.StartResult {
   options = exec.Start {
     output: :file(workspace.log(job.name), :append),
     error: :same_as_output,
-    // The job only counts as gone once all that it started is, so nothing stays on its nodes.
+    // A helper process tracks all that the job starts, and kills what's left when it exits.
     group: :tree(0s),
     env: [
       exec.Variable { name: "FILL_JOB", value: job.name },
@@ -183,10 +203,79 @@ fn Worker.handle_exits(edit self) {
   while @commands.next() is some(event) {
     :exited(job, result) = event else continue
     exit: Exit = if @start_errors.get(job) is some(why) { :error(why) } else { exit_of(result) }
-    outcome = @allocation.exited(job, exit, @now())
-    Job { name, command, .. } = @allocation.jobs[job]
-    Desk.add_chore(:file(job, name, command, outcome))
+    if is_surely_gone(result) {
+      @record_exit(job, exit)
+    } else {
+      @doubtful[job] = DoubtfulExit { exit, give_up_time: @allocation.terms.give_up_time(@now()) }
+    }
   }
+
+  @settle_doubts()
+}
+
+fn Worker.record_exit(edit self, job: JobId, exit: Exit) {
+  outcome = @allocation.exited(job, exit, @now())
+  Job { name, command, .. } = @allocation.jobs[job]
+  Desk.add_chore(:file(job, name, command, outcome))
+}
+
+// A helper that was killed looks like a shell that was, and one that gave up on a process looks
+// like one that killed it.
+fn is_surely_gone(result: exec.RunResult) -> Bool {
+  match result.status {
+    :exited(_) => result.complete
+    :not_runnable => true
+    :failed(cause) => cause is not (:busy | :canceled | :other)  // With these it may have begun.
+    :killed(_) | :needs_terminal | :canceled | :timed_out | :too_large => false
+  }
+}
+
+fn Worker.settle_doubts(edit self) {
+  suspects = @doubtful.keys() + @allocation.withheld.keys()
+
+  // Strays that aren't a job's can leave more, which have to be seen before a job is suspected.
+  if suspects.is_empty() and @strays.is_empty() { return }
+
+  for job in @kill_strays(suspects) {
+    if @doubtful.swap_remove(job) is some(doubt) {
+      @record_exit(job, doubt.exit)
+    } else {
+      @note(job, "its processes are gone, so its nodes are back in use")
+      @allocation.restore(job, @now())
+    }
+  }
+
+  for job, doubt in copy @doubtful {
+    if @now() < doubt.give_up_time { continue }
+    @note(job, "may still have processes, so its nodes are out of use")
+    @doubtful.swap_remove(job)
+    @allocation.withhold(job)
+    @record_exit(job, doubt.exit)
+  }
+}
+
+// Kills the strays that may be these jobs', and returns the jobs that surely have none.
+fn Worker.kill_strays(edit self, suspects: [JobId]) -> List<JobId> {
+  :ok(running) = Exec.adopted() else return []
+  :ok(exited) = Exec.unreaped() else return []
+
+  // Asking takes a call for each job, and the answer only bears on a new stray.
+  has_news = (running + exited).any(pid => not @strays.knows(pid))
+  ended_jobs = if has_news { @ended_jobs() } else { [] }
+  found = @strays.review(Look { running, exited, ended_jobs }, suspects)
+
+  // If one of these fails, the next look finds the process again.
+  for pid in found.to_kill { _ = Exec.signal_adopted(pid, :kill) }
+  for pid in exited {
+    if Exec.take_adopted(pid) is :ok(child) { _ = exec.wait_for_end(child) }
+  }
+
+  found.cleared
+}
+
+fn Worker.ended_jobs(self) -> List<JobId> {
+  @allocation.running_jobs()
+    .filter(job => @commands.child(job) is some(child) and Exec.has_ended(child))
 }
 
 fn exit_of(result: exec.RunResult) -> Exit {
