@@ -510,6 +510,15 @@ test "a signal brings the final saves forward, and only Ctrl-C then skips them" 
   })
 }
 
+test "a batch system's warning brings the final saves forward" with scenarios {
+  with_savers(["long,1,2h,work=2h saves=30s,4G,"], () => {
+    process = start_command(saving)
+    wait(10m)
+    process.signal(:usr1)
+    expect process.wait_for_exit(2m) == 3 and resumption_list() == ["long: saved"]
+  })
+}
+
 test "a job that exits with 0 at the same SIGTERM as the worker's isn't finished" with scenarios {
   with_jobs(["job,4,50m,work=10m"], () => {
     process = start_command(arguments)
