@@ -3,6 +3,7 @@ import csv
 import exec { Exec, Orphan, Script }
 import io
 import sim
+import unix
 import server/scenarios {
   CommandResult, main_host, read_file, read_file_bytes, run_command, set_disk_fault, start_command,
   wait, write_file,
@@ -499,13 +500,13 @@ test "a signal brings the final saves forward, and only Ctrl-C then skips them" 
   with_savers(rows, () => {
     process = start_command(saving)
     wait(10m)
-    process.signal(each(:term, :int, :hup))
+    process.signal(each(:term, :int, :hup, :usr1, :usr2, :xcpu))
     wait(5s)
-    is_impatient = each(true, false)
-    process.signal(if is_impatient { :int } else { :term })
+    second: unix.SignalKind = each(:term, :int, :usr1, :usr2, :xcpu)
+    process.signal(second)
 
     expect process.wait_for_exit(2m) == 3
-    status = if is_impatient { "interrupted" } else { "saved" }
+    status = if second is :int { "interrupted" } else { "saved" }
     expect resumption_list() == ["saver: {status}", "plain: interrupted", "next: not started"]
   })
 }
@@ -519,14 +520,14 @@ test "a batch system's warning brings the final saves forward" with scenarios {
   })
 }
 
-test "a job that exits with 0 at the same SIGTERM as the worker's isn't finished" with scenarios {
+test "a job that exits with 0 at the same signal as the worker's isn't finished" with scenarios {
   with_jobs(["job,4,50m,work=10m"], () => {
     process = start_command(arguments)
     wait(9m)
 
     // The worker is held still, so that it finds the signal and the exit together.
     process.signal(:stop)
-    process.signal(:term)
+    process.signal(each(:term, :usr1, :usr2, :xcpu))
     wait(2m)
     expect read_file("out/partial/job/answer") == "42"
     process.signal(:cont)
