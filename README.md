@@ -60,8 +60,9 @@ The turns begin as late as leaves time for all of them, but take no more than `-
 tenth of `--time`). If they don't all fit, the worker picks the ones that rescue the most work, as
 nodes × time run × priority. The others run to the cutoff, and keep their previous saves.
 
-SIGTERM, SIGHUP or Ctrl-C begins the saves at once, and stops the jobs that can't save. A further
-Ctrl-C stops them all.
+SIGTERM, SIGUSR1, SIGUSR2, SIGXCPU, SIGHUP or Ctrl-C begins the saves at once, and stops the jobs
+that can't save. A further Ctrl-C stops them all. If the batch system signals the jobs too, each has
+to survive that signal in order to save.
 
 ## When a node is used again
 Only once all of its last job's processes on the worker's machine are gone. A helper process tracks

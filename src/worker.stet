@@ -17,6 +17,9 @@ import ./outcome { Exit, saved_code }
 import ./strays { Look, Strays }
 import ./workspace { OutputMissing, Workspace }
 
+// A batch system may send any of these as the end nears, to the worker alone or to every process.
+const batch_signals: List<unix.SignalKind> = [:term, :usr1, :usr2, :xcpu]
+
 pub data Site {
   workspace: Workspace,
   hosts: List<Text>,
@@ -53,7 +56,7 @@ pub fn run(site: Site, take allocation: Allocation) -> Allocation {
   _ = worker.kill_strays([])
 
   with Desk = Trays.new() {
-    sockets.receive_signals([:int, :term, :hup], signals => {
+    sockets.receive_signals([:int, :hup] + batch_signals, signals => {
       tasks.cancel_when(() => worker.serve(signals), () => clerks.work(site.workspace))
     })
   }
@@ -166,9 +169,12 @@ fn launch(workspace: Workspace, job: Job, hosts: [Text]) -> exec.StartResult {
 // the program's exit code. When it's stopped, it waits for the step that's running, and only goes
 // on if that has saved, since the rest of the line may complete the save.
 fn shell_line(job: Job) -> Text {
-  on_stop = "trap '[ $? = {saved_code} ] || exit 143' TERM"
-  signal = job.save_signal else return "{on_stop}; {job.command}"
-  "{on_stop}; trap : {signal.name.upper_ascii()}; {job.command}"
+  var traps = batch_signals.map(signal => {
+    "trap '[ $? = {saved_code} ] || exit {signal.exit_code()}' {signal.name.upper_ascii()}"
+  })
+
+  if job.save_signal is some(signal) { traps.push("trap : {signal.name.upper_ascii()}") }
+  "{traps.join("; ")}; {job.command}"
 }
 
 fn Worker.ask_to_save(self, job: JobId) {
