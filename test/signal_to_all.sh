@@ -56,3 +56,15 @@ for signal in TERM USR1 USR2 XCPU; do
   check [ "$(echo $(sed 's/.*,//' out/resume.csv))" = 'status saved saved interrupted' ]
   check [ ! -e ran-on ]
 done
+
+# These jobs save at SIGTERM, so they all do at once, though only one can have a turn.
+cat > eager.sh <<'END'
+trap 'mkdir -p "$FILL_SAVE"; echo 1 > "$FILL_SAVE/state"; exit 75' TERM
+: > "$FILL_JOB.started"
+while :; do sleep 0.05; done
+END
+echo name,nodes,limit,save_size,save_signal,command > jobs.csv
+for name in a b c; do echo "$name,1,2h,1K,TERM,$start exec sh eager.sh"; done >> jobs.csv
+signal_all TERM 3
+check [ "$(grep -c ',saved$' out/resume.csv)" = 3 ]
+check [ "$(echo $(cat out/saves/*/1/state))" = '1 1 1' ]
