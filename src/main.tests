@@ -457,6 +457,40 @@ test "a save that's confirmed in the grace period after the cutoff counts" with 
   })
 }
 
+// Who sends a job SIGTERM while it has no turn, and its status if it then hasn't saved.
+table Sender | row: Str           | status: Str? {
+  outsider   | "2h,4G,work=1m"    | none
+  its_limit  | "10m,4G,work=9h"   | "failed: ran past its limit"
+  early_end  | "50m,400G,work=9h" | "interrupted"
+  cutoff     | "2h,20G,work=9h"   | "cut off"
+}
+
+test "a job has saved unasked just if it saves at TERM, fills its save and gives 75"
+    with scenarios {
+  sender = each(Sender.all)
+  signal = each("TERM", "USR1", "")
+  (is_filled, code) = each((true, 75), (false, 75), (true, 1))
+  habits = "saves_at=TERM save_exit={code} {if is_filled { "saves=3s" } else { "" }}"
+
+  // At the cutoff, the other job has had the only turn that there's time for.
+  list = """
+    name,nodes,save_signal,limit,save_size,command
+    job,1,{signal},{sender.row} {habits}
+    other,3,,2h,20G,work=2h saves=5m
+    """
+  with_list(list, () => {
+    process = start_command(saving)
+    wait(20m)
+    if sender is :early_end { process.signal(:term) }
+    expect process.wait_for_exit(1h) is not none and not process.stderr().contains("job: asked")
+
+    has_saved = signal == "TERM" and is_filled and code == 75
+    status = if has_saved { "saved" } else { sender.status else "failed: exit code {code}" }
+    expect resumption_list() == ["job: {status}", "other: saved"]
+    expect (read_file("out/saves/job/1/c") is not none) == has_saved
+  })
+}
+
 test "a job isn't sent its save signal if it has no folder to save in" with scenarios {
   with_list("{header},save_size,save_signal\njob,4,2h,work=2h,4G,USR1\n", () => {
     process = start_command(saving)

@@ -6,6 +6,8 @@
 // - saves: how long it takes to save. Without this it ignores a request to
 // - save_exit: its exit code after it has saved
 // - ignores=TERM: it carries on at SIGTERM
+// - saves_at=TERM: it saves unasked at SIGTERM, or after `work` as if someone else had sent that.
+//   Without `saves` it leaves its save empty
 import io
 import sockets
 import tasks
@@ -24,6 +26,7 @@ fn folder(variable: Literal) -> Path { "{Env.get(variable) else panic("the worke
 
 pub fn run_job() -> u8 {
   {
+    if word("saves_at") == "TERM" { return sockets.receive_signals([:term], save_at_signal) }
     if word("ignores") == "TERM" { sockets.receive_signals([:term], _ => work()) } else { work() }
   } catch io.Error(_) {
     1
@@ -46,6 +49,12 @@ fn work() -> u8 {
 
   io.save("{folder("FILL_OUTPUT")}/answer", "42", durable: false)
   exit_code("exit", "0")
+}
+
+fn save_at_signal(signals: sockets.SignalQueue) -> u8 {
+  _ = signals.next(wait: length("work"))
+  io.make_folders(folder("FILL_SAVE"), durable: false)
+  if word("saves") is none { exit_code("save_exit", "75") } else { save(0s) }
 }
 
 // A save is three files, each of which holds the seconds of work that are done.
