@@ -24,8 +24,8 @@
    or the power fails. A save is never ahead of the output that it carries on from.
 4. No job goes missing from an `--out` folder, whichever lists I run there: it has results, or stays
    on resume.csv until I delete it. Half-done work is never shown as finished.
-5. The storage never has more saves to write at once than I allowed, and if their turns all fit
-   in the window, taken longest first, and each keeps to its turn, all are made before the cutoff.
+5. The worker never asks more jobs to save at once than I allowed, and if their turns all fit in
+   the window, taken longest first, and each keeps to its turn, all are made before the cutoff.
 6. Every job has been stopped, and the reports written, before the allocation ends, unless the
    storage hangs.
 7. The tally adds up: all node time was either a job's or idle.
@@ -55,6 +55,8 @@
 - The `--out` folder may hold other files. The worker only touches its reports, its lock, and what's
   under the names of the listed jobs.
 - A save that's confirmed after its job was told to stop, within `--grace`, still counts.
+- A job whose `save_signal` is TERM, and that saves when it's stopped at its own limit, has saved and
+  hasn't failed. With any other `save_signal`, a save only counts if the worker asked for it.
 - Once the worker has been told to stop, no job counts as finished, since a batch system signals
   the jobs too and many then exit with 0.
 - When a job's command exits, anything that it left running on the worker's machine is killed.

@@ -44,6 +44,8 @@ command isn't on record, such as an older version's, is trusted.
 - **Write its results in `$FILL_OUTPUT`,** and exit with 0 only when it has finished.
 - **Save when the folder `$FILL_SAVE` appears.** It writes its state there, closes the files, and
   exits with **75** to confirm that the save is complete.
+  If its `save_signal` is `TERM`, it may also save at any SIGTERM, whoever sent that and with or
+  without a turn. It then has to make the folder, as with `mkdir -p`.
 - **Resume from `$FILL_RESTORE`** unless that's empty, and leave that folder as it is.
 - **Survive its signals.** SIGTERM and any `save_signal` go to its whole process group. A wrapper
   script has to `exec` the program or trap them, or it dies and the 75 is lost. With a `save_signal`,

@@ -381,6 +381,10 @@ pub fn Allocation.exited(edit self, job: JobId, exit: Exit, now: Duration) -> Ou
       and not (old self).is_stopping(job)
       and (old @runs)[job].save_request is not some(:signal))
   claim (result is :saved) == (exit is :code(75) and (old self).is_saving(job))
+  claim (result is :may_have_saved(_))
+    == (exit is :code(75)
+      and not (old self).is_saving(job)
+      and @jobs[job].save_signal is some(:term))
 
   claim @has_tallied(old self, now)
 
@@ -400,7 +404,8 @@ pub fn Allocation.exited(edit self, job: JobId, exit: Exit, now: Duration) -> Ou
 
   // A batch system signals the jobs along with the worker, so they count as stopped from then on.
   interruption: StopReason? = if @stage is :working { none } else { :interruption }
-  judge(exit, run.save_request, run.stopped_for else interruption)
+  saves_at_term = @jobs[job].save_signal is some(:term)
+  judge(exit, run.save_request, run.stopped_for else interruption, saves_at_term)
 }
 
 // Records a job's final outcome, once its files are in place. Syncing a save is part of its turn.

@@ -3,7 +3,7 @@ import cores
 import io
 import tasks
 import ./jobs { JobId }
-import ./outcome { Outcome }
+import ./outcome { Outcome, judge, saved_code }
 import ./workspace { Workspace }
 
 // There are enough that a few large syncs don't keep the small ones waiting.
@@ -84,8 +84,17 @@ fn file(workspace: Workspace, name: Str, command: Str, outcome: Outcome) -> Outc
   }
 
   claim before Workspace.confirm_save(_, owner) {
-    owner == name and outcome is :saved and last Workspace.has_written_draft returned true
+    owner == name
+      and outcome is (:saved | :may_have_saved(_))
+      and last Workspace.has_written_draft returned true
   }
+
+  // A save that a job has filled and confirmed is never thrown away.
+  claim before Workspace.discard_draft(_, _) {
+    outcome is not (:saved | :may_have_saved(_)) or last Workspace.has_written_draft returned false
+  }
+
+  claim if succeeds { result is not :may_have_saved(_) }
 
   // No results or save are put in place until it's on record which command made them.
   claim before io.rename_new(_, _, _) {
@@ -93,7 +102,7 @@ fn file(workspace: Workspace, name: Str, command: Str, outcome: Outcome) -> Outc
   }
 
   has_draft = workspace.has_written_draft(name)
-  if outcome is :saved and has_draft {
+  if outcome is (:saved | :may_have_saved(_)) and has_draft {
     workspace.record_command(name, command)
     workspace.confirm_save(name)
     return :saved
@@ -106,6 +115,8 @@ fn file(workspace: Workspace, name: Str, command: Str, outcome: Outcome) -> Outc
   workspace.discard_draft(name)
   match outcome {
     :saved => :failed("it said that it had saved, but its save was empty")
+    :may_have_saved(stopped_for) =>
+      judge(:code(saved_code), none, stopped_for, saves_at_term: false)
     :finished => {
       workspace.record_command(name, command)
       workspace.publish_results(name)

@@ -13,20 +13,28 @@ pub type Outcome =
   | unfit(Obstacle)
   | finished
   | saved
-  | unconfirmed  // It may have saved or finished, and there's no telling which.
+  | may_have_saved(StopReason?)  // It wasn't asked. Filing finds out whether it filled its save.
+  | unconfirmed                  // It may have saved or finished, and there's no telling which.
   | stopped(StopReason)
   | failed(Text)
 
 // A job exits with this code to say that its save is complete. It's EX_TEMPFAIL, "try again later".
 pub const saved_code = 75
 
-// Many programs exit with 0 at a signal, so a job that was sent one never counts as finished.
-pub fn judge(exit: Exit, request: SaveRequest?, stopped_for: StopReason?) -> Outcome {
+// Many programs exit with 0 at a signal, so a job that was sent one never counts as finished. One
+// that saves at SIGTERM can't tell a stop from a request, so it may save without one.
+pub fn judge(
+  exit: Exit,
+  request: SaveRequest?,
+  stopped_for: StopReason?,
+  saves_at_term: Bool,
+) -> Outcome {
   claim (result is :finished)
     == (exit is :code(0) and stopped_for is none and request is not some(:signal))
   claim (result is :saved) == (exit is :code(75) and request is not none)
 
   if request is not none and exit == :code(saved_code) { return :saved }
+  if saves_at_term and exit == :code(saved_code) { return :may_have_saved(stopped_for) }
   if stopped_for is some(reason) { return :stopped(reason) }
   match exit {
     :code(0) => if request is some(:signal) { :unconfirmed } else { :finished }
@@ -42,6 +50,7 @@ pub fn Outcome.describe(self) -> Text {
     :unfit(obstacle) => "can't start: {obstacle.message}"
     :finished => "finished"
     :saved => "saved"
+    :may_have_saved(_) => "may have saved"
     :unconfirmed => "failed: exited with 0 and not 75 when asked to save"
     :stopped(:limit) => "failed: ran past its limit"
     :stopped(:cutoff) => "cut off"
@@ -55,6 +64,7 @@ pub fn Outcome.describe(self) -> Text {
 pub fn Outcome.is_failure(self) -> Bool {
   match self {
     :unfit(_) | :unconfirmed | :stopped(:limit | :stalled_save) | :failed(_) => true
-    :not_started | :finished | :saved | :stopped(:cutoff | :interruption) => false
+    :not_started | :finished | :saved | :may_have_saved(_) | :stopped(:cutoff | :interruption) =>
+      false
   }
 }

@@ -34,7 +34,7 @@ table Group   | label: Str {
 fn group_of(outcome: Outcome) -> Group {
   match outcome {
     :finished => :finished
-    :saved => :saved
+    :saved | :may_have_saved(_) => :saved
     :not_started | :unfit(_) => :not_started
     :unconfirmed | :stopped(_) | :failed(_) => if outcome.is_failure() { :failed } else { :cut_off }
   }
