@@ -166,6 +166,13 @@ fn fill(options: Options) -> Verdict {
   // The drafts of a worker that's still running are never removed.
   claim before Workspace.discard_draft(_, _) { io.lock returned _ }
 
+  // No job starts with a draft that an earlier worker left.
+  claim before worker.run(site, allocation) {
+    any Workspace.open(opened, names) returned _ {
+      opened == site.workspace and every job in allocation.jobs { names.has(job.name) }
+    }
+  }
+
   began = Clock.monotonic()
   var list = parse_jobs("{options.jobs}", io.read_text(options.jobs.path()))
   host_names = read_hosts(options.nodes)

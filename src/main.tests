@@ -417,6 +417,15 @@ test "a save that isn't confirmed leaves the previous one, and gives no results"
   })
 }
 
+test "a draft that a killed worker left isn't a request, or part of the next save" with scenarios {
+  with_savers(["again,1,2m,work=1m saves=3s,1k,", "long,1,2h,work=2h saves=30s,4G,"], () => {
+    for name in ["again", "long"] { write_file("out/drafts/{name}/half", "half a save") }
+    result = run_command(saving)
+    expect result.stderr.contains("[1m0s] again: finished") and resumption_list() == ["long: saved"]
+    expect read_file("out/saves/long/1/c") == "3480" and read_file("out/saves/long/1/half") is none
+  })
+}
+
 test "a job that ignores the request doesn't cost the others their saves" with scenarios {
   with_savers(["deaf,2,2h,work=2h,4G,", "other,1,2h,work=2h saves=30s,4G,"], () => {
     expect run_command(saving).exit_code == 1

@@ -38,7 +38,11 @@ pub fn Workspace.lock(self) -> io.Lock {
 
 // Makes the folders for the named jobs.
 pub fn Workspace.open(self, names: [Text]) {
-  // It only removes these jobs' drafts.
+  // It removes all of these jobs' drafts, and no others.
+  claim if succeeds {
+    every name in names { Workspace.discard_draft(self, name) returned _ }
+  }
+
   claim before Workspace.discard_draft(_, name) { names.has(name) }
 
   for folder in ["partial", "results", "drafts", "saves", "made-by", "logs"] {
@@ -132,6 +136,7 @@ pub fn Workspace.draft_stats(self, name: Str) -> List<io.Stat> {
 
 pub fn Workspace.discard_draft(self, name: Str) {
   claim before io.remove_tree(path, _) { path == @draft(name) }
+  claim if succeeds { io.remove_tree returned _ }
 
   io.remove_tree(@draft(name), durable: false)
 }
