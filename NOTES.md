@@ -1,21 +1,9 @@
 # Notes
 
 ## Open questions about the spec
-- **How is a job asked to save, and what confirms the save?** The spec doesn't say. Here the request
-  is a folder that appears, and the job confirms by filling it and exiting with 75. So a save is
-  final: the job doesn't run again in the same allocation.
-- **Whose unsaved work matters most?** Here it's nodes × time run × the job's `priority`, and the
-  worker saves the set of jobs with the largest total that the storage has time for.
-- **Who puts a job on its nodes?** Here the job's own command does, with the site's launcher. The
-  worker only says which nodes, so it can't stop a command that uses others.
-- **Does a large job that can't start in time keep its reservation?** Here it doesn't get one, if by
-  the running jobs' limits its nodes come free too late. Holding them would only leave them idle.
-- **Should a job that reaches its own limit be asked to save?** Here it's stopped and counts as
-  failed. Saves are only for the cutoff, so that they don't interrupt jobs that are about to finish.
-- **What if a job has a save, but its output is gone,** as when its results were moved away? Here it
-  fails without being started, until its owner puts partial/NAME back or removes the save. It could
-  start afresh, but its next save would then replace that one.
-- REVIEWS.md has more questions for the owner, each with what happened when it was tried.
+- **Should a job that reaches its own limit be asked to save?** Here it isn't. It's stopped, and
+  counts as failed unless it saves at that SIGTERM. Turns are only for the cutoff, so that they don't
+  interrupt jobs that are about to finish.
 
 ## Rules that must always hold
 1. No node runs two jobs at once.
@@ -31,8 +19,19 @@
 7. The tally adds up: all node time was either a job's or idle.
 8. I'm never given one command's results or save as another's, unless I accepted that or the command
    is unknown.
+9. A draft that a killed worker left never looks like a request, or becomes part of a save.
 
 ## Other rules
+- A job is asked to save by a folder that appears, and confirms by filling it and exiting with 75.
+  So a save is final: the job doesn't run again in the same allocation.
+- Unsaved work is worth nodes × time run × the job's `priority`. The worker saves the set of jobs
+  with the largest total that the storage has time for.
+- A job's own command puts it on its nodes, with the site's launcher. The worker only says which
+  nodes, so it can't stop a command that uses others.
+- A large job gets no reservation if, by the running jobs' limits, its nodes come free too late for
+  it to start.
+- A job that has a save, but whose output is gone, fails without being started, until its owner puts
+  partial/NAME back or removes the save.
 - A job is known by its name. One that has a folder in results/ is skipped, and one that has a save
   resumes from it.
 - Work whose command is unknown stays unknown, and so trusted, until its job next saves or finishes.
@@ -44,8 +43,7 @@
 - resume.csv is read once, at the start, so an edit that's made during a run is lost. If it keeps
   another list's rows, it has that list's columns too.
 - Failed jobs stay on the resumption list, and are tried once in each allocation.
-- A job's output folder is never emptied, so a job that starts again finds what it left there. A
-  finished job's last save is kept.
+- A finished job's last save is kept.
 - A job that's in the way of other saves, and whose own hasn't changed for a whole turn, is stopped.
   One that's still writing may overrun its turn, even if that costs others theirs.
 - With several writers and too little time for all the saves, they're chosen for one writer at a
@@ -55,14 +53,13 @@
 - The `--out` folder may hold other files. The worker only touches its reports, its lock, and what's
   under the names of the listed jobs.
 - A save that's confirmed after its job was told to stop, within `--grace`, still counts.
-- A job whose `save_signal` is TERM, and that saves when it's stopped at its own limit, has saved and
-  hasn't failed. With any other `save_signal`, a save only counts if the worker asked for it.
+- Unless a job's `save_signal` is TERM, its save only counts if the worker asked for it. That holds
+  for USR1 and USR2 too, even when the batch system sends one to every process.
 - Once the worker has been told to stop, no job counts as finished, since a batch system signals
   the jobs too and many then exit with 0.
-- When a job's command exits, anything that it left running on the worker's machine is killed.
-  Ending its processes on other nodes is up to its launcher. After a SIGTERM from the worker, even
-  as a `save_signal`, what's left first gets up to 60 seconds from that signal, or `--grace` if the
-  job is being stopped and that's less.
+- Ending a job's processes on other nodes is up to its launcher. After a SIGTERM from the worker,
+  even as a `save_signal`, what the command leaves behind gets up to 60 seconds from that signal
+  before it's killed, or `--grace` if the job is being stopped and that's less.
 - A job whose helper process is killed has the rest of its processes killed, with no chance to save.
 - A job with a process that outlives SIGKILL is judged by its exit after 5 to 10 seconds, or sooner
   at the cutoff. Its nodes count as its own in the tally until they're back in use. No reservation

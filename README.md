@@ -42,6 +42,10 @@ command isn't on record, such as an older version's, is trusted.
 - **Use its own nodes,** as in `srun -N $FILL_NODE_COUNT -w $FILL_NODES ./model`. `$FILL_NODES` has
   commas between the names, and `$FILL_JOB` is the job's name.
 - **Write its results in `$FILL_OUTPUT`,** and exit with 0 only when it has finished.
+- **Expect its old output.** That folder is never emptied, so a job that starts again finds what its
+  last run left there, even with no save or a new command. One that appends would repeat its rows.
+- **Wait for its background work.** Whatever is still running when the command exits is killed, and
+  an exit with 0 counts as finished all the same.
 - **Save when the folder `$FILL_SAVE` appears.** It writes its state there, closes the files, and
   exits with **75** to confirm that the save is complete.
   If its `save_signal` is `TERM`, it may also save at any SIGTERM, whoever sent that and with or
@@ -104,9 +108,10 @@ starts, signals and kills the right processes on time is only tested.
 
 **Nodes**
 - Proved: a job is given as many nodes as it needs, none of which another job holds. It keeps them
-  until its exit is recorded, and that frees no others.
-- Only tested: that an exit is recorded only once the job's processes are gone, and that it's told
-  the right host names.
+  until its exit is recorded, or until they're restored if they were put out of use, and that frees
+  no others.
+- Only tested: that nodes are only freed once the job's processes are gone, even if its helper is
+  killed or a process outlives SIGKILL, and that it's told the right host names.
 
 **The reservation**
 - Proved: a job that jumps the line never makes the reserved job's nodes come later, counting each
@@ -131,15 +136,22 @@ starts, signals and kills the right processes on time is only tested.
   left alone, that a job resumes from its latest save, and recovery from kills, power cuts and disk
   errors.
 
+**Whose work it is**
+- Proved: before any job starts, the worker has removed the old draft of each one that it may run.
+- Only tested: that a job's command is on record before its results or save are in place, whatever
+  fails, and that a list is refused, with nothing changed, just when that record differs.
+
 **Finished or not**
-- Proved: only exit code 75, from a job that was asked to save, is judged to be a save. Only exit
-  code 0, from one that was neither stopped nor asked by a signal, is judged to be a finish, and not
-  once the worker has had a signal. It looks for one before it judges any exit.
+- Proved: only exit code 75, from a job that was asked to save or whose `save_signal` is TERM, is
+  judged to be a save. Filing such a job never discards a draft that it finds filled.
+- Proved: only exit code 0, from a job that was neither stopped nor asked by a signal, is judged to
+  be a finish, and not once the worker has had a signal. It looks for one before it judges any exit.
 - Proved: filing a job's files gives "finished" or "saved" just when they've been synced and renamed
   into place. Each job that isn't finished is picked for the resumption list, and a list is written
   before the first job starts and again before the worker exits with 0, 1 or 3.
 - Only tested: reading the exit code, passing each outcome from one of those steps to the next,
-  which jobs are skipped as already finished, and the text of the list.
+  which jobs are skipped as already finished, the text of the list, and that it keeps other lists'
+  jobs.
 
 **Sharing the storage**
 - Proved: each running job that's asked to save has a turn, which lasts until its files are in place,
@@ -154,7 +166,7 @@ starts, signals and kills the right processes on time is only tested.
 - Only tested: why a node was idle, each job's share, and the figures as they're printed.
 
 **Checked as it runs,** by a panic: time doesn't go backward, only a running job exits, and a job's
-turn isn't ended while it's still running.
+turn isn't ended, nor its nodes restored, while it's still running.
 
 Scripts run real processes, up to 1,000 jobs on 128 pretend nodes. It hasn't been run under a real
 batch system, or on a parallel file system. [REVIEWS.md](REVIEWS.md) lists the known gaps.

@@ -21,16 +21,13 @@ All five are fixed.
    the short ones went first and the long one was cut off.
 
 ### For the owner to decide
-These can hurt a user, but the spec doesn't settle them. I saw each one happen, except the last.
+These can hurt a user, but the spec doesn't settle them. I saw each one happen. Those that have since
+been mended are left out: changed commands, a second list's effect on resume.csv, warning signals,
+saves at an outside SIGTERM, and nodes that were shared with a lost process.
 
 **Work that's lost**
 - **A job that reaches its own limit isn't asked to save,** even with a `save_size` and idle storage.
   One that needs longer than its limit never gets anywhere. It could be given a turn before then.
-- **SIGUSR1 kills the worker, and all its jobs, unsaved.** Batch systems often send it as a warning,
-  as with Slurm's `--signal=B:USR1`. It could begin the saves, as SIGTERM does.
-- **A job whose `save_signal` is TERM can't tell a stop from a request,** except by the folder. When
-  all processes got SIGTERM, three such jobs saved at once, past `--writers`, and the two that hadn't
-  been asked had their saves discarded. Those could be accepted, or TERM could be refused.
 - **With TERM, a background helper that ignores it holds the job's turn** for up to 60 s after the
   job has saved. That cost the next job its save.
 - **A `save_signal` goes to the whole process group.** A wrapper script, `| tee`, `& wait`, `timeout`
@@ -40,10 +37,6 @@ These can hurt a user, but the spec doesn't settle them. I saw each one happen, 
   are lost too. It could be stopped after some number of turns.
 
 **Results that may be wrong**
-- **A job is known only by its name.** A second list in the same `--out` had a job skipped, silently
-  and with exit code 0, because the first had used its name for another command. A results/NAME of
-  the researcher's own does the same. That run also took the first list's unfinished jobs off
-  resume.csv. The worker could record each command, and refuse a list that doesn't match.
 - **A command that exits with 0 and leaves work in the background is finished,** though that work is
   killed half done. It could count as failed, but so would a job that leaves a harmless helper.
 - **A job that exits with 0 at an outside SIGTERM is finished** if it gets the signal before the
@@ -59,8 +52,3 @@ These can hurt a user, but the spec doesn't settle them. I saw each one happen, 
 - **Each running job takes a file descriptor.** With a hard limit of 1,024 and 1,500 nodes, two
   thirds of 3,000 jobs failed at once. They stay on the resumption list, but could wait instead.
 - **A job's node names have to fit in one variable,** of 128 KB. A job on 10,000 nodes couldn't start.
-- **Two jobs can share a node if the first can't be killed.** When the helper process that tracks a
-  job was killed with SIGKILL, the job's program lived on and the next job got its node. The worker
-  could leave such nodes unused.
-- By std's docs, the same happens after 10 s with a process that's stuck in a disk call. I couldn't
-  make one on this machine.
