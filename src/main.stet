@@ -94,6 +94,8 @@ data Refused { reason: Text }
 // The jobs have run, but a report couldn't be written.
 data ReportLost { reason: Text }
 
+fn read_jobs(file: cli.File) -> JobList { parse_jobs("{file}", io.read_text(file.path())) }
+
 fn parse_jobs(file: Str, text: Str) -> JobList {
   JobList.parse(text) catch InvalidList(e) {
     fail Refused { reason: "{file}: line {e.line}: {e.problem}" }
@@ -174,7 +176,7 @@ fn fill(options: Options) -> Verdict {
   }
 
   began = Clock.monotonic()
-  var list = parse_jobs("{options.jobs}", io.read_text(options.jobs.path()))
+  var list = read_jobs(options.jobs)
   host_names = read_hosts(options.nodes)
   terms = read_terms(options, list, host_names.size)
 
