@@ -1,9 +1,12 @@
 # Notes
 
 ## Open questions about the spec
-- **Should a job that reaches its own limit be asked to save?** Here it isn't. It's stopped, and
-  counts as failed unless it saves at that SIGTERM. Turns are only for the cutoff, so that they don't
-  interrupt jobs that are about to finish.
+- **Does a job fail if it's stopped after three turns, and then confirms its save within `--grace`?**
+  Here it does, and keeps that save. One that's stopped as stalled and then confirms is `saved`, like
+  any other job. Neither starts again in this allocation.
+- **Should there be a bound on how early a limit save is asked for?** Here the only one is a turn's
+  length of running. If many jobs share a limit and few writers, the first give up their nodes long
+  before it, so that the last still has its turn.
 
 ## Rules that must always hold
 1. No node runs two jobs at once.
@@ -20,12 +23,22 @@
 8. I'm never given one command's results or save as another's, unless I accepted that or the command
    is unknown.
 9. A draft that a killed worker left never looks like a request, or becomes part of a save.
+10. A job never runs twice at once, and always starts again from its latest confirmed save.
+11. If every save keeps to its turn, no routine or limit save costs a final save its turn.
+12. A job that starts again never delays the reserved job beyond the stated limits.
 
 ## Other rules
 - A job is asked to save by a folder that appears, and confirms by filling it and exiting with 75.
-  So a save is final: the job doesn't run again in the same allocation.
-- Unsaved work is worth nodes × time run × the job's `priority`. The worker saves the set of jobs
-  with the largest total that the storage has time for.
+  Only a job with a `save_every` runs again in the same allocation, or gets a turn at its limit.
+- Unsaved work is worth nodes × time since the job last started × its `priority`. The final saves go
+  to the set of jobs with the largest total that the storage has time for.
+- Limit saves that don't all fit are picked one at a time, by what each job would lose at its limit.
+- Until the window opens, limit saves leave room for the final save of every waiting job that might
+  still start. A job waits to rejoin the line while a limit save is using the room for its own.
+- A routine save is also put off if its job, which then has to run for a turn's length, would have no
+  time left for its own limit save. One that's put off doesn't hold up the others that are due.
+- A job whose routine save isn't in place by its limit gives up its nodes then, and rejoins the line
+  once it is. The time that it holds them for while its save is synced counts with that save.
 - A job's own command puts it on its nodes, with the site's launcher. The worker only says which
   nodes, so it can't stop a command that uses others.
 - A large job gets no reservation if, by the running jobs' limits, its nodes come free too late for
@@ -42,10 +55,13 @@
   from before, and every job that it might have run is listed in resume.csv as `unknown`.
 - resume.csv is read once, at the start, so an edit that's made during a run is lost. If it keeps
   another list's rows, it has that list's columns too.
-- Failed jobs stay on the resumption list, and are tried once in each allocation.
+- Failed jobs stay on the resumption list, and aren't tried again in the same allocation.
 - A finished job's last save is kept.
 - A job that's in the way of other saves, and whose own hasn't changed for a whole turn, is stopped.
-  One that's still writing may overrun its turn, even if that costs others theirs.
+  A routine or limit save is only in the way of saves that are due.
+- A final save that's still writing may overrun its turn, even if that costs others theirs. Any other
+  is stopped after three turns, for a limit or final save that's waiting: the oldest first, and no
+  more of them than are needed.
 - With several writers and too little time for all the saves, they're chosen for one writer at a
   time, so the choice may not be the best one overall.
 - A job that exits with 0 after writing a save, or after its save signal, counts as neither finished
@@ -63,7 +79,8 @@
 - A job whose helper process is killed has the rest of its processes killed, with no chance to save.
 - A job with a process that outlives SIGKILL is judged by its exit after 5 to 10 seconds, or sooner
   at the cutoff. Its nodes count as its own in the tally until they're back in use. No reservation
-  counts on them, and the worker doesn't wait for them if nothing else is running.
+  counts on them, and the worker doesn't wait for them if nothing else is running. The job itself
+  doesn't start again, or rejoin the line, until that process is gone.
 - A job's limit counts from when its nodes are assigned. Starting takes about 2 ms for each job, so
   the last of a thousand that start together loses about two seconds.
 - A node that's listed twice in the host file, in any case, is one node. Ranges aren't expanded.
