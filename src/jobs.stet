@@ -21,6 +21,7 @@ pub data Job {
   save_size: Count? = none,              // in bytes, or none if the job can't save
   priority: Count = 1,                   // multiplies the worth of its unsaved work
   save_signal: unix.SignalKind? = none,  // also sent when it's asked to save
+  save_every: Period? = none,            // Without this, it's only asked for a final save.
 }
 
 // A job's cells as they were written, by their columns.
@@ -39,7 +40,14 @@ const required_columns: List<Text> = ["name", "nodes", "limit", "command"]
 
 // A resumption list has this column, which is only for people to read.
 const status_column = "status"
-const optional_columns: List<Text> = ["save_size", "save_signal", "priority", status_column]
+
+const optional_columns: List<Text> = [
+  "save_size",
+  "save_signal",
+  "save_every",
+  "priority",
+  status_column,
+]
 
 fn is_name(text: Str) -> Bool {
   1 <= text.size <= 200
@@ -112,7 +120,7 @@ fn read_job(row: csv.Reader) -> Job {
   )
 
   nodes = parse_count(cell(row, "nodes")) else fail invalid(row, "nodes must be 1 or more")
-  limit = parse_limit(cell(row, "limit"))
+  limit = parse_period(cell(row, "limit"))
     else fail invalid(row, "limit must be a length of time, such as 90s or 1h30m")
 
   command = cell(row, "command")
@@ -128,6 +136,14 @@ fn read_job(row: csv.Reader) -> Job {
       parse_signal(signal) else fail invalid(row, "save_signal must be USR1, USR2, INT or TERM")
     if job.save_size is none {
       fail invalid(row, "a job with a save_signal needs a save_size")
+    }
+  }
+
+  if optional_cell(row, "save_every") is some(period) {
+    job.save_every = parse_period(period)
+      else fail invalid(row, "save_every must be a length of time, such as 45m")
+    if job.save_size is none {
+      fail invalid(row, "a job with a save_every needs a save_size")
     }
   }
 
@@ -152,7 +168,7 @@ fn parse_count(text: Str) -> Count? { Count.of(try text.to_int()) }
 
 pub fn parse_size(text: Str) -> Count? { Count.of(try settings.SizeBase.decimal.parse_size(text)) }
 
-fn parse_limit(text: Str) -> Period? { Period.of(try time.parse_duration(text)) }
+fn parse_period(text: Str) -> Period? { Period.of(try time.parse_duration(text)) }
 
 table parse_signal(text: Str) -> unix.SignalKind? {
   "USR1" => :usr1

@@ -67,6 +67,15 @@ test "a save's signal has to be one that a job can handle" {
   expect refusal("{columns}a,1,1h,x,,USR1") == "2: a job with a save_signal needs a save_size"
 }
 
+test "save_every is a length of time, for a job that can save" {
+  columns = "name,nodes,limit,command,save_size,save_every\n"
+  list = JobList.parse("{columns}a,1,1h,x,1G,45m\nb,1,1h,x,1G,\n")
+  expect list.jobs.map(job => job.save_every) == [some(45m), none]
+  expect refusal("{columns}a,1,1h,x,1G,{each("0s", "0", "-1m", "45", "often")}")
+    == "2: save_every must be a length of time, such as 45m"
+  expect refusal("{columns}a,1,1h,x,,45m") == "2: a job with a save_every needs a save_size"
+}
+
 test "a kept row has its own cells and status, under the columns of both lists" {
   var list = JobList.parse("{header}a,1,1h,x\n")
   has_status = each(true, false)

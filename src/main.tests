@@ -22,6 +22,10 @@ fn with_savers(rows: [Str], scene: fn()) {
   with_list("{header},save_size,priority\n{rows.join("\n")}\n", scene)
 }
 
+fn with_long_jobs(rows: [Str], scene: fn()) {
+  with_list("{header},save_size,save_every\n{rows.join("\n")}\n", scene)
+}
+
 fn with_list(list: Str, scene: fn()) {
   scenarios.run(
     main,
@@ -612,6 +616,25 @@ test "the summary and the idle table account for all of the node time" with scen
       n4,2310.0,1200.1,1200.0,0.1,0.0
 
       """
+  })
+}
+
+test "a save_every without a save_size is refused with its line" with scenarios {
+  with_long_jobs(["long,1,10m,true,,45m"], () => {
+    expect run_command(saving)
+      == refusal("jobs.csv: line 2: a job with a save_every needs a save_size")
+  })
+}
+
+test "the log says when a save_every is no use, since the turn is too long" with scenarios {
+  with_long_jobs(["huge,1,30m,work=1h saves=3s,400G,5m", "plain,1,30m,work=1m,400G,"], () => {
+    expect run_command(saving).stderr.lines() == [
+      "[0s] huge: can't save: its turn is longer than --save-window",
+      "[0s] huge: started on n1",
+      "[0s] plain: started on n2",
+      "[1m0s] plain: finished",
+      "[30m0s] huge: failed: ran past its limit",
+    ]
   })
 }
 

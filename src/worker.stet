@@ -77,9 +77,7 @@ fn Worker.serve(edit self, signals: SignalQueue) {
     allocation.stage is not :working or SignalQueue.next never returned some(_)
   }
 
-  for job, outcome in @allocation.outcomes {
-    if outcome is :unfit(_) { @note(job, outcome.describe()) }
-  }
+  @note_obstacles()
 
   loop {
     invariant @allocation.stage is not :working or SignalQueue.next never returned some(_)
@@ -94,6 +92,17 @@ fn Worker.serve(edit self, signals: SignalQueue) {
       tasks.race(() => @commands.wait(), () => clerks.wait_for_reply(timeout), () => signals.next())
 
     @handle_events(signal, signals)
+  }
+}
+
+fn Worker.note_obstacles(self) {
+  for id, job in @allocation.jobs {
+    outcome = @allocation.outcomes[id]
+    if outcome is :unfit(_) {
+      @note(id, outcome.describe())
+    } else if job.save_every is not none and @allocation.terms.save_turn(job) is none {
+      @note(id, "can't save: its turn is longer than --save-window")
+    }
   }
 }
 
