@@ -1,5 +1,6 @@
 // The state of the allocation, and every decision about it. It uses no ports: the worker tells it
 // the time and what has happened, and carries out its orders.
+import ./account { Account }
 import ./jobs { Job, JobId }
 import ./line { Line, Placement, Request }
 import ./nodes { Nodes }
@@ -28,9 +29,9 @@ pub type Allocation {
   pub readonly tally: Tally,
   pub readonly terms: Terms,
   pub readonly stage: Stage = :working,
-  // The jobs that keep their nodes, as they may still have processes, and when each one started.
-  pub readonly withheld: Map<JobId, Duration> = Map(),
-  node_times: List<Duration>,  // for each job that has given its nodes back
+  // The jobs that keep their nodes, as they may still have processes.
+  pub readonly withheld: Set<JobId> = Set(),
+  accounts: List<Account>,  // one for each job
   nodes: Nodes,
   idle_cause: IdleCause = :no_fit,  // as of the last orders
   line: Line,
@@ -41,7 +42,7 @@ pub type Allocation {
   // A withheld lease has no end. Any other is a running job's, and lasts until a whole grace period
   // after that has to be stopped.
   claim leases_fit(@nodes, @runs, @withheld, @jobs, @terms)
-  claim every job, _ in @withheld { job < @jobs.size and @line.places_of(job) == 0 }
+  claim every job in @withheld { job < @jobs.size and @line.places_of(job) == 0 }
 
   claim every job, _ in @runs { job < @jobs.size }
 
@@ -60,7 +61,7 @@ spec fn stop_time(run: Run, job: Job, terms: Terms) -> Duration {
 spec fn leases_fit(
   nodes: Nodes,
   runs: Map<JobId, Run>,
-  withheld: Map<JobId, Duration>,
+  withheld: Set<JobId>,
   jobs: [Job],
   terms: Terms,
 ) -> Bool {
@@ -106,7 +107,7 @@ pub fn Allocation.new(take jobs: List<Job>, terms: Terms) -> Allocation {
 
   Allocation {
     outcomes: jobs.map(job => outcome_before_start(job, terms)),
-    node_times: List.filled(jobs.size, 0s),
+    accounts: jobs.map(job => Account.new(job.nodes)),
     tally: Tally.new(terms.node_count),
     jobs,
     terms,
@@ -230,6 +231,7 @@ fn Allocation.start_jobs(edit self, now: Duration) -> List<Order> {
   var orders = List<Order>()
   while @stage is :working and @line.start_next(edit @nodes, now) is some(placement) {
     @runs[placement.job] = Run { started: now }
+    @accounts[placement.job].begin_run(now)
     orders.push(:start(placement))
   }
 
@@ -338,9 +340,10 @@ pub fn Allocation.running_jobs(self) -> List<JobId> { @runs.keys() }
 
 // Has a job keep its nodes past its exit, until `restore`.
 pub fn Allocation.withhold(edit self, job: JobId) {
+  require @runs.has(job)
   claim @withheld.has(job) and @has_same_holders(old self)
 
-  @withheld[job] = @runs[job].started
+  @withheld.add(job)
   @nodes.withhold(job)
 }
 
@@ -351,7 +354,7 @@ pub fn Allocation.restore(edit self, job: JobId, now: Duration) {
   claim @frees_only(job, old self)
 
   @tally.advance(now, @nodes, @idle_cause)
-  @node_times[job] = @node_time(job)
+  @accounts[job].charge(now)
   @withheld.swap_remove(job)
   @nodes.release(job)
 }
@@ -365,10 +368,11 @@ spec fn Allocation.frees_only(self, job: JobId, before: Allocation) -> Bool {
   @nodes.leases == before.nodes.leases.map(lease => if lease?.job == job { none } else { lease })
 }
 
-// Returns a job's nodes times how long it has held them, once it has exited.
-pub fn Allocation.node_time(self, job: JobId) -> Duration {
-  started = @withheld.get(job) else return @node_times[job]
-  (@tally.elapsed - started) * @jobs[job].nodes
+// Returns a job's node time, once it has exited.
+pub fn Allocation.account(self, job: JobId) -> Account {
+  var account = @accounts[job]
+  if @withheld.has(job) { account.charge(@tally.elapsed) }
+  account
 }
 
 // Records a job's exit, and returns how its files should be filed. Unless its nodes have been
@@ -398,7 +402,7 @@ pub fn Allocation.exited(edit self, job: JobId, exit: Exit, now: Duration) -> Ou
 
   @tally.advance(now, @nodes, @idle_cause)
   run = @runs.swap_remove(job) else panic("only a running job can exit")
-  @node_times[job] = (now - run.started) * @jobs[job].nodes
+  @accounts[job].charge(now)
   if not @withheld.has(job) { @nodes.release(job) }
   @filing.add(job)
 
@@ -420,6 +424,7 @@ pub fn Allocation.filed(edit self, job: JobId, outcome: Outcome) {
   @filing.swap_remove(job)
   @storage.release(job)
   @outcomes[job] = outcome
+  if outcome is :saved { @accounts[job].settle(:saved) }
 }
 
 // Ends the allocation early: nothing more starts, jobs that can save do so, and the rest stop.

@@ -33,6 +33,15 @@ fn Allocation.end(edit self, job: JobId, code: Int) {
   @filed(job, @exited(job, :code(code), @tally.elapsed))
 }
 
+fn Allocation.node_time(self, job: JobId) -> Duration {
+  account = @account(job)
+  account.saved + account.lost + account.unsaved
+}
+
+fn Allocation.node_times(self) -> List<Duration> {
+  List.filled_by(@jobs.size, job => @node_time(job))
+}
+
 test "a job is stopped once at its limit, and keeps its nodes until it's gone" {
   var allocation = Allocation.new([job(4, 10m), job(4, 10m)], hour)
   expect allocation.orders_text(0s) == "start 0" and allocation.next_deadline(0s) == 10m
@@ -215,7 +224,7 @@ test "idle time is put down to a reservation, to jobs that don't fit, or to an e
     NodeTime { ..rest, busy: 8m },
     NodeTime { ..rest, reserved: 8m },
   ]
-  expect allocation.node_times[..2] == [24m, 10m]
+  expect allocation.node_times()[..2] == [24m, 10m]
 }
 
 type Width = Int where 1 <= it <= 5
@@ -290,7 +299,7 @@ test "whatever the jobs do, nodes and storage aren't overbooked, and it all ends
     if sample.habit is :saves_in_time { expect outcome != :stopped(:stalled_save) }
   }
 
-  expect allocation.node_times.sum(time => time.micros()) == busy.micros()
+  expect allocation.node_times().sum(time => time.micros()) == busy.micros()
   expect allocation.tally.nodes.sum(node => node.idle().micros()) == (now * 4 - busy).micros()
 }
 

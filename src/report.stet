@@ -2,6 +2,7 @@
 import csv
 import time
 import unicode
+import ./account { Account }
 import ./allocation { Allocation }
 import ./jobs { Job, Name }
 import ./outcome { Outcome }
@@ -40,6 +41,16 @@ fn group_of(outcome: Outcome) -> Group {
   }
 }
 
+// Returns the part of a job's node time that belongs in a group's row.
+fn time_in(group: Group, account: Account, outcome: Outcome) -> Duration {
+  saved_group: Group = if outcome is :finished { :finished } else { :saved }
+  var time = 0s
+  if group == saved_group { time += account.saved }
+  if group is :cut_off { time += account.lost }
+  if group == group_of(outcome) { time += account.unsaved }
+  time
+}
+
 // Returns a table of where all of the node time went.
 pub fn summary(ended: Allocation) -> Text {
   nodes = ended.tally.nodes
@@ -47,14 +58,9 @@ pub fn summary(ended: Allocation) -> Text {
 
   var rows: List<List<Text>> = [["", "jobs", "node time", "share"]]
   for group in Group.all {
-    var count = 0, used = 0s
-    for job, outcome in ended.outcomes {
-      if group_of(outcome) == group {
-        count += 1
-        used += ended.node_time(job)
-      }
-    }
-
+    count = ended.outcomes.count(outcome => group_of(outcome) == group)
+    var used = 0s
+    for job, outcome in ended.outcomes { used += time_in(group, ended.account(job), outcome) }
     rows.push(row(group.label, "{count}", used, total))
   }
 
