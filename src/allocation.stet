@@ -1,27 +1,37 @@
 // The state of the allocation, and every decision about it. It uses no ports: the worker tells it
 // the time and what has happened, and carries out its orders.
+part interim, restarts
+
 import ./account { Account }
 import ./jobs { Job, JobId }
 import ./line { Line, Placement, Request }
 import ./nodes { Nodes }
 import ./outcome { Exit, Outcome, SaveRequest, StopReason, judge }
-import ./storage { Storage }
+import ./storage { Storage, Turn }
 import ./tally { IdleCause, Tally }
 import ./terms { Terms }
 import ./triage { Candidate }
 
-pub type Order = start(Placement) | save(JobId) | check_save(JobId) | stop(JobId)
+pub type Order =
+  | start(Placement)
+  | restart(Placement)  // on the nodes that the job kept through a routine save
+  | save(JobId)
+  | check_save(JobId)
+  | stop(JobId)
 
 pub type Stage = working | winding_up | halted
 
 // A job that has processes.
 type Run {
+  placed: Duration,  // when the job got its nodes, which its limit counts from
   started: Duration,
   save_request: SaveRequest? = none,
   next_check: Duration? = none,  // when to see whether its save is still being written
   is_stalled: Bool = false,      // It isn't writing its save, and is in the way.
   stopped_for: StopReason? = none,
 }
+
+fn Run.can_be_asked(self) -> Bool { @save_request is none and @stopped_for is none }
 
 pub type Allocation {
   pub readonly jobs: List<Job>,
@@ -38,6 +48,8 @@ pub type Allocation {
   storage: Storage,
   runs: Map<JobId, Run> = Map(),
   filing: Set<JobId> = Set(),  // the jobs that have exited, and whose files aren't in place yet
+  // The jobs that have exited with a routine save, and keep their nodes in order to start again.
+  paused: Map<JobId, Run> = Map(),
 }
   // A withheld lease has no end. Any other is a running job's, and lasts until a whole grace period
   // after that has to be stopped.
@@ -55,7 +67,7 @@ pub type Allocation {
 
 // When a job that's still running has to be told to stop.
 spec fn stop_time(run: Run, job: Job, terms: Terms) -> Duration {
-  min(run.started + job.limit, terms.cutoff())
+  min(run.placed + job.limit, terms.cutoff())
 }
 
 spec fn leases_fit(
@@ -144,7 +156,8 @@ pub fn Allocation.orders(edit self, now: Duration) -> List<Order> {
   }
 
   @tally.advance(now, @nodes, @idle_cause)
-  orders = @stop_jobs(now) + @start_jobs(now) + @begin_saves(now) + @check_saves(now)
+  orders =
+    @stop_jobs(now) + @resume_jobs(now) + @start_jobs(now) + @begin_saves(now) + @check_saves(now)
   @idle_cause = @why_idle(now)
   orders
 }
@@ -230,7 +243,7 @@ fn Allocation.start_jobs(edit self, now: Duration) -> List<Order> {
 
   var orders = List<Order>()
   while @stage is :working and @line.start_next(edit @nodes, now) is some(placement) {
-    @runs[placement.job] = Run { started: now }
+    @runs[placement.job] = Run { placed: now, started: now }
     @accounts[placement.job].begin_run(now)
     orders.push(:start(placement))
   }
@@ -244,13 +257,21 @@ fn Allocation.begin_saves(edit self, now: Duration) -> List<Order> {
   claim every job, _ in (old @storage).turns { @storage.turns.has(job) }
 
   var orders = List<Order>()
-  while @storage.begin_next(@at_risk(now), now) is some(job) {
-    @runs[job].save_request = if @jobs[job].save_signal is none { :folder } else { :signal }
-    @runs[job].next_check = now + @storage.turns[job].length
-    orders.push(:save(job))
+  while @storage.begin_next(@at_risk(now), now) is some(job) { orders.push(@ask(job)) }
+
+  for Candidate { job, turn, .. } in @routine_saves(now).first_items(@storage.free_writers()) {
+    @storage.begin(job, Turn { kind: :routine, began: now, length: turn })
+    orders.push(@ask(job))
   }
 
   orders
+}
+
+// Records a request to a job that has just been given its turn.
+fn Allocation.ask(edit self, job: JobId) -> Order {
+  @runs[job].next_check = @storage.turns[job].end()
+  @runs[job].save_request = if @jobs[job].save_signal is none { :folder } else { :signal }
+  :save(job)
 }
 
 fn Allocation.check_saves(edit self, now: Duration) -> List<Order> {
@@ -278,12 +299,17 @@ fn Allocation.why_idle(self, now: Duration) -> IdleCause {
 // Returns the jobs that could save, and that will lose their work at the cutoff if they don't.
 fn Allocation.at_risk(self, now: Duration) -> List<Candidate> {
   @runs.filter_map((id, run) => {
-    if run.save_request is not none or run.stopped_for is not none { return none }
+    if not run.can_be_asked() { return none }
     if @stage is :working and @limit_end(id) <= @terms.cutoff() { return none }
-    job = @jobs[id]
-    worth = F64(job.priority) * F64(job.nodes) * (now - run.started).float_seconds()
-    Candidate { job: id, turn: try @terms.save_turn(job), worth }
+    @candidate(id, now)
   })
+}
+
+// Returns a running job's save, or none if it can't make one.
+fn Allocation.candidate(self, id: JobId, now: Duration) -> Candidate? {
+  job = @jobs[id]
+  worth = F64(job.priority) * F64(job.nodes) * (now - @runs[id].started).float_seconds()
+  Candidate { job: id, turn: try @terms.save_turn(job), worth }
 }
 
 fn Allocation.reason_to_stop(self, job: JobId, now: Duration) -> StopReason? {
@@ -296,7 +322,7 @@ fn Allocation.reason_to_stop(self, job: JobId, now: Duration) -> StopReason? {
   if now >= @limit_end(job) { :limit } else if now >= @terms.cutoff() { :cutoff } else { none }
 }
 
-fn Allocation.limit_end(self, job: JobId) -> Duration { @runs[job].started + @jobs[job].limit }
+fn Allocation.limit_end(self, job: JobId) -> Duration { @runs[job].placed + @jobs[job].limit }
 
 // Returns the next time after `now` at which there may be orders, even if nothing has happened.
 pub fn Allocation.next_deadline(self, now: Duration) -> Duration? {
@@ -313,7 +339,10 @@ pub fn Allocation.next_deadline(self, now: Duration) -> Duration? {
 
     times.push(@limit_end(job))
     if run.next_check is some(time) { times.push(time) }
+    if @routine_time(job) is some(time) { times.push(time) }
   }
+
+  for job, run in @paused { times.push(run.placed + @jobs[job].limit) }
 
   if @storage.next_due(@at_risk(now)) is some(due) { times.push(due) }
   times.filter(time => time > now).min()
@@ -327,7 +356,8 @@ pub fn Allocation.save_checked(edit self, job: JobId, has_changed: Bool, now: Du
   // Only `orders` may mark a job as stopping, or it would never be told.
   claim @adds_no_stops(old self, now)
 
-  if not @runs.has(job) { return }  // It exited during the check.
+  // It may have exited during the check, and even started again.
+  if @runs.get(job) is not some(Run { save_request: some(_), next_check: none, .. }) { return }
   is_in_the_way = @stage is :winding_up or @storage.is_holding_up(@at_risk(now), now)
   if is_in_the_way and not has_changed {
     @runs[job].is_stalled = true
@@ -344,10 +374,11 @@ pub fn Allocation.withhold(edit self, job: JobId) {
   claim @withheld.has(job) and @has_same_holders(old self)
 
   @withheld.add(job)
-  @nodes.withhold(job)
+  @nodes.hold_until(job, forever)
 }
 
-// Frees the nodes that were withheld, once the job's processes are all gone.
+// Frees the nodes that were withheld, once the job's processes are all gone. A paused job keeps
+// them for as long as it would have.
 pub fn Allocation.restore(edit self, job: JobId, now: Duration) {
   require not @runs.has(job)
   claim @has_tallied(old self, now)
@@ -356,7 +387,11 @@ pub fn Allocation.restore(edit self, job: JobId, now: Duration) {
   @tally.advance(now, @nodes, @idle_cause)
   @accounts[job].charge(now)
   @withheld.swap_remove(job)
-  @nodes.release(job)
+  if @paused.get(job) is some(run) {
+    @nodes.hold_until(job, min(run.placed + @jobs[job].limit, @terms.cutoff()) + @terms.grace)
+  } else {
+    @nodes.release(job)
+  }
 }
 
 spec fn Allocation.has_same_holders(self, before: Allocation) -> Bool {
@@ -403,16 +438,24 @@ pub fn Allocation.exited(edit self, job: JobId, exit: Exit, now: Duration) -> Ou
   @tally.advance(now, @nodes, @idle_cause)
   run = @runs.swap_remove(job) else panic("only a running job can exit")
   @accounts[job].charge(now)
-  if not @withheld.has(job) { @nodes.release(job) }
   @filing.add(job)
 
   // A batch system signals the jobs along with the worker, so they count as stopped from then on.
   interruption: StopReason? = if @stage is :working { none } else { :interruption }
   saves_at_term = @jobs[job].save_signal is some(:term)
-  judge(exit, run.save_request, run.stopped_for else interruption, saves_at_term)
+  outcome = judge(exit, run.save_request, run.stopped_for else interruption, saves_at_term)
+
+  if outcome is :saved and run.stopped_for is none and @storage.turns[job].kind is :routine {
+    @paused[job] = run
+  } else if not @withheld.has(job) {
+    @nodes.release(job)
+  }
+
+  outcome
 }
 
-// Records a job's final outcome, once its files are in place. Syncing a save is part of its turn.
+// Records the outcome of a job's run, once its files are in place. Syncing a save is part of its
+// turn.
 pub fn Allocation.filed(edit self, job: JobId, outcome: Outcome) {
   require not @runs.has(job)
   claim @outcomes[job] == outcome

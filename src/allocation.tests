@@ -17,9 +17,14 @@ fn job(nodes: Count, limit: Duration) -> Job { Job { name: "job", nodes, limit, 
 // Its save gets a turn of 4m.
 fn saver(nodes: Count, limit: Duration) -> Job { Job { ..job(nodes, limit), save_size: 120_000 } }
 
+fn long(nodes: Count, limit: Duration, save_every: Duration) -> Job {
+  Job { ..saver(nodes, limit), save_every }
+}
+
 fn Allocation.orders_text(edit self, now: Duration) -> Text {
   words = @orders(now).map(order => match order {
     :start(placement) => "start {placement.job}"
+    :restart(placement) => "restart {placement.job} on {placement.nodes}"
     :save(job) => "save {job}"
     :check_save(job) => "check {job}"
     :stop(job) => "stop {job}"
@@ -227,6 +232,111 @@ test "idle time is put down to a reservation, to jobs that don't fit, or to an e
   expect allocation.node_times()[..2] == [24m, 10m]
 }
 
+test "a job keeps its nodes through a routine save, and starts again once that's in place" {
+  var allocation = Allocation.new([job(1, 5m), long(3, 2h, 10m), job(3, 1m)], hour)
+  expect allocation.orders_text(0s) == "start 0, start 1"
+  allocation.end(0, 0)
+  expect allocation.next_deadline(0s) == 10m and allocation.orders_text(10m) == "save 1"
+
+  expect allocation.exited(1, :code(75), 11m) == :saved and allocation.orders_text(12m) == ""
+  allocation.filed(1, :saved)
+  expect allocation.orders_text(12m) == "restart 1 on [1, 2, 3]"
+  expect allocation.next_deadline(12m) == 22m
+}
+
+test "no job is asked for a routine save until it has run for a turn's length" {
+  var allocation = Allocation.new([long(1, 2h, 1s)], hour)
+  _ = allocation.orders(0s)
+  expect allocation.orders_text(4m - 1us) == "" and allocation.next_deadline(4m - 1us) == 4m
+  expect allocation.orders_text(4m) == "save 0"
+}
+
+test "routine saves wait for a writer, by unsaved work and then by the list's order" {
+  jobs = [long(1, 2h, 10m), long(1, 2h, 10m), Job { ..long(1, 2h, 10m), priority: 2 }]
+  var allocation = Allocation.new(jobs, hour)
+  _ = allocation.orders(0s)
+  expect allocation.orders_text(10m) == "save 2" and allocation.orders_text(11m) == ""
+  allocation.end(2, 75)
+  expect allocation.orders_text(11m) == "restart 2 on [2], save 0"
+  allocation.end(0, 75)
+  expect allocation.orders_text(12m) == "restart 0 on [0], save 1"
+}
+
+test "a routine save is put off if its turn would end after the window opens" {
+  is_in_time = each(true, false)
+  due = if is_in_time { 43m } else { 43m + 1us }
+  var allocation = Allocation.new([long(1, 2h, due)], hour)
+  _ = allocation.orders(0s)
+  expect allocation.orders_text(due) == if is_in_time { "save 0" } else { "" }
+}
+
+test "a routine save is final if the window has opened, or the worker was told to stop" {
+  var allocation = Allocation.new([long(4, 2h, 40m), job(4, 1m)], hour)
+  _ = allocation.orders(0s)
+  expect allocation.orders_text(40m) == "save 0"
+  allocation.end(0, 75)
+  if each(true, false) {
+    expect allocation.orders_text(47m) == "start 1"
+  } else {
+    allocation.wind_up()
+    expect allocation.orders_text(41m) == "" and allocation.is_over()
+  }
+
+  expect allocation.outcomes[0] == :saved
+}
+
+test "a job whose routine save can't be put in place gives up its nodes, and isn't tried again" {
+  var allocation = Allocation.new([long(4, 2h, 10m), job(4, 1m)], hour)
+  _ = allocation.orders(0s)
+  expect allocation.orders_text(10m) == "save 0" and allocation.exited(0, :code(75), 11m) == :saved
+  allocation.filed(0, :failed("the disk is full"))
+  expect allocation.orders_text(12m) == "start 1" and allocation.account(0).unsaved == 48m
+  allocation.end(1, 0)
+  expect allocation.orders_text(13m) == "" and allocation.is_over()
+}
+
+test "a slow sync doesn't keep a job's nodes past its limit" {
+  var allocation = Allocation.new([long(4, 30m, 10m), job(4, 1m)], hour)
+  _ = allocation.orders(0s)
+  expect allocation.orders_text(10m) == "save 0" and allocation.exited(0, :code(75), 11m) == :saved
+  expect allocation.orders_text(11m) == "" and allocation.next_deadline(11m) == 30m
+  expect allocation.orders_text(30m) == "start 1"
+}
+
+test "a job doesn't start again while it may still have processes" {
+  var allocation = Allocation.new([long(3, 30m, 10m), job(1, 25m), job(4, 5m), job(1, 40m)], hour)
+  _ = allocation.orders(0s)
+  expect allocation.orders_text(10m) == "save 0"
+  allocation.withhold(0)
+  allocation.end(0, 75)
+  expect allocation.orders_text(11m) == ""
+
+  // The large job can count on those nodes again, so the last one can't jump it.
+  allocation.restore(0, 12m)
+  allocation.end(1, 0)
+  expect allocation.orders_text(12m) == "restart 0 on [0, 1, 2]"
+}
+
+test "a check that comes back after its job has started again is ignored" {
+  var allocation = Allocation.new([long(1, 2h, 10m), saver(1, 2h)], hour)
+  _ = allocation.orders(0s)
+  expect allocation.orders_text(10m) == "save 0" and allocation.orders_text(14m) == "check 0"
+  allocation.end(0, 75)
+  expect allocation.orders_text(14m) == "restart 0 on [0]"
+  allocation.save_checked(0, each(true, false), 15m)
+  expect allocation.orders_text(15m) == "" and allocation.next_deadline(15m) == 24m
+}
+
+test "work that a routine save has kept doesn't count toward a final save" {
+  jobs = [long(2, 2h, 40m), saver(1, 2h)]
+  var allocation = Allocation.new(jobs, Terms { ..hour, save_window: 4m })
+  _ = allocation.orders(0s)
+  expect allocation.orders_text(40m) == "save 0"
+  allocation.end(0, 75)
+  expect allocation.orders_text(41m) == "restart 0 on [0, 1]"
+  expect allocation.orders_text(53m) == "save 1"
+}
+
 type Width = Int where 1 <= it <= 5
 type Minutes = Int where 1 <= it <= 90
 type Writers = Int where 1 <= it <= 2
@@ -262,6 +372,7 @@ test "whatever the jobs do, nodes and storage aren't overbooked, and it all ends
           expect samples[id].habit is not :cannot_save or now + jobs[id].limit <= 58m
           running[id] = FakeJob { nodes, exits_at: now + samples[id].needs * 1m }
         }
+        :restart(_) => panic("none of these jobs has a save_every")
         :save(id) => {
           running[id].is_saving = true
           expect now >= 47m and running.count((_, other) => other.is_saving) <= writers

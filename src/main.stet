@@ -48,7 +48,13 @@ claim never uses io.remove_tree except [Workspace.remove_save, Workspace.discard
 
 // Nodes only change hands through the line, and when the worker sees that a job is gone.
 claim never uses nodes.Nodes.lease except [line.Line.start_next]
-claim never uses nodes.Nodes.release except [Allocation.exited, Allocation.restore]
+
+claim never uses nodes.Nodes.release except [
+  Allocation.exited,
+  Allocation.restore,
+  Allocation.resume_jobs,
+]
+
 claim never uses Allocation.exited except [worker.Worker.handle_exits]
 claim never uses Allocation.restore except [worker.Worker.handle_exits]
 

@@ -42,6 +42,11 @@ fn resumption_list() -> List<Text> {
   csv.rows(text, ',')[1..].map(row => "{row[0]}: {row[row.size - 1]}")
 }
 
+// Returns the jobs and the node time that were finished, saved, cut off and failed.
+fn tally_rows(result: CommandResult) -> List<Text> {
+  result.stdout.lines()[2..6].map(row => row.words().list().last_items(3)[..2].join(" "))
+}
+
 fn refusal(message: Str) -> CommandResult {
   CommandResult { exit_code: 2, stderr: "fill: {message}\n" }
 }
@@ -635,6 +640,36 @@ test "the log says when a save_every is no use, since the turn is too long" with
       "[1m0s] plain: finished",
       "[30m0s] huge: failed: ran past its limit",
     ]
+  })
+}
+
+test "a job goes on from each routine save, and the next waits for its nodes" with scenarios {
+  with_long_jobs(["long,4,50m,work=25m saves=30s,4G,10m10s", "next,1,1m,work=1s,,"], () => {
+    result = run_command(saving)
+    expect result.exit_code == 0
+      and result.stderr.lines() == [
+        "[0s] long: started on n1,n2,n3,n4",
+        "[10m10s] long: asked to save",
+        "[10m50s] long: saved",
+        "[10m50s] long: started on n1,n2,n3,n4",
+        "[21m0s] long: asked to save",
+        "[21m40s] long: saved",
+        "[21m40s] long: started on n1,n2,n3,n4",
+        "[26m0s] next: started on n1",
+        "[26m0s] long: finished",
+        "[26m1s] next: finished",
+      ]
+    expect read_file("out/saves/long/2/c") == "1240" and read_file("out/saves/long/1/c") is none
+  })
+}
+
+test "a job that fails keeps its latest save, and only the time since then is failed"
+    with scenarios {
+  with_long_jobs(["long,1,50m,work=25m saves=30s exit=9,4G,10m10s"], () => {
+    result = run_command(saving)
+    expect result.exit_code == 1 and resumption_list() == ["long: failed: exit code 9"]
+    expect tally_rows(result) == ["0 0s", "0 21m40s", "0 0s", "1 4m20s"]
+    expect run_command(saving).stderr.contains("[4m20s] long: failed: exit code 9")
   })
 }
 

@@ -77,15 +77,26 @@ pub fn Nodes.lease(edit self, count: Size, lease: Lease) -> List<NodeId> {
   taken
 }
 
-// Has a job keep its nodes with no end in sight, so that no reservation counts on them.
-pub fn Nodes.withhold(edit self, job: JobId) {
+// Returns a job's nodes, in the order in which `lease` gave them.
+pub fn Nodes.held_by(self, job: JobId) -> List<NodeId> {
+  var held = List<NodeId>()
+  for node, lease in @leases {
+    if lease?.job == job { held.push(node) }
+  }
+
+  held
+}
+
+// Changes when a job is expected to give its nodes back. With `forever`, no reservation counts on
+// them.
+pub fn Nodes.hold_until(edit self, job: JobId, until: Duration) {
   claim @leases.size == (old @leases).size
   claim every node, before in old @leases {
-    @leases[node] == if before?.job == job { some(Lease { job, until: forever }) } else { before }
+    @leases[node] == if before?.job == job { some(Lease { job, until }) } else { before }
   }
 
   for edit lease in @leases {
-    if lease?.job == job { lease = Lease { job, until: forever } }
+    if lease?.job == job { lease = Lease { job, until } }
   }
 }
 

@@ -1,8 +1,12 @@
-// Staggers the final saves: who is writing to the storage, and when the next one begins.
+// Who is writing to the storage, and when the next of the final saves begins.
 import ./jobs { Count, JobId }
 import ./triage { Candidate }
 
-pub data Turn { began: Duration, length: Duration }
+pub type SaveKind = routine | final
+
+pub data Turn { kind: SaveKind, began: Duration, length: Duration }
+
+pub fn Turn.end(self) -> Duration { @began + @length }
 
 pub type Storage {
   pub readonly writers: Count,
@@ -37,8 +41,17 @@ pub fn Storage.begin_next(edit self, waiting: [Candidate], now: Duration) -> Job
 
   if @turns.size == @writers or now < try @next_due(waiting) { return none }
   chosen = try @choose(waiting, now)
-  @turns[chosen.job] = Turn { began: now, length: chosen.turn }
+  @turns[chosen.job] = Turn { kind: :final, began: now, length: chosen.turn }
   chosen.job
+}
+
+pub fn Storage.free_writers(self) -> Int { @writers - @turns.size }
+
+// Gives a job a turn that was planned elsewhere.
+pub fn Storage.begin(edit self, job: JobId, turn: Turn) {
+  require @free_writers() > 0
+
+  @turns[job] = turn
 }
 
 // The most urgent save goes first, unless that would put off a long one for too long. That can only
@@ -56,7 +69,7 @@ fn Storage.choose(self, waiting: [Candidate], now: Duration) -> Candidate? {
 // Returns when the waiting saves would all be made, if `first` began now and the rest followed
 // longest first, each on the next writer to come free.
 fn Storage.end_of_saves(self, first: Candidate, waiting: [Candidate], now: Duration) -> Duration {
-  var ends = Heap.of(@turns.map((_, turn) => max(turn.began + turn.length, now)), is_earlier)
+  var ends = Heap.of(@turns.map((_, turn) => max(turn.end(), now)), is_earlier)
   var last = now + first.turn
   ends.push(last, is_earlier)
   for candidate in reverse waiting.sorted_by(other => other.turn) {

@@ -30,6 +30,9 @@ pub fn Strays.is_empty(self) -> Bool { @seen_at.is_empty() }
 
 pub fn Strays.knows(self, pid: Pid) -> Bool { @seen_at.has(pid) }
 
+// Call this when a job starts, so that the strays from before then aren't taken for this run's.
+pub fn Strays.forget(edit self, job: JobId) { @ended_at.swap_remove(job) }
+
 // The suspects are the jobs that have exited, and may have left processes behind. Returns the
 // strays that may be theirs, and those of them that have none.
 pub fn Strays.review(edit self, look: Look, suspects: [JobId]) -> Findings {

@@ -18,6 +18,16 @@ test "a process that was there first is spared, but not another that gets its ID
   expect strays.review(look, [1]) == Findings { to_kill: [70], cleared: [] }
 }
 
+test "a job that has started again isn't held by a stray from before its new run ended" {
+  var strays = Strays.new()
+  look = Look { running: [70], exited: [], ended_jobs: [] }
+  expect strays.review(Look { ..look, running: [] }, [0]).cleared == [0]
+
+  strays.forget(0)
+  _ = strays.review(look, [])
+  expect strays.review(look, [0]) == Findings { to_kill: [], cleared: [0] }
+}
+
 type Few = Size where it < 4
 
 type Step =

@@ -126,7 +126,7 @@ fn Worker.handle_events(edit self, signal: unix.SignalKind?, signals: SignalQueu
 
 fn Worker.carry_out(edit self, order: Order) {
   match order {
-    :start(placement) => @start(placement)
+    :start(placement) | :restart(placement) => @start(placement)
     :save(job) => @ask_to_save(job)
     :check_save(job) => Desk.add_chore(:check_save(job, @allocation.jobs[job].name))
     :stop(job) => @commands.stop(job)
@@ -137,6 +137,10 @@ fn Worker.start(edit self, placement: Placement) {
   job = @allocation.jobs[placement.job]
   hosts = placement.nodes.map(node => @site.hosts[node])
   @note(placement.job, "started on {hosts.join(",")}")
+
+  // What was seen of an earlier run of the job says nothing about this one.
+  @drafts.swap_remove(placement.job)
+  @strays.forget(placement.job)
 
   // A start that fails is reported later, as an exit.
   started = launch(@site.workspace, job, hosts) catch e {
@@ -151,7 +155,9 @@ fn Worker.start(edit self, placement: Placement) {
 
   terms = @allocation.terms
   stop = exec.StopOptions { grace: terms.grace, after_kill: terms.wait_for_helper() }
-  if not @commands.add(placement.job, started, forever, stop) { panic("a job starts only once") }
+  if not @commands.add(placement.job, started, forever, stop) {
+    panic("a job never runs twice at once")
+  }
 }
 
 fn launch(workspace: Workspace, job: Job, hosts: [Text]) -> exec.StartResult {

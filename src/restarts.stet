@@ -1,0 +1,31 @@
+// How a job with a save_every comes to run again in the same allocation.
+part of allocation
+
+// Starts each paused job again once its save is in place, or frees its nodes if it can't go on.
+fn Allocation.resume_jobs(edit self, now: Duration) -> List<Order> {
+  var orders = List<Order>()
+  for job in @paused.keys() {
+    placed = @paused[job].placed
+
+    // However long the sync takes, the nodes are free when the line was told that they would be.
+    is_in_time = now < placed + @jobs[job].limit
+    if @withheld.has(job) or (@filing.has(job) and is_in_time) { continue }
+
+    @accounts[job].charge(now)
+    if is_in_time and @outcomes[job] is :saved and @is_before_final_saves(now) {
+      @accounts[job].begin_run(now)
+      @runs[job] = Run { placed, started: now }
+      orders.push(:restart(Placement { job, nodes: @nodes.held_by(job) }))
+    } else {
+      @nodes.release(job)
+    }
+
+    @paused.swap_remove(job)
+  }
+
+  orders
+}
+
+fn Allocation.is_before_final_saves(self, now: Duration) -> Bool {
+  @stage is :working and now < @terms.window_opens()
+}
