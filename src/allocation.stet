@@ -2,7 +2,7 @@
 // the time and what has happened, and carries out its orders.
 part interim, restarts
 
-import ./account { Account }
+import ./account { Account, Fate }
 import ./jobs { Job, JobId }
 import ./line { Line, Placement, Request }
 import ./nodes { Nodes }
@@ -25,6 +25,7 @@ pub type Stage = working | winding_up | halted
 type Run {
   placed: Duration,  // when the job got its nodes, which its limit counts from
   started: Duration,
+  has_saved: Bool = false,  // since it got its nodes
   save_request: SaveRequest? = none,
   next_check: Duration? = none,  // when to see whether its save is still being written
   is_stalled: Bool = false,      // It isn't writing its save, and is in the way.
@@ -47,9 +48,12 @@ pub type Allocation {
   line: Line,
   storage: Storage,
   runs: Map<JobId, Run> = Map(),
-  filing: Set<JobId> = Set(),  // the jobs that have exited, and whose files aren't in place yet
+  // the jobs that have exited, and whose files aren't in place yet
+  filing: Map<JobId, Run> = Map(),
   // The jobs that have exited with a routine save, and keep their nodes in order to start again.
   paused: Map<JobId, Run> = Map(),
+  // The jobs that go back in the line, once they've been filed as saved and their nodes are free.
+  pub readonly rejoining: Set<JobId> = Set(),
 }
   // A withheld lease has no end. Any other is a running job's, and lasts until a whole grace period
   // after that has to be stopped.
@@ -108,14 +112,7 @@ pub fn Allocation.new(take jobs: List<Job>, terms: Terms) -> Allocation {
   claim every outcome in result.outcomes { outcome is :not_started | :unfit(_) }
 
   var requests = List<Request>()
-  for id, job in jobs {
-    requests.push(Request {
-      job: id,
-      nodes: job.nodes,
-      duration: job.limit + terms.grace,
-      latest_start: terms.latest_start(job),
-    })
-  }
+  for id, job in jobs { requests.push(request_for(id, job, terms)) }
 
   Allocation {
     outcomes: jobs.map(job => outcome_before_start(job, terms)),
@@ -126,6 +123,15 @@ pub fn Allocation.new(take jobs: List<Job>, terms: Terms) -> Allocation {
     nodes: Nodes.new(terms.node_count),
     line: Line.new(requests, terms.cutoff() + terms.grace),
     storage: Storage.new(terms.writers, terms.save_window, terms.save_lead(), terms.cutoff()),
+  }
+}
+
+fn request_for(id: JobId, job: Job, terms: Terms) -> Request {
+  Request {
+    job: id,
+    nodes: job.nodes,
+    duration: job.limit + terms.grace,
+    latest_start: terms.latest_start(job),
   }
 }
 
@@ -156,8 +162,9 @@ pub fn Allocation.orders(edit self, now: Duration) -> List<Order> {
   }
 
   @tally.advance(now, @nodes, @idle_cause)
-  orders =
-    @stop_jobs(now) + @resume_jobs(now) + @start_jobs(now) + @begin_saves(now) + @check_saves(now)
+  var orders = @stop_jobs(now) + @resume_jobs(now)
+  @rejoin_line()
+  orders += @start_jobs(now) + @begin_saves(now) + @check_saves(now)
   @idle_cause = @why_idle(now)
   orders
 }
@@ -438,7 +445,7 @@ pub fn Allocation.exited(edit self, job: JobId, exit: Exit, now: Duration) -> Ou
   @tally.advance(now, @nodes, @idle_cause)
   run = @runs.swap_remove(job) else panic("only a running job can exit")
   @accounts[job].charge(now)
-  @filing.add(job)
+  @filing[job] = run
 
   // A batch system signals the jobs along with the worker, so they count as stopped from then on.
   interruption: StopReason? = if @stage is :working { none } else { :interruption }
@@ -464,10 +471,14 @@ pub fn Allocation.filed(edit self, job: JobId, outcome: Outcome) {
     @storage.turns.has(other) == ((old @storage).turns.has(other) and other != job)
   }
 
-  @filing.swap_remove(job)
+  run = @filing.swap_remove(job) else panic("only a job that has exited is filed")
+  fate = fate_of(run, outcome)
+  @accounts[job].settle(fate)
+  @outcomes[job] = if fate is :lost { :saved } else { outcome }
+
+  is_at_limit = @jobs[job].save_every is not none and run.stopped_for is some(:limit)
+  if is_at_limit and @outcomes[job] is :saved { @rejoining.add(job) }
   @storage.release(job)
-  @outcomes[job] = outcome
-  if outcome is :saved { @accounts[job].settle(:saved) }
 }
 
 // Ends the allocation early: nothing more starts, jobs that can save do so, and the rest stop.

@@ -303,6 +303,54 @@ test "a slow sync doesn't keep a job's nodes past its limit" {
   expect allocation.orders_text(30m) == "start 1"
 }
 
+test "a job whose routine save was synced too late rejoins the line, if that succeeded" {
+  var allocation = Allocation.new([long(4, 30m, 10m)], hour)
+  _ = allocation.orders(0s)
+  expect allocation.orders_text(10m) == "save 0" and allocation.exited(0, :code(75), 11m) == :saved
+  expect allocation.orders_text(30m) == ""
+
+  is_saved = each(true, false)
+  allocation.filed(0, if is_saved { :saved } else { :failed("the disk is full") })
+  expect allocation.orders_text(31m) == if is_saved { "start 0" } else { "" }
+}
+
+// The first job saves at 10m, and ignores any later request.
+fn stopped_at_limit(jobs: [Job]) -> Allocation {
+  var allocation = Allocation.new([long(4, 25m, 10m)] + jobs, hour)
+  _ = allocation.orders(0s)
+  expect allocation.orders_text(10m) == "save 0"
+  allocation.end(0, 75)
+  expect allocation.orders_text(10m) == "restart 0 on [0, 1, 2, 3]"
+  expect allocation.orders_text(25m) == "stop 0"
+  allocation
+}
+
+test "a job that's stopped at its limit goes to the back of the line if it has saved" {
+  var allocation = stopped_at_limit([job(4, 5m)])
+  allocation.end(0, 143)
+  expect allocation.orders_text(25m) == "start 1" and allocation.outcomes[0] == :saved
+  allocation.end(1, 0)
+  expect allocation.orders_text(26m) == "start 0"
+
+  // It has a fresh limit, and hasn't saved since it got these nodes.
+  expect allocation.orders_text(51m) == "stop 0"
+  allocation.end(0, 143)
+  expect allocation.orders_text(51m) == "" and allocation.outcomes[0] == :stopped(:limit)
+  account = allocation.account(0)
+  expect (account.saved, account.lost, account.unsaved) == (40m, 60m, 100m)
+}
+
+test "a job doesn't rejoin the line until it's filed and its processes are gone" {
+  var allocation = stopped_at_limit([])
+  allocation.withhold(0)
+  outcome = allocation.exited(0, :code(143), 25m)
+  expect allocation.orders_text(25m) == "" and allocation.line.waiting.is_empty()
+  allocation.filed(0, outcome)
+  expect allocation.orders_text(26m) == "" and allocation.line.waiting.is_empty()
+  allocation.restore(0, 27m)
+  expect allocation.orders_text(27m) == "start 0"
+}
+
 test "a job doesn't start again while it may still have processes" {
   var allocation = Allocation.new([long(3, 30m, 10m), job(1, 25m), job(4, 5m), job(1, 40m)], hour)
   _ = allocation.orders(0s)

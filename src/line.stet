@@ -21,6 +21,8 @@ pub type Line {
 
 pub fn Line.new(take waiting: List<Request>, end: Duration) -> Line { Line { waiting, end } }
 
+pub fn Line.join(edit self, request: Request) { @waiting.push(request) }
+
 // How many times a job is in the line.
 pub spec fn Line.places_of(self, job: JobId) -> Int {
   @waiting.count(request => request.job == job)

@@ -673,6 +673,22 @@ test "a job that fails keeps its latest save, and only the time since then is fa
   })
 }
 
+test "an unasked save is final, unless it's made at the stop for the job's limit" with scenarios {
+  is_at_limit = each(true, false)
+
+  // The limit is too short for the job to be asked.
+  work = if is_at_limit { "9h" } else { "1m" }
+  list = """
+    {header},save_size,save_every,save_signal
+    long,4,2m,work={work} saves_at=TERM saves=3s,4G,1h,TERM
+    """
+  with_list(list, () => {
+    result = run_command(saving)
+    expect result.exit_code == 3 and resumption_list() == ["long: saved"]
+    expect result.stderr.count("started") == if is_at_limit { 29 } else { 1 }
+  })
+}
+
 test "an empty list is done at once" with scenarios {
   with_jobs([], () => {
     result = run_command(arguments)

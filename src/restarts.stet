@@ -1,6 +1,12 @@
 // How a job with a save_every comes to run again in the same allocation.
 part of allocation
 
+// A job that's stopped at its limit doesn't fail if it has saved since it got its nodes.
+fn fate_of(run: Run, outcome: Outcome) -> Fate {
+  if outcome is :saved { return :saved }
+  if outcome is :stopped(:limit) and run.has_saved { :lost } else { :unsaved }
+}
+
 // Starts each paused job again once its save is in place, or frees its nodes if it can't go on.
 fn Allocation.resume_jobs(edit self, now: Duration) -> List<Order> {
   var orders = List<Order>()
@@ -14,16 +20,25 @@ fn Allocation.resume_jobs(edit self, now: Duration) -> List<Order> {
     @accounts[job].charge(now)
     if is_in_time and @outcomes[job] is :saved and @is_before_final_saves(now) {
       @accounts[job].begin_run(now)
-      @runs[job] = Run { placed, started: now }
+      @runs[job] = Run { placed, started: now, has_saved: true }
       orders.push(:restart(Placement { job, nodes: @nodes.held_by(job) }))
     } else {
       @nodes.release(job)
+      if not is_in_time { @rejoining.add(job) }
     }
 
     @paused.swap_remove(job)
   }
 
   orders
+}
+
+fn Allocation.rejoin_line(edit self) {
+  ready = @rejoining.filter(job => not @filing.has(job) and not @withheld.has(job))
+  for job in ready {
+    @rejoining.swap_remove(job)
+    if @outcomes[job] is :saved { @line.join(request_for(job, @jobs[job], @terms)) }
+  }
 }
 
 fn Allocation.is_before_final_saves(self, now: Duration) -> Bool {

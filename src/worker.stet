@@ -13,7 +13,7 @@ import ./clerks { Desk, Trays }
 import ./jobs { Job, JobId }
 import ./line { Placement }
 import ./logbook { Logbook }
-import ./outcome { Exit, saved_code }
+import ./outcome { Exit, Outcome, saved_code }
 import ./strays { Look, Strays }
 import ./workspace { OutputMissing, Workspace }
 
@@ -317,7 +317,7 @@ fn Worker.handle_replies(edit self) {
     match reply {
       :filed(job, outcome) => {
         @allocation.filed(job, outcome)
-        @note(job, outcome.describe())
+        @note(job, @describe_filing(job, outcome))
       }
       :checked(job, some(stats)) => {
         before = replace(edit @drafts.get_or_insert(job, []), stats)
@@ -327,6 +327,13 @@ fn Worker.handle_replies(edit self) {
       :checked(job, none) => @allocation.save_checked(job, true, @now())
     }
   }
+}
+
+fn Worker.describe_filing(self, job: JobId, outcome: Outcome) -> Text {
+  status = @allocation.outcomes[job]
+  if status is not :saved or not @allocation.rejoining.has(job) { return status.describe() }
+  if outcome is :saved { return "saved, and back in the line" }
+  "stopped at its limit, and back in the line with its last save"
 }
 
 fn Worker.note(self, job: JobId, event: Str) { @log("{@allocation.jobs[job].name}: {event}") }
