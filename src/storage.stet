@@ -1,4 +1,5 @@
 // Who is writing to the storage, and when the next of the final saves begins.
+import ./bookings { Bookings }
 import ./jobs { Count, JobId }
 import ./triage { Candidate }
 
@@ -69,20 +70,18 @@ fn Storage.choose(self, waiting: [Candidate], now: Duration) -> Candidate? {
 // Returns when the waiting saves would all be made, if `first` began now and the rest followed
 // longest first, each on the next writer to come free.
 fn Storage.end_of_saves(self, first: Candidate, waiting: [Candidate], now: Duration) -> Duration {
-  var ends = Heap.of(@turns.map((_, turn) => max(turn.end(), now)), is_earlier)
-  var last = now + first.turn
-  ends.push(last, is_earlier)
+  var bookings = @bookings()
+  var last = bookings.book(now, first.turn)
   for candidate in reverse waiting.sorted_by(other => other.turn) {
-    if candidate.job == first.job { continue }
-    begins = if ends.size < @writers { now } else { ends.pop(is_earlier) else panic("it's full") }
-    ends.push(begins + candidate.turn, is_earlier)
-    last = max(last, begins + candidate.turn)
+    if candidate.job != first.job { last = max(last, bookings.book(now, candidate.turn)) }
   }
 
   last
 }
 
-fn is_earlier(time: Duration, other: Duration) -> Bool { time < other }
+pub fn Storage.bookings(self) -> Bookings {
+  Bookings.new(@writers, @turns.map((_, turn) => turn.end()))
+}
 
 // Returns whether a waiting job could still save in time, if only a writer were free.
 pub fn Storage.is_holding_up(self, waiting: [Candidate], now: Duration) -> Bool {

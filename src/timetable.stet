@@ -1,0 +1,148 @@
+// Plans the limit saves: which of them there's time for, and when each one begins.
+//
+// A plan takes the saves earliest limit first, and gives each the next writer to come free. It's
+// made afresh for each decision, so time that one save gains or loses is shared out again.
+import ./bookings { Bookings }
+import ./jobs { JobId }
+
+pub data LimitSave {
+  job: JobId,
+  turn: Duration,
+  worth: F64,       // what the job would lose at its limit
+  ready: Duration,  // It can't be asked before this.
+  limit: Duration,  // when the job will be stopped
+}
+
+// The final saves that the others have to leave time for.
+pub data FinalSaves {
+  turns: List<Duration>,  // longest first
+  due: Duration,          // when they begin, if they aren't held up
+  earliest: Duration,     // when the window opens, or now if it has
+  cutoff: Duration,
+}
+
+// Whether no final save loses its turn to the booked ones, the last of which ends at `end`.
+pub fn FinalSaves.survive(self, take bookings: Bookings, end: Duration) -> Bool {
+  end <= @due or @turns.all(turn => bookings.book(@earliest, turn) <= @cutoff)
+}
+
+// No turn begins just when it was planned to, so each needs some time to be late in. A window with
+// room has that at its end, but a full one has none to spare.
+fn FinalSaves.aim(self, grace: Duration) -> Duration {
+  if @due > @earliest { @due } else { @due - grace }
+}
+
+data Slot { save: LimitSave, deadline: Duration }
+
+pub type Timetable {
+  now: Duration,
+  bookings: Bookings,  // of the turns that are under way
+  finals: FinalSaves,
+  slots: List<Slot> = [],
+}
+
+pub fn Timetable.new(
+  saves: [LimitSave],
+  take bookings: Bookings,
+  take finals: FinalSaves,
+  grace: Duration,
+  now: Duration,
+) -> Timetable {
+  var timetable = Timetable { now, bookings, finals }
+  timetable.slots = timetable.choose(saves)
+
+  // A turn that's bound to be late is to be no later than it has to.
+  ends = timetable.ends(now)
+  aim = timetable.finals.aim(grace)
+  for position, edit slot in timetable.slots {
+    slot.deadline = max(min(slot.save.limit - grace, aim), ends[position])
+  }
+
+  timetable
+}
+
+// Returns the saves that can end by their limits, preferring those with more unsaved work.
+fn Timetable.choose(self, saves: [LimitSave]) -> List<Slot> {
+  slots = saves
+    .filter(save => max(save.ready, @now) + save.turn <= save.limit)
+    .map(save => Slot { save, deadline: save.limit })
+
+  var plan = Timetable { ..self, slots: slots.sorted_by(slot => slot.rank()) }
+  if plan.holds(@now) { return take plan.slots }
+
+  plan.slots.clear()
+  for slot in slots.sorted_by(other => (-other.save.worth, other.save.job)) {
+    position = plan.slots.partition_point(other => other.rank() < slot.rank())
+    plan.slots.insert(position, slot)
+    if not plan.holds(@now) { _ = plan.slots.remove(position) }
+  }
+
+  take plan.slots
+}
+
+fn Slot.rank(self) -> (Duration, F64, JobId) { (@save.limit, -@save.worth, @save.job) }
+
+// Returns when each turn would end, if none began before `from`.
+fn Timetable.ends(self, from: Duration) -> List<Duration> {
+  var bookings = copy @bookings
+  @slots.map(slot => bookings.book(max(from, slot.save.ready), slot.save.turn))
+}
+
+// Whether each turn would meet its deadline and cost no final save, if none began before `from`.
+fn Timetable.holds(self, from: Duration) -> Bool {
+  var bookings = copy @bookings, last = 0s
+  for Slot { save, deadline } in @slots {
+    end = bookings.book(max(from, save.ready), save.turn)
+    if end > deadline { return false }
+    last = max(last, end)
+  }
+
+  @slots.is_empty() or @finals.survive(bookings, last)
+}
+
+// Returns the saves that can't be put off any longer, earliest limit first.
+pub fn Timetable.due(self) -> List<LimitSave> {
+  later = @now + 1us
+  if @holds(later) { return [] }
+
+  var plan = copy self, due = List<LimitSave>()
+  ends = @ends(@now)
+  for position, Slot { save, .. } in reverse @slots {
+    if ends[position] > @now + save.turn { continue }  // It can't begin yet.
+    plan.slots[position].save.ready = later
+    if not plan.holds(@now) {
+      plan.slots[position].save.ready = save.ready
+      due.push(save)
+    }
+  }
+
+  due.reversed()
+}
+
+// Returns the last time at which the next of these saves can begin, or none if there are none.
+pub fn Timetable.next_due(self) -> Duration? {
+  var low = @now, high = try @slots.first()?.deadline
+  while low < high {
+    middle = high - (high - low) / 2
+    if @holds(middle) { low = middle } else { high = middle - 1us }
+  }
+
+  low
+}
+
+// Books a routine save that begins now, unless its turn would delay a limit save.
+pub fn Timetable.admit(edit self, job: JobId, turn: Duration) -> Bool {
+  var plan = copy self
+  end = plan.bookings.book(@now, turn)
+
+  // The job then has to run for a turn's length. Its own limit save may wait for that, if it still
+  // ends by the limit.
+  if edit plan.slots.first_where(slot => slot.save.job == job) is some(own) {
+    own.save.ready = end + turn
+    own.deadline = min(own.deadline + turn, own.save.limit)
+  }
+
+  if not plan.holds(@now) { return false }
+  self = plan
+  true
+}
