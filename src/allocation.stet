@@ -7,9 +7,10 @@ import ./jobs { Job, JobId }
 import ./line { Line, Placement, Request }
 import ./nodes { Nodes }
 import ./outcome { Exit, Outcome, SaveRequest, StopReason, judge }
-import ./storage { Storage, Turn }
+import ./storage { SaveKind, Storage, Turn }
 import ./tally { IdleCause, Tally }
 import ./terms { Terms }
+import ./timetable { LimitSave, Timetable }
 import ./triage { Candidate }
 
 pub type Order =
@@ -163,7 +164,7 @@ pub fn Allocation.orders(edit self, now: Duration) -> List<Order> {
 
   @tally.advance(now, @nodes, @idle_cause)
   var orders = @stop_jobs(now) + @resume_jobs(now)
-  @rejoin_line()
+  @rejoin_line(now)
   orders += @start_jobs(now) + @begin_saves(now) + @check_saves(now)
   @idle_cause = @why_idle(now)
   orders
@@ -264,14 +265,30 @@ fn Allocation.begin_saves(edit self, now: Duration) -> List<Order> {
   claim every job, _ in (old @storage).turns { @storage.turns.has(job) }
 
   var orders = List<Order>()
+
+  // A limit save comes first, since it's only ever due if it costs no final save.
+  for save in @limit_saves_due(now, @storage.free_writers()) {
+    orders.push(@begin_turn(save.job, :limit, save.turn, now))
+  }
+
   while @storage.begin_next(@at_risk(now), now) is some(job) { orders.push(@ask(job)) }
 
-  for Candidate { job, turn, .. } in @routine_saves(now).first_items(@storage.free_writers()) {
-    @storage.begin(job, Turn { kind: :routine, began: now, length: turn })
-    orders.push(@ask(job))
+  for save in @routine_saves_due(now, @storage.free_writers()) {
+    orders.push(@begin_turn(save.job, :routine, save.turn, now))
   }
 
   orders
+}
+
+fn Allocation.begin_turn(
+  edit self,
+  job: JobId,
+  kind: SaveKind,
+  length: Duration,
+  now: Duration,
+) -> Order {
+  @storage.begin(job, Turn { kind, began: now, length })
+  @ask(job)
 }
 
 // Records a request to a job that has just been given its turn.
@@ -313,10 +330,13 @@ fn Allocation.at_risk(self, now: Duration) -> List<Candidate> {
 }
 
 // Returns a running job's save, or none if it can't make one.
-fn Allocation.candidate(self, id: JobId, now: Duration) -> Candidate? {
-  job = @jobs[id]
-  worth = F64(job.priority) * F64(job.nodes) * (now - @runs[id].started).float_seconds()
-  Candidate { job: id, turn: try @terms.save_turn(job), worth }
+fn Allocation.candidate(self, job: JobId, now: Duration) -> Candidate? {
+  turn = try @terms.save_turn(@jobs[job])
+  Candidate { job, turn, worth: worth_of(@jobs[job], now - @runs[job].started) }
+}
+
+fn worth_of(job: Job, unsaved: Duration) -> F64 {
+  F64(job.priority) * F64(job.nodes) * unsaved.float_seconds()
 }
 
 fn Allocation.reason_to_stop(self, job: JobId, now: Duration) -> StopReason? {
@@ -352,6 +372,7 @@ pub fn Allocation.next_deadline(self, now: Duration) -> Duration? {
   for job, run in @paused { times.push(run.placed + @jobs[job].limit) }
 
   if @storage.next_due(@at_risk(now)) is some(due) { times.push(due) }
+  times += @limit_save_times(now)
   times.filter(time => time > now).min()
 }
 
@@ -476,8 +497,7 @@ pub fn Allocation.filed(edit self, job: JobId, outcome: Outcome) {
   @accounts[job].settle(fate)
   @outcomes[job] = if fate is :lost { :saved } else { outcome }
 
-  is_at_limit = @jobs[job].save_every is not none and run.stopped_for is some(:limit)
-  if is_at_limit and @outcomes[job] is :saved { @rejoining.add(job) }
+  if @outcomes[job] is :saved and @has_ended_for_limit(job, run) { @rejoining.add(job) }
   @storage.release(job)
 }
 

@@ -299,7 +299,7 @@ test "a slow sync doesn't keep a job's nodes past its limit" {
   var allocation = Allocation.new([long(4, 30m, 10m), job(4, 1m)], hour)
   _ = allocation.orders(0s)
   expect allocation.orders_text(10m) == "save 0" and allocation.exited(0, :code(75), 11m) == :saved
-  expect allocation.orders_text(11m) == "" and allocation.next_deadline(11m) == 30m
+  expect allocation.orders_text(25m) == "" and allocation.next_deadline(25m) == 30m
   expect allocation.orders_text(30m) == "start 1"
 }
 
@@ -383,6 +383,69 @@ test "work that a routine save has kept doesn't count toward a final save" {
   allocation.end(0, 75)
   expect allocation.orders_text(41m) == "restart 0 on [0, 1]"
   expect allocation.orders_text(53m) == "save 1"
+}
+
+test "a job saves before its limit, and starts again from the back of the line" {
+  var allocation = Allocation.new([long(4, 20m, 1h), job(4, 5m)], hour)
+  _ = allocation.orders(0s)
+  expect allocation.next_deadline(0s) == 15m and allocation.orders_text(15m) == "save 0"
+
+  expect allocation.exited(0, :code(75), 16m) == :saved and allocation.orders_text(16m) == "start 1"
+  allocation.filed(0, :saved)
+  expect allocation.orders_text(17m) == ""
+  allocation.end(1, 0)
+  expect allocation.orders_text(17m) == "start 0" and allocation.next_deadline(17m) == 32m
+}
+
+test "a job that ignores the request for its only save fails at its limit" {
+  var allocation = Allocation.new([long(4, 20m, 1h)], hour)
+  _ = allocation.orders(0s)
+  expect allocation.orders_text(15m) == "save 0"
+  expect allocation.orders_text(20m) == "stop 0, check 0"
+  allocation.end(0, 143)
+  expect allocation.orders_text(20m) == "" and allocation.outcomes == [:stopped(:limit)]
+}
+
+test "a routine save is put off for a limit save, but a shorter one behind it goes ahead" {
+  small = Job { ..long(1, 2h, 12m), save_size: 40_000 }  // Its turn is 2m.
+  var allocation = Allocation.new([long(1, 20m, 1h), long(2, 2h, 12m), small], hour)
+  _ = allocation.orders(0s)
+  expect allocation.orders_text(12m) == "save 2"
+  allocation.end(2, 75)
+  expect allocation.orders_text(13m) == "restart 2 on [3]"
+  expect allocation.orders_text(15m) == "save 0"
+  allocation.end(0, 75)
+  expect allocation.orders_text(16m) == "start 0, save 1"
+}
+
+test "a limit save ends before the final saves, and doesn't bring them forward" {
+  var allocation = Allocation.new([long(1, 58m, 1h), saver(1, 2h)], Terms { ..hour, writers: 2 })
+  _ = allocation.orders(0s)
+
+  // With two writers, each turn is 7m.
+  expect allocation.next_deadline(0s) == 43m and allocation.orders_text(43m) == "save 0"
+  expect allocation.orders_text(50m - 1us) == ""
+    and allocation.orders_text(50m) == "save 1, check 0"
+}
+
+test "a limit save leaves room for the final save of a job that has yet to start" {
+  huge = Job { ..saver(3, 2h), save_size: 360_000 }  // Its turn is the whole window.
+  var allocation = Allocation.new([long(1, 51m, 1h), job(3, 50m), huge], hour)
+  expect allocation.orders_text(0s) == "start 0, start 1"
+  expect allocation.next_deadline(0s) == 42m and allocation.orders_text(42m) == "save 0"
+}
+
+test "a job waits to rejoin the line while a limit save has the room for its final save" {
+  // With two writers, the turns are 10m and 4m. The window holds one long one and both short ones.
+  large = Job { ..long(1, 58m, 1h), save_size: 180_000 }
+  small = Job { ..saver(1, 2h), save_size: 60_000 }
+  var allocation = Allocation.new([large, large, small, small], Terms { ..hour, writers: 2 })
+  _ = allocation.orders(0s)
+  expect allocation.next_deadline(0s) == 41m and allocation.orders_text(41m) == "save 0, save 1"
+  allocation.end(0, 75)
+  expect allocation.orders_text(42m) == ""
+  allocation.end(1, 75)
+  expect allocation.orders_text(43m) == "start 0, start 1"
 }
 
 type Width = Int where 1 <= it <= 5

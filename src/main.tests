@@ -673,6 +673,37 @@ test "a job that fails keeps its latest save, and only the time since then is fa
   })
 }
 
+test "a job that needs longer than its limit finishes by way of limit saves" with scenarios {
+  with_long_jobs(["long,4,20m,work=30m saves=30s,4G,1h", "short,4,5m,work=2m,,"], () => {
+    result = run_command(saving)
+    expect result.exit_code == 0
+      and result.stderr.lines() == [
+        "[0s] long: started on n1,n2,n3,n4",
+        "[18m15s] long: asked to save",
+        "[18m50s] short: started on n1,n2,n3,n4",
+        "[18m50s] long: saved, and back in the line",
+        "[20m50s] long: started on n1,n2,n3,n4",
+        "[20m50s] short: finished",
+        "[32m30s] long: finished",
+      ]
+    expect tally_rows(result) == ["2 2h10m0s", "0 0s", "0 0s", "0 0s"]
+  })
+}
+
+test "a job that ends back in the line is saved, and what it lost is cut off" with scenarios {
+  // The job's saves overrun their turns, so only the routine one is made.
+  rows = ["long,1,20m,work=9h saves=114s,4G,10m10s", "rest,4,39m,work=38m,,"]
+  with_long_jobs(rows, () => {
+    result = run_command(saving)
+    expect result.exit_code == 3 and resumption_list() == ["long: saved"]
+    expect result.stderr.contains(
+      "[20m0s] long: stopped at its limit, and back in the line with its last save"
+    )
+    expect tally_rows(result) == ["1 2h32m0s", "1 12m14s", "0 7m46s", "0 0s"]
+    expect read_file("out/saves/long/1/c") == "620" and read_file("out/drafts/long/a") is none
+  })
+}
+
 test "an unasked save is final, unless it's made at the stop for the job's limit" with scenarios {
   is_at_limit = each(true, false)
 

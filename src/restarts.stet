@@ -33,9 +33,18 @@ fn Allocation.resume_jobs(edit self, now: Duration) -> List<Order> {
   orders
 }
 
-fn Allocation.rejoin_line(edit self) {
+fn Allocation.has_ended_for_limit(self, job: JobId, run: Run) -> Bool {
+  if run.stopped_for is some(reason) {
+    return reason is :limit and @jobs[job].save_every is not none
+  }
+
+  @storage.turns.get(job)?.kind is some(:limit)
+}
+
+fn Allocation.rejoin_line(edit self, now: Duration) {
   ready = @rejoining.filter(job => not @filing.has(job) and not @withheld.has(job))
   for job in ready {
+    if @would_crowd_final_saves(job, now) { continue }
     @rejoining.swap_remove(job)
     if @outcomes[job] is :saved { @line.join(request_for(job, @jobs[job], @terms)) }
   }

@@ -1,9 +1,10 @@
 // Who is writing to the storage, and when the next of the final saves begins.
 import ./bookings { Bookings }
 import ./jobs { Count, JobId }
+import ./timetable { FinalSaves }
 import ./triage { Candidate }
 
-pub type SaveKind = routine | final
+pub type SaveKind = routine | limit | final
 
 pub data Turn { kind: SaveKind, began: Duration, length: Duration }
 
@@ -28,8 +29,30 @@ pub fn Storage.new(writers: Count, window: Duration, lead: Duration, cutoff: Dur
 pub fn Storage.next_due(self, waiting: [Candidate]) -> Duration? {
   if waiting.is_empty() { return none }
   if @is_hurried { return 0s }
-  turns = @turns.map((_, turn) => turn.length) + waiting.map(candidate => candidate.turn)
+
+  // Other kinds of turn only count if one of them runs into the final saves.
+  due = @due_after(@turns.values().filter(turn => turn.kind is :final), waiting)
+  if @interim_end() <= due { due } else { @due_after(@turns.values(), waiting) }
+}
+
+fn Storage.due_after(self, begun: [Turn], waiting: [Candidate]) -> Duration {
+  turns = begun.map(turn => turn.length) + waiting.map(candidate => candidate.turn)
   @cutoff - @lead - min(triage.time_for_all(turns, @writers), @window)
+}
+
+// Returns when the routine and limit saves that are under way are meant to have ended.
+pub fn Storage.interim_end(self) -> Duration {
+  @turns.filter_map((_, turn) => if turn.kind is :final { none } else { turn.end() }).max() else 0s
+}
+
+pub fn Storage.final_saves(self, waiting: [Candidate], now: Duration) -> FinalSaves {
+  turns = waiting.map(candidate => candidate.turn).filter(turn => now + turn <= @cutoff)
+  FinalSaves {
+    turns: turns.sorted().reversed(),
+    due: @next_due(waiting) else forever,
+    earliest: max(@cutoff - @lead - @window, now),
+    cutoff: @cutoff,
+  }
 }
 
 // Makes every save due at once.
@@ -46,7 +69,7 @@ pub fn Storage.begin_next(edit self, waiting: [Candidate], now: Duration) -> Job
   chosen.job
 }
 
-pub fn Storage.free_writers(self) -> Int { @writers - @turns.size }
+pub fn Storage.free_writers(self) -> Size { @writers - @turns.size }
 
 // Gives a job a turn that was planned elsewhere.
 pub fn Storage.begin(edit self, job: JobId, turn: Turn) {
