@@ -1,6 +1,6 @@
 // The state of the allocation, and every decision about it. It uses no ports: the worker tells it
 // the time and what has happened, and carries out its orders.
-part interim, restarts
+part interim, overruns, restarts
 
 import ./account { Account, Fate }
 import ./jobs { Job, JobId }
@@ -28,8 +28,9 @@ type Run {
   started: Duration,
   has_saved: Bool = false,  // since it got its nodes
   save_request: SaveRequest? = none,
-  next_check: Duration? = none,  // when to see whether its save is still being written
-  is_stalled: Bool = false,      // It isn't writing its save, and is in the way.
+  next_check: Duration? = none,    // when to see whether its save is still being written
+  seems_stalled: Bool = false,     // Its routine or limit save hadn't changed at the last check.
+  save_fault: StopReason? = none,  // Its save is in the way, so it's to be stopped.
   stopped_for: StopReason? = none,
 }
 
@@ -163,6 +164,7 @@ pub fn Allocation.orders(edit self, now: Duration) -> List<Order> {
   }
 
   @tally.advance(now, @nodes, @idle_cause)
+  @mark_slow_saves(now)
   var orders = @stop_jobs(now) + @resume_jobs(now)
   @rejoin_line(now)
   orders += @start_jobs(now) + @begin_saves(now) + @check_saves(now)
@@ -298,22 +300,6 @@ fn Allocation.ask(edit self, job: JobId) -> Order {
   :save(job)
 }
 
-fn Allocation.check_saves(edit self, now: Duration) -> List<Order> {
-  claim @adds_no_stops(old self, now)
-  claim every order in result { order is :check_save(_) }
-  claim every job: JobId { @is_saving(job) == (old self).is_saving(job) }
-
-  var orders = List<Order>()
-  for job, edit run in @runs {
-    if run.next_check is some(time) and time <= now {
-      run.next_check = none
-      orders.push(:check_save(job))
-    }
-  }
-
-  orders
-}
-
 fn Allocation.why_idle(self, now: Duration) -> IdleCause {
   if @line.waiting.is_empty() { return :no_jobs }
   has_reservation = @stage is :working and @line.find_reserved(@nodes, now) is not none
@@ -341,7 +327,7 @@ fn worth_of(job: Job, unsaved: Duration) -> F64 {
 
 fn Allocation.reason_to_stop(self, job: JobId, now: Duration) -> StopReason? {
   if @runs[job].stopped_for is not none { return none }
-  if @runs[job].is_stalled { return :stalled_save }
+  if @runs[job].save_fault is some(fault) { return fault }
   if @stage is :halted or (@stage is :winding_up and @terms.save_turn(@jobs[job]) is none) {
     return :interruption
   }
@@ -372,26 +358,8 @@ pub fn Allocation.next_deadline(self, now: Duration) -> Duration? {
   for job, run in @paused { times.push(run.placed + @jobs[job].limit) }
 
   if @storage.next_due(@at_risk(now)) is some(due) { times.push(due) }
-  times += @limit_save_times(now)
+  times += @limit_save_times(now) + @storage.turns.filter_map((_, turn) => turn.give_up_time())
   times.filter(time => time > now).min()
-}
-
-// Records whether a save that has outlasted its turn has changed since it was last checked.
-//
-// A slow save is left to finish. If the storage is slower than it was said to be, then stopping
-// each save at the end of its turn would lose them all.
-pub fn Allocation.save_checked(edit self, job: JobId, has_changed: Bool, now: Duration) {
-  // Only `orders` may mark a job as stopping, or it would never be told.
-  claim @adds_no_stops(old self, now)
-
-  // It may have exited during the check, and even started again.
-  if @runs.get(job) is not some(Run { save_request: some(_), next_check: none, .. }) { return }
-  is_in_the_way = @stage is :winding_up or @storage.is_holding_up(@at_risk(now), now)
-  if is_in_the_way and not has_changed {
-    @runs[job].is_stalled = true
-  } else {
-    @runs[job].next_check = now + @storage.turns[job].length
-  }
 }
 
 pub fn Allocation.running_jobs(self) -> List<JobId> { @runs.keys() }
@@ -493,9 +461,8 @@ pub fn Allocation.filed(edit self, job: JobId, outcome: Outcome) {
   }
 
   run = @filing.swap_remove(job) else panic("only a job that has exited is filed")
-  fate = fate_of(run, outcome)
-  @accounts[job].settle(fate)
-  @outcomes[job] = if fate is :lost { :saved } else { outcome }
+  @accounts[job].settle(fate_of(run, outcome))
+  @outcomes[job] = status_of(run, outcome)
 
   if @outcomes[job] is :saved and @has_ended_for_limit(job, run) { @rejoining.add(job) }
   @storage.release(job)

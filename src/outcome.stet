@@ -6,7 +6,7 @@ pub type Exit = code(Int) | signal(Int) | error(Text)
 // How a job was asked to save. A signal is sent as well as the folder being made.
 pub type SaveRequest = folder | signal
 
-pub type StopReason = limit | cutoff | stalled_save | interruption
+pub type StopReason = limit | cutoff | stalled_save | slow_save | interruption
 
 pub type Outcome =
   | not_started
@@ -56,6 +56,7 @@ pub fn Outcome.describe(self) -> Text {
     :stopped(:cutoff) => "cut off"
     :stopped(:interruption) => "interrupted"
     :stopped(:stalled_save) => "failed: wrote nothing for a whole turn when asked to save"
+    :stopped(:slow_save) => "failed: was still writing its save after three turns"
     :failed(why) => "failed: {why}"
   }
 }
@@ -63,7 +64,7 @@ pub fn Outcome.describe(self) -> Text {
 // A failure needs a person's attention, whereas the others just need another allocation.
 pub fn Outcome.is_failure(self) -> Bool {
   match self {
-    :unfit(_) | :unconfirmed | :stopped(:limit | :stalled_save) | :failed(_) => true
+    :unfit(_) | :unconfirmed | :stopped(:limit | :stalled_save | :slow_save) | :failed(_) => true
     :not_started | :finished | :saved | :may_have_saved(_) | :stopped(:cutoff | :interruption) =>
       false
   }

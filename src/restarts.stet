@@ -7,6 +7,15 @@ fn fate_of(run: Run, outcome: Outcome) -> Fate {
   if outcome is :stopped(:limit) and run.has_saved { :lost } else { :unsaved }
 }
 
+// Returns a job's status after this run. A save that comes too slowly is kept, but its job fails.
+fn status_of(run: Run, outcome: Outcome) -> Outcome {
+  match fate_of(run, outcome) {
+    :saved if run.stopped_for is some(:slow_save) => :stopped(:slow_save)
+    :saved | :lost => :saved
+    :unsaved => outcome
+  }
+}
+
 // Starts each paused job again once its save is in place, or frees its nodes if it can't go on.
 fn Allocation.resume_jobs(edit self, now: Duration) -> List<Order> {
   var orders = List<Order>()

@@ -10,6 +10,11 @@ pub data Turn { kind: SaveKind, began: Duration, length: Duration }
 
 pub fn Turn.end(self) -> Duration { @began + @length }
 
+// Returns when a save may be stopped for another, even if it's still writing. A final one never is.
+pub fn Turn.give_up_time(self) -> Duration? {
+  if @kind is :final { none } else { @began + @length * 3 }
+}
+
 pub type Storage {
   pub readonly writers: Count,
   window: Duration,  // the most time that the saves may take from the jobs' work
@@ -109,6 +114,12 @@ pub fn Storage.bookings(self) -> Bookings {
 // Returns whether a waiting job could still save in time, if only a writer were free.
 pub fn Storage.is_holding_up(self, waiting: [Candidate], now: Duration) -> Bool {
   @turns.size == @writers and waiting.any(candidate => now + candidate.turn <= @cutoff)
+}
+
+// Counts the waiting jobs that could still save in time, if the final saves are due.
+pub fn Storage.count_due(self, waiting: [Candidate], now: Duration) -> Size {
+  if now < (@next_due(waiting) else return 0) { return 0 }
+  waiting.count(candidate => now + candidate.turn <= @cutoff)
 }
 
 // Ends a job's turn, if it has one.
