@@ -1,0 +1,104 @@
+#!/bin/sh
+# Runs real jobs that have a save_every. Each case has a folder of its own, and they run together.
+set -eu
+
+# Finishes once it has resumed from save number $1. With --writers 1, it fails if two save at once.
+cat > steps.sh <<'END'
+n=0
+if [ -n "$FILL_RESTORE" ]; then n=$(cat "$FILL_RESTORE/n"); fi
+if [ "$n" -ge "$1" ]; then touch "$FILL_JOB.done"; exit 0; fi
+for i in $(seq 400); do
+  if [ -d "$FILL_SAVE" ]; then
+    mkdir writing || exit 7
+    echo $((n + 1)) > "$FILL_SAVE/n"
+    sleep 0.2
+    rmdir writing
+    exit 75
+  fi
+  sleep 0.05
+done
+exit 1
+END
+
+cat > crash.sh <<'END'
+if [ -e mended ]; then
+  test -n "$FILL_RESTORE" || exit 8
+elif [ -n "$FILL_RESTORE" ]; then
+  exit 9
+fi
+exec sh ../steps.sh 2
+END
+
+cat > hog.sh <<'END'
+for i in $(seq 400); do
+  if [ -d "$FILL_SAVE" ]; then echo more >> "$FILL_SAVE/state"; fi
+  sleep 0.05
+done
+exit 1
+END
+
+check() {
+  "$@" || { echo "failed in $PWD: $*"; cat log; exit 1; }
+}
+
+# Takes the number of nodes, and then the rows of the job list.
+given() {
+  seq -f 'n%g' "$1" > hosts
+  shift
+  printf '%s\n' name,nodes,limit,save_size,save_every,command "$@" > jobs.csv
+}
+
+# Takes the list to run, the exit code, and something that the log has to say.
+expect() {
+  code=0
+  "$PROGRAM" "$1" --nodes hosts --out run --time 1h --bandwidth 1M --save-delay 1s --grace 1s \
+    > summary 2> log || code=$?
+  check [ "$code" = "$2" ]
+  check grep -q "$3" log
+}
+
+keeps_its_nodes() {
+  given 1 'long,1,10m,1k,1200ms,sh ../steps.sh 3' 'next,1,1m,,,test -e long.done'
+  expect jobs.csv 0 'long: finished'
+}
+
+rejoins_the_line() {
+  given 1 'long,1,4s,1k,1h,sh ../steps.sh 1' 'short,1,1m,,,test ! -e long.done'
+  expect jobs.csv 0 'long: finished'
+}
+
+keeps_its_save_after_a_crash() {
+  given 1 'long,1,10m,1k,1200ms,sh ../crash.sh'
+  expect jobs.csv 1 'long: failed: exit code 9'
+  touch mended
+  expect run/resume.csv 0 'long: finished'
+}
+
+limit_saves_take_turns() {
+  job='1,6s,1k,1h,sh ../steps.sh 1'
+  given 3 "a,$job" "b,$job" "c,$job"
+  expect jobs.csv 0 'c: finished'
+}
+
+limit_keeps_counting() {
+  given 2 'first,1,6s,,,sleep 2' 'wide,2,1m,,,test -d run/saves/long && test ! -e long.done' \
+    'long,1,5s,1k,1200ms,sh ../steps.sh 4'
+  expect jobs.csv 0 'long: finished'
+}
+
+endless_save_is_stopped() {
+  given 2 'hog,1,10m,1k,1200ms,sh ../hog.sh' 'long,1,8s,1k,1h,sh ../steps.sh 1'
+  expect jobs.csv 1 'long: finished'
+  check grep -q '^hog,.*failed: was still writing' run/resume.csv
+}
+
+cases=
+for name in keeps_its_nodes rejoins_the_line keeps_its_save_after_a_crash limit_saves_take_turns \
+  limit_keeps_counting endless_save_is_stopped; do
+  (mkdir $name; cd $name; $name) &
+  cases="$cases $!"
+done
+
+failed=0
+for pid in $cases; do wait "$pid" || failed=1; done
+exit $failed
