@@ -50,19 +50,28 @@ pub type Allocation {
   line: Line,
   storage: Storage,
   runs: Map<JobId, Run> = Map(),
-  // the jobs that have exited, and whose files aren't in place yet
+  // The jobs that have exited, and whose files aren't in place yet.
   filing: Map<JobId, Run> = Map(),
   // The jobs that have exited with a routine save, and keep their nodes in order to start again.
   paused: Map<JobId, Run> = Map(),
   // The jobs that go back in the line, once they've been filed as saved and their nodes are free.
   pub readonly rejoining: Set<JobId> = Set(),
 }
-  // A withheld lease has no end. Any other is a running job's, and lasts until a whole grace period
-  // after that has to be stopped.
-  claim leases_fit(@nodes, @runs, @withheld, @jobs, @terms)
+  // A withheld lease has no end. Any other is a running or paused job's, and lasts until a whole
+  // grace period after that has to be stopped.
+  claim leases_fit(@nodes, @runs, @paused, @withheld, @jobs, @terms)
   claim every job in @withheld { job < @jobs.size and @line.places_of(job) == 0 }
 
   claim every job, _ in @runs { job < @jobs.size }
+
+  // A job that's between runs is neither running nor in the line, and has only one way back.
+  claim every job: JobId {
+    if @filing.has(job) or @paused.has(job) or @rejoining.has(job) {
+      job < @jobs.size and not @runs.has(job) and @line.places_of(job) == 0
+    }
+  }
+
+  claim every job, _ in @paused { not @rejoining.has(job) }
 
   // A running job that's been asked to save has a turn, and Storage limits those to its writers.
   claim @storage.writers == @terms.writers
@@ -79,6 +88,7 @@ spec fn stop_time(run: Run, job: Job, terms: Terms) -> Duration {
 spec fn leases_fit(
   nodes: Nodes,
   runs: Map<JobId, Run>,
+  paused: Map<JobId, Run>,
   withheld: Set<JobId>,
   jobs: [Job],
   terms: Terms,
@@ -89,8 +99,8 @@ spec fn leases_fit(
         and if withheld.has(held.job) {
           held.until == forever
         } else {
-          runs.has(held.job)
-            and held.until == stop_time(runs[held.job], jobs[held.job], terms) + terms.grace
+          (runs.get(held.job) else paused.get(held.job)) is some(run)
+            and held.until == stop_time(run, jobs[held.job], terms) + terms.grace
         }
     }
   }
@@ -149,11 +159,20 @@ pub fn Allocation.orders(edit self, now: Duration) -> List<Order> {
       and if @is_stopping(job) { result.has(:stop(job)) or (old self).is_stopping(job) }
   }
 
-  // No job loses a node, and one that's started has as many as it needs, which were all free.
-  claim @keeps_leases(old self)
+  // No job that may have processes loses a node, and one that's started has as many as it needs,
+  // none of which such a job held.
+  claim @keeps_leases_in_use(old self)
   claim every order in result {
     if order is :start(placement) { @is_newly_leased(placement, old self) }
   }
+
+  // A job never runs twice at once, and doesn't start again before its last run has been filed.
+  claim every order in result {
+    if order is (:start(placement) | :restart(placement)) { (old self).is_at_rest(placement.job) }
+  }
+
+  // A paused job doesn't keep its nodes past its limit, unless it may have processes.
+  claim @has_no_late_pause(now)
 
   claim @has_tallied(old self, now)
 
@@ -165,7 +184,7 @@ pub fn Allocation.orders(edit self, now: Duration) -> List<Order> {
 
   @tally.advance(now, @nodes, @idle_cause)
   @mark_slow_saves(now)
-  var orders = @stop_jobs(now) + @resume_jobs(now)
+  var orders = @resume_jobs(now) + @stop_jobs(now)
   @rejoin_line(now)
   orders += @start_jobs(now) + @begin_saves(now) + @check_saves(now)
   @idle_cause = @why_idle(now)
@@ -186,11 +205,31 @@ spec fn Allocation.keeps_leases(self, before: Allocation) -> Bool {
     and every node, lease in before.nodes.leases { lease is none or @nodes.leases[node] == lease }
 }
 
+// Whether a node is free, or is only held by a paused job whose processes are all gone.
+spec fn Allocation.is_unused(self, node: Size) -> Bool {
+  @nodes.leases.get(node) is some(lease)
+    and if lease is some(held) { @paused.has(held.job) and not @withheld.has(held.job) }
+}
+
+spec fn Allocation.keeps_leases_in_use(self, before: Allocation) -> Bool {
+  @nodes.leases.size == before.nodes.leases.size and every node, lease in before.nodes.leases {
+    before.is_unused(node) or @nodes.leases[node] == lease
+  }
+}
+
+spec fn Allocation.is_at_rest(self, job: JobId) -> Bool {
+  not @runs.has(job) and not @filing.has(job) and not @withheld.has(job)
+}
+
+spec fn Allocation.has_no_late_pause(self, now: Duration) -> Bool {
+  every job, run in @paused { @withheld.has(job) or now < run.placed + @jobs[job].limit }
+}
+
 spec fn Allocation.is_newly_leased(self, placement: Placement, before: Allocation) -> Bool {
   placement.job < @jobs.size
     and placement.nodes.size == @jobs[placement.job].nodes
     and every node in placement.nodes {
-      before.nodes.leases.get(node) is some(none)
+      before.is_unused(node)
         and @nodes.leases.get(node) is some(some(held))
         and held.job == placement.job
     }
@@ -221,6 +260,7 @@ spec fn Allocation.adds_no_stops(self, before: Allocation, now: Duration) -> Boo
 
 fn Allocation.stop_jobs(edit self, now: Duration) -> List<Order> {
   claim every order in result { order is :stop(_) }
+  claim every job, _ in old @runs { @runs.has(job) }
   claim every job: JobId {
     not @is_overdue(job, now)
       and if @is_stopping(job) { result.has(:stop(job)) or (old self).is_stopping(job) }
@@ -248,7 +288,10 @@ fn Allocation.stop_jobs(edit self, now: Duration) -> List<Order> {
 fn Allocation.start_jobs(edit self, now: Duration) -> List<Order> {
   claim @adds_no_stops(old self, now) and @keeps_leases(old self)
   claim every order in result {
-    order is :start(placement) and @is_newly_leased(placement, old self)
+    order is :start(placement)
+      and @is_newly_leased(placement, old self)
+      and (old self).is_at_rest(placement.job)
+      and every node in placement.nodes { (old @nodes).leases[node] is none }
   }
 
   var orders = List<Order>()
@@ -263,23 +306,35 @@ fn Allocation.start_jobs(edit self, now: Duration) -> List<Order> {
 
 fn Allocation.begin_saves(edit self, now: Duration) -> List<Order> {
   claim @adds_no_stops(old self, now)
-  claim every order in result { order is :save(job) and @is_saving(job) }
+  claim @have_been_asked(result)
   claim every job, _ in (old @storage).turns { @storage.turns.has(job) }
 
   var orders = List<Order>()
 
   // A limit save comes first, since it's only ever due if it costs no final save.
   for save in @limit_saves_due(now, @storage.free_writers()) {
+    invariant @have_been_asked(orders)
+
     orders.push(@begin_turn(save.job, :limit, save.turn, now))
   }
 
-  while @storage.begin_next(@at_risk(now), now) is some(job) { orders.push(@ask(job)) }
+  while @storage.begin_next(@at_risk(now), now) is some(job) {
+    invariant @have_been_asked(orders)
+
+    orders.push(@ask(job))
+  }
 
   for save in @routine_saves_due(now, @storage.free_writers()) {
+    invariant @have_been_asked(orders)
+
     orders.push(@begin_turn(save.job, :routine, save.turn, now))
   }
 
   orders
+}
+
+spec fn Allocation.have_been_asked(self, orders: [Order]) -> Bool {
+  every order in orders { order is :save(job) and @is_saving(job) }
 }
 
 fn Allocation.begin_turn(
@@ -345,6 +400,12 @@ pub fn Allocation.next_deadline(self, now: Duration) -> Duration? {
     due <= now or (result is some(next) and now < next <= due)
   }
 
+  // Nor does it sleep past the time to free a paused job's nodes.
+  claim every job, run in @paused {
+    due = run.placed + @jobs[job].limit
+    due <= now or (result is some(next) and now < next <= due)
+  }
+
   var times: List<Duration> = [@terms.cutoff()]
   for job, run in @runs {
     invariant times.has(@terms.cutoff())
@@ -355,8 +416,7 @@ pub fn Allocation.next_deadline(self, now: Duration) -> Duration? {
     if @routine_time(job) is some(time) { times.push(time) }
   }
 
-  for job, run in @paused { times.push(run.placed + @jobs[job].limit) }
-
+  times += @paused.map((job, run) => run.placed + @jobs[job].limit)
   if @storage.next_due(@at_risk(now)) is some(due) { times.push(due) }
   times += @limit_save_times(now) + @storage.turns.filter_map((_, turn) => turn.give_up_time())
   times.filter(time => time > now).min()
@@ -378,7 +438,7 @@ pub fn Allocation.withhold(edit self, job: JobId) {
 pub fn Allocation.restore(edit self, job: JobId, now: Duration) {
   require not @runs.has(job)
   claim @has_tallied(old self, now)
-  claim @frees_only(job, old self)
+  claim if @paused.has(job) { @has_same_holders(old self) } else { @frees_only(job, old self) }
 
   @tally.advance(now, @nodes, @idle_cause)
   @accounts[job].charge(now)
@@ -425,11 +485,14 @@ pub fn Allocation.exited(edit self, job: JobId, exit: Exit, now: Duration) -> Ou
 
   // Only this job's nodes are freed. It keeps any turn that it has until it's `filed`.
   claim identical(@storage, old @storage)
-  claim if (old @withheld).has(job) {
+  claim if (old @withheld).has(job) or @paused.has(job) {
     @nodes.leases == (old @nodes).leases
   } else {
     @frees_only(job, old self)
   }
+
+  // A job only keeps its nodes in order to start again if it has confirmed a routine save.
+  claim if @paused.has(job) { result is :saved and @storage.turns[job].kind is :routine }
 
   @tally.advance(now, @nodes, @idle_cause)
   run = @runs.swap_remove(job) else panic("only a running job can exit")
@@ -454,7 +517,18 @@ pub fn Allocation.exited(edit self, job: JobId, exit: Exit, now: Duration) -> Ou
 // turn.
 pub fn Allocation.filed(edit self, job: JobId, outcome: Outcome) {
   require not @runs.has(job)
-  claim @outcomes[job] == outcome
+
+  // The outcome stands, but for a job that has an earlier save to go back to or was too slow.
+  claim (old @filing).get(job) is some(run)
+    and @outcomes[job]
+      == if outcome is :stopped(:limit) and run.has_saved {
+        Outcome.saved
+      } else if outcome is :saved and run.stopped_for is some(:slow_save) {
+        Outcome.stopped(:slow_save)
+      } else {
+        outcome
+      }
+
   claim every other, before in old @outcomes { other == job or @outcomes[other] == before }
   claim every other: JobId {
     @storage.turns.has(other) == ((old @storage).turns.has(other) and other != job)

@@ -21,7 +21,14 @@ pub type Line {
 
 pub fn Line.new(take waiting: List<Request>, end: Duration) -> Line { Line { waiting, end } }
 
-pub fn Line.join(edit self, request: Request) { @waiting.push(request) }
+pub fn Line.join(edit self, request: Request) {
+  claim @waiting == old @waiting + [request] and @end == old @end
+  claim every job: JobId {
+    @places_of(job) == (old self).places_of(job) + if job == request.job { 1 } else { 0 }
+  }
+
+  @waiting.push(request)
+}
 
 // How many times a job is in the line.
 pub spec fn Line.places_of(self, job: JobId) -> Int {

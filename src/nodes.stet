@@ -79,6 +79,11 @@ pub fn Nodes.lease(edit self, count: Size, lease: Lease) -> List<NodeId> {
 
 // Returns a job's nodes, in the order in which `lease` gave them.
 pub fn Nodes.held_by(self, job: JobId) -> List<NodeId> {
+  claim every node in result { node < @leases.size and @leases[node]?.job == job }
+  claim every node, lease in @leases {
+    if lease?.job == job { result.has(node) }
+  }
+
   var held = List<NodeId>()
   for node, lease in @leases {
     if lease?.job == job { held.push(node) }

@@ -56,6 +56,7 @@ fn Allocation.count_pressing_saves(self, now: Duration) -> Int {
 // Picks the routine and limit saves that have had three turns, and whose writers are needed.
 fn Allocation.mark_slow_saves(edit self, now: Duration) {
   claim @adds_no_stops(old self, now)
+  claim every job, _ in old @runs { @runs.has(job) }
 
   slow = @storage.turns.filter_map((job, turn) => {
     is_slow = now >= try turn.give_up_time() and @runs.has(job) and not @is_giving_way(job)

@@ -18,8 +18,29 @@ fn status_of(run: Run, outcome: Outcome) -> Outcome {
 
 // Starts each paused job again once its save is in place, or frees its nodes if it can't go on.
 fn Allocation.resume_jobs(edit self, now: Duration) -> List<Order> {
+  claim @keeps_leases_in_use(old self) and @has_no_late_pause(now)
+  claim every job: JobId {
+    if @is_stopping(job) { (old self).is_stopping(job) }
+  }
+
+  claim every job, _ in old @runs { @runs.has(job) }
+  claim every order in result {
+    order is :restart(placement) and @has_resumed(placement, old self)
+  }
+
   var orders = List<Order>()
-  for job in @paused.keys() {
+  paused = @paused.keys()
+  for position, job in paused {
+    invariant every other, run in @paused {
+      paused[position..].has(other) or @withheld.has(other) or now < run.placed + @jobs[other].limit
+    }
+
+    invariant every other, run in @paused { (old @paused).get(other) == run }
+    invariant every other, _ in old @runs { @runs.has(other) }
+    invariant every order in orders {
+      order is :restart(placement) and @has_resumed(placement, old self)
+    }
+
     placed = @paused[job].placed
 
     // However long the sync takes, the nodes are free when the line was told that they would be.
@@ -42,7 +63,22 @@ fn Allocation.resume_jobs(edit self, now: Duration) -> List<Order> {
   orders
 }
 
+// A job starts again once its run has been filed as saved, on nodes that it has held all along, and
+// its limit keeps counting.
+spec fn Allocation.has_resumed(self, placement: Placement, before: Allocation) -> Bool {
+  job = placement.job
+  before.is_at_rest(job)
+    and @outcomes.get(job) is some(:saved)
+    and before.paused.get(job) is some(earlier)
+    and @runs.get(job) is some(run)
+    and run.placed == earlier.placed
+    and every node in placement.nodes {
+      @nodes.leases.get(node) is some(some(held)) and held.job == job
+    }
+}
+
 fn Allocation.has_ended_for_limit(self, job: JobId, run: Run) -> Bool {
+  if @paused.has(job) { return false }
   if run.stopped_for is some(reason) {
     return reason is :limit and @jobs[job].save_every is not none
   }
@@ -53,10 +89,15 @@ fn Allocation.has_ended_for_limit(self, job: JobId, run: Run) -> Bool {
 fn Allocation.rejoin_line(edit self, now: Duration) {
   ready = @rejoining.filter(job => not @filing.has(job) and not @withheld.has(job))
   for job in ready {
-    if @would_crowd_final_saves(job, now) { continue }
-    @rejoining.swap_remove(job)
-    if @outcomes[job] is :saved { @line.join(request_for(job, @jobs[job], @terms)) }
+    if not @would_crowd_final_saves(job, now) { @rejoin(job) }
   }
+}
+
+fn Allocation.rejoin(edit self, job: JobId) {
+  require @rejoining.has(job), not @filing.has(job), not @withheld.has(job)
+
+  @rejoining.swap_remove(job)
+  if @outcomes[job] is :saved { @line.join(request_for(job, @jobs[job], @terms)) }
 }
 
 fn Allocation.is_before_final_saves(self, now: Duration) -> Bool {
