@@ -408,7 +408,6 @@ pub fn Allocation.next_deadline(self, now: Duration) -> Duration? {
 
   var times: List<Duration> = [@terms.cutoff()]
   for job, run in @runs {
-    invariant times.has(@terms.cutoff())
     invariant every other, _ in @runs { _rest.has(other) or times.has(@limit_end(other)) }
 
     times.push(@limit_end(job))

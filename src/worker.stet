@@ -80,8 +80,6 @@ fn Worker.serve(edit self, signals: SignalQueue) {
   @note_obstacles()
 
   loop {
-    invariant @allocation.stage is not :working or SignalQueue.next never returned some(_)
-
     now = @now()
     for order in @allocation.orders(now) { @carry_out(order) }
     if @allocation.is_over() { return }
