@@ -3,6 +3,7 @@ import csv
 import exec { Exec, Orphan, Script }
 import io
 import sim
+import time
 import unix
 import server/scenarios {
   CommandResult, main_host, read_file, read_file_bytes, run_command, set_disk_fault, start_command,
@@ -746,4 +747,30 @@ test "whatever fails, the jobs are finished later, and none goes back to the sta
     expect run_command(saving).exit_code == 0 and resumption_list().is_empty()
     for name in ["a", "b", "c"] { expect read_file("out/results/{name}/answer") == "42" }
   })
+}
+
+test "whatever fails, a long job keeps a whole save and carries on from its latest" with scenarios {
+  short = "jobs.csv --nodes hosts --out out --time 6m --bandwidth 1G --save-window 1m"
+  with_long_jobs(["long,4,3m,work=20m saves=3s,1G,50s"], () => {
+    expect run_command(short).exit_code == 3
+    before = saved_seconds("long")
+
+    _ = simulate(() => run_command(short))
+
+    after = saved_seconds("long")
+    expect after >= before
+
+    // With no more saves to make, it takes just as long as the work that's left.
+    write_file("jobs.csv", "{header}\nlong,4,30m,work=20m saves=3s\n")
+    log = run_command(arguments).stderr
+    expect log.contains("[{time.format_duration(20m - after * 1s)}] long: finished")
+  })
+}
+
+// Returns how much work the stand-in's latest save holds.
+fn saved_seconds(name: Str) -> Int {
+  texts = List
+    .filled_by(30, number => number)
+    .filter_map(number => read_file("out/saves/{name}/{number}/c"))
+  (texts.last() else panic("there's no save")).to_int() else panic("the save is empty")
 }

@@ -64,6 +64,14 @@ test "saves only hold up a job that has time for its own, and no free writer" {
   expect not storage.is_holding_up(waiting, 191s)
 }
 
+test "the final saves only begin earlier for a limit save that runs into them" {
+  var storage = Storage.new(2, 1m, 1s, cutoff)
+  is_late = each(true, false)
+  storage.begin(2, Turn { kind: :limit, began: if is_late { 175s } else { 174s }, length: 10s })
+  waiting = [0, 1].map(job => Candidate { job, turn: 10s, worth: 1.0 })
+  expect storage.next_due(waiting) == if is_late { 179s } else { 184s }
+}
+
 test "saves keep to the window and the writers, and all are made if there's time" (
   drawn: List<Sample>,
   writers: Writers,
