@@ -25,10 +25,11 @@ It's CSV, in the order of the line. Quote a cell that has commas or quotes, and 
 |-|-|
 | `name` | Letters, digits, dots, dashes and underscores |
 | `nodes` | How many nodes it needs at once |
-| `limit` | The longest that it may run in one allocation, such as `90m`. It's stopped then |
+| `limit` | The longest that it may run once it has its nodes, such as `90m`. It's stopped then |
 | `command` | A line for `sh`, which runs on the worker's machine and in its working folder |
 | `save_size` | Optional. The size of its save, such as `20G`. Without it, the job can't save |
 | `save_signal` | Optional. `USR1`, `USR2`, `INT` or `TERM`, sent to its process group when it's asked to save |
+| `save_every` | Optional, with a `save_size`. How often it saves along the way, such as `45m` |
 | `priority` | Optional. A whole number that multiplies the worth of its unsaved work |
 
 A job starts only if it can finish before the cutoff, or can save and the save window hasn't opened.
@@ -64,11 +65,37 @@ at its share of `--bandwidth`. Only `--writers` (1) jobs save at once.
 
 The turns begin as late as leaves time for all of them, but take no more than `--save-window` (a
 tenth of `--time`). If they don't all fit, the worker picks the ones that rescue the most work, as
-nodes × time run × priority. The others run to the cutoff, and keep their previous saves.
+nodes × time since the job last started × priority. The others run to the cutoff, and keep their
+previous saves.
 
 SIGTERM, SIGUSR1, SIGUSR2, SIGXCPU, SIGHUP or Ctrl-C begins the saves at once, and stops the jobs
 that can't save. A further Ctrl-C stops them all. If the batch system signals the jobs too, each has
 to survive that signal in order to save.
+
+## Saving along the way
+A job with a `save_every` gets two more kinds of save. They're asked for and confirmed like a final
+one, with the same turns and `--writers`, but only once it has run for a turn's length since it last
+started. So it needs a limit of over two turns. If its turn is longer than `--save-window` it can't
+save, and the log says so.
+
+**A routine save** is due when the job has run for `save_every` since it last started. Those with
+most unsaved work get a writer first. One is put off if its turn would delay a limit save, or end
+after the job's limit or the window's opening. The job keeps its nodes and starts again from the
+save, while its limit keeps counting. If by then the window has opened, or the worker has been told
+to stop, the save is final.
+
+**A limit save** is for a job whose limit ends by the cutoff. These go earliest limit first, as late
+as lets each end `--grace` before its limit, and before the final saves begin (by `--grace`, if
+those fill the window). A late one is still made if it would end by the limit and cost no final
+save. If they don't all fit, more unsaved work wins. The job then gives up its nodes and joins the
+back of the line, and has a fresh limit if it starts again.
+
+A job that reaches its limit anyway is stopped. It rejoins the line if it has saved since it got its
+nodes, even at that stop, and otherwise it fails. Any other unasked save is final.
+
+A save that writes nothing for a whole turn is stopped once another is waiting for its writer. So is
+one that's still writing after three turns, once a limit or final save is. Its job fails. A job that
+fails keeps its latest save, and isn't tried again in this allocation.
 
 ## When a node is used again
 Only once all of its last job's processes on the worker's machine are gone. A helper process tracks
@@ -95,6 +122,10 @@ It logs events to standard error, and prints a tally of node time at the end. In
 | `saves/NAME/N/`, `logs/NAME.log` | Each job's latest save, and what it printed |
 | `made-by/NAME` | The command that made the job's results or save |
 
+The tally counts each job once, by its last status, which is `saved` if it ends back in the line.
+Node time that ended in a save counts as saved, or as finished if the job went on to finish. What a
+job lost at its limit before it rejoined the line counts as cut off.
+
 resume.csv keeps the unfinished jobs of earlier lists, after this run's own. They aren't run, and
 don't affect the tally or the exit code. To drop one, delete its row between runs. If resume.csv
 can't be read as a job list, the worker leaves it alone and doesn't begin.
@@ -109,7 +140,7 @@ starts, signals and kills the right processes on time is only tested.
 **Nodes**
 - Proved: a job is given as many nodes as it needs, none of which another job holds. It keeps them
   until its exit is recorded, or until they're restored if they were put out of use, and that frees
-  no others.
+  no others. It only keeps them longer if it has confirmed a routine save.
 - Only tested: that nodes are only freed once the job's processes are gone, even if its helper is
   killed or a process outlives SIGKILL, and that it's told the right host names.
 
@@ -118,6 +149,15 @@ starts, signals and kills the right processes on time is only tested.
   job for its limit plus `--grace`, or until `--grace` after the cutoff if that's sooner. The line
   gives the reserved job its nodes as soon as they're free.
 - Only tested: which job is reserved, and the count of free nodes that the proof shares with the code.
+
+**Starting again**
+- Proved: a job is never started while it's running, while its last run's files aren't in place, or
+  while its nodes are out of use.
+- Proved: after a routine save it only starts again if that was filed as saved, on nodes that it
+  still holds, and with the same end to its limit. Unless they're out of use, it gives them up at
+  that limit even if the save is still being synced. The rule for the reservation covers these
+  nodes, and the jobs that rejoin the line.
+- Only tested: that it does start again or rejoin the line when it should, and not otherwise.
 
 **Stopping on time**
 - Proved: the cutoff is twice `--grace` before the end. Each round of decisions orders a stop for
@@ -147,7 +187,9 @@ starts, signals and kills the right processes on time is only tested.
 - Proved: only exit code 0, from a job that was neither stopped nor asked by a signal, is judged to
   be a finish, and not once the worker has had a signal. It looks for one before it judges any exit.
 - Proved: filing a job's files gives "finished" or "saved" just when they've been synced and renamed
-  into place. Each job that isn't finished is picked for the resumption list, and a list is written
+  into place. That's then its status, except that one stopped at its limit is "saved" if it's marked
+  as having saved on those nodes, and one stopped after three turns has failed.
+- Proved: each job that isn't finished is picked for the resumption list, and a list is written
   before the first job starts and again before the worker exits with 0, 1 or 3.
 - Only tested: reading the exit code, passing each outcome from one of those steps to the next,
   which jobs are skipped as already finished, the text of the list, and that it keeps other lists'
@@ -159,14 +201,17 @@ starts, signals and kills the right processes on time is only tested.
   "The final saves" says, rounded up to a microsecond.
 - Only tested: when the turns begin, that all are made if they fit, the choice of saves (against
   trying every set, for one writer), and telling a stalled save from a slow or unreadable one.
+- Only tested, on generated allocations too: when routine and limit saves are asked for, and that
+  they cost no final save its turn if every save keeps to its own.
 
 **The tally**
 - Proved: each node's busy and idle times add up to the time that has passed, and it's counted as
   busy just while a job holds it.
 - Only tested: why a node was idle, each job's share, and the figures as they're printed.
 
-**Checked as it runs,** by a panic: time doesn't go backward, only a running job exits, and a job's
-turn isn't ended, nor its nodes restored, while it's still running.
+**Checked as it runs,** by a panic: time doesn't go backward, only a running job exits, a job's turn
+isn't ended, nor its nodes restored, while it's still running, and a routine or limit save is only
+given a writer that's free.
 
 Scripts run real processes, up to 1,000 jobs on 128 pretend nodes. It hasn't been run under a real
 batch system, or on a parallel file system. [REVIEWS.md](REVIEWS.md) lists the known gaps.

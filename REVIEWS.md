@@ -23,18 +23,16 @@ All five are fixed.
 ### For the owner to decide
 These can hurt a user, but the spec doesn't settle them. I saw each one happen. Those that have since
 been mended are left out: changed commands, a second list's effect on resume.csv, warning signals,
-saves at an outside SIGTERM, and nodes that were shared with a lost process.
+saves at an outside SIGTERM, nodes that were shared with a lost process, and saves at a job's limit.
 
 **Work that's lost**
-- **A job that reaches its own limit isn't asked to save,** even with a `save_size` and idle storage.
-  One that needs longer than its limit never gets anywhere. It could be given a turn before then.
 - **With TERM, a background helper that ignores it holds the job's turn** for up to 60 s after the
   job has saved. That cost the next job its save.
 - **A `save_signal` goes to the whole process group.** A wrapper script, `| tee`, `& wait`, `timeout`
   and `setsid` each lost the save. An earlier step of the command is killed by it, and the next step
   then begins. The job list could name a command that asks for the save.
-- **A save that never ends, but keeps writing, keeps its turn** until the cutoff, and those behind it
-  are lost too. It could be stopped after some number of turns.
+- **A final save that never ends, but keeps writing, keeps its turn** until the cutoff, and those
+  behind it are lost too. It could be stopped after three turns, as routine and limit saves are.
 
 **Results that may be wrong**
 - **A command that exits with 0 and leaves work in the background is finished,** though that work is
