@@ -750,9 +750,13 @@ test "whatever fails, the jobs are finished later, and none goes back to the sta
 }
 
 test "whatever fails, a long job keeps a whole save and carries on from its latest" with scenarios {
-  short = "jobs.csv --nodes hosts --out out --time 6m --bandwidth 1G --save-window 1m"
+  set_time_limit(120s)
+
+  // This has time for a routine save and a limit save.
+  short = "jobs.csv --nodes hosts --out out --time 4m --bandwidth 1G --save-window 1m"
   with_long_jobs(["long,4,3m,work=20m saves=3s,1G,50s"], () => {
-    expect run_command(short).exit_code == 3
+    first = run_command(short)
+    expect first.exit_code == 3 and first.stderr.count("long: saved") == 2
     before = saved_seconds("long")
 
     _ = simulate(() => run_command(short))
