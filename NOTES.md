@@ -1,12 +1,10 @@
 # Notes
 
 ## Open questions about the spec
-- **Does a job fail if it's stopped after three turns, and then confirms its save within `--grace`?**
-  Here it does, and keeps that save. One that's stopped as stalled and then confirms is `saved`, like
-  any other job. Neither starts again in this allocation.
-- **Should there be a bound on how early a limit save is asked for?** Here the only one is a turn's
-  length of running. If many jobs share a limit and few writers, the first give up their nodes long
-  before it, so that the last still has its turn.
+- **May a retry delay the reserved job?** A crashed job is to start again ahead of those that are
+  waiting, but its fresh limit could break rules 2 and 12. Here those win: it only goes ahead of the
+  reserved job if it could jump the line. That job needn't be large, so on one node the next job in
+  the line runs first, and then the retry.
 
 ## Rules that must always hold
 1. No node runs two jobs at once.
@@ -26,15 +24,20 @@
 10. A job never runs twice at once, and always starts again from its latest confirmed save.
 11. If every save keeps to its turn, no routine or limit save costs a final save its turn.
 12. A job that starts again never delays the reserved job beyond the stated limits.
+13. No job is tried again after a crash more than `--retries` times in one allocation.
+14. Without `--retries`, no answer depends on whether a failure was a crash.
 
 ## Other rules
 - A job is asked to save by a folder that appears, and confirms by filling it and exiting with 75.
-  Only a job with a `save_every` runs again in the same allocation, or gets a turn at its limit.
+  Only a job with a `save_every` runs again after it saves, or gets a turn at its limit.
 - Unsaved work is worth nodes × time since the job last started × its `priority`. The final saves go
   to the set of jobs with the largest total that the storage has time for.
 - Limit saves that don't all fit are picked one at a time, by what each job would lose at its limit.
+- The only bound on how early a limit save is asked for is a turn's length of running. If many jobs
+  share a limit and few writers, the first give up their nodes long before it.
 - Until the window opens, limit saves leave room for the final save of every waiting job that might
-  still start. A job waits to rejoin the line while a limit save is using the room for its own.
+  still start. A job waits to rejoin the line, even for a retry, while a limit save is using the room
+  for its own.
 - A routine save is also put off if its job, which then has to run for a turn's length, would have no
   time left for its own limit save. One that's put off doesn't hold up the others that are due.
 - A job whose routine save isn't in place by its limit gives up its nodes then, and rejoins the line
@@ -55,7 +58,14 @@
   from before, and every job that it might have run is listed in resume.csv as `unknown`.
 - resume.csv is read once, at the start, so an edit that's made during a run is lost. If it keeps
   another list's rows, it has that list's columns too.
-- Failed jobs stay on the resumption list, and aren't tried again in the same allocation.
+- Failed jobs stay on the resumption list. Only a crash is tried again in the same allocation: a
+  failure that's shown as `exit code …` or `killed by signal …`, which an unasked 75 can be too.
+- A job that may be tried again keeps its nodes until its draft has been cleared away, though not
+  past its limit, and that time counts with the crash. If that fails, it isn't tried again.
+- Retries wait behind the reserved job in the order of their crashes, and are reserved in their turn.
+  Other jobs may still jump one that can't start yet.
+- The log says that a job will be tried again if it has a retry left and could still start. It may
+  yet run out of time as it waits for nodes, or for its old processes to go.
 - A finished job's last save is kept.
 - A job that's in the way of other saves, and whose own hasn't changed for a whole turn, is stopped.
   A routine or limit save is only in the way of saves that are due.
@@ -68,7 +78,8 @@
   nor saved. Its files stay in drafts/NAME until a worker next starts with that job on its list.
 - The `--out` folder may hold other files. The worker only touches its reports, its lock, and what's
   under the names of the listed jobs.
-- A save that's confirmed after its job was told to stop, within `--grace`, still counts.
+- A save that's confirmed after its job was told to stop, within `--grace`, still counts. If the job
+  was stopped after three turns, it keeps that save but fails.
 - Unless a job's `save_signal` is TERM, its save only counts if the worker asked for it. That holds
   for USR1 and USR2 too, even when the batch system sends one to every process.
 - Once the worker has been told to stop, no job counts as finished, since a batch system signals
