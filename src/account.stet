@@ -2,11 +2,12 @@
 import ./jobs { Count }
 
 // What became of a run's work. It's `lost` if the job goes on without it, from an earlier save.
-pub type Fate = unsaved | saved | lost
+pub type Fate = unsaved | saved | lost | crashed
 
 pub type Account {
   pub readonly saved: Duration = 0s,
   pub readonly lost: Duration = 0s,
+  pub readonly crashed: Duration = 0s,
   pub readonly unsaved: Duration = 0s,  // the last run's, which is judged by the job's outcome
   nodes: Count,
   fate: Fate = :unsaved,  // of the last run
@@ -37,5 +38,6 @@ fn Account.add(edit self, time: Duration) {
     :unsaved => @unsaved += time
     :saved => @saved += time
     :lost => @lost += time
+    :crashed => @crashed += time
   }
 }

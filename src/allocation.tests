@@ -40,7 +40,7 @@ fn Allocation.end(edit self, job: JobId, code: Int) {
 
 fn Allocation.node_time(self, job: JobId) -> Duration {
   account = @account(job)
-  account.saved + account.lost + account.unsaved
+  account.saved + account.lost + account.crashed + account.unsaved
 }
 
 fn Allocation.node_times(self) -> List<Duration> {
@@ -83,7 +83,7 @@ test "nodes are used again while the last job's files are still being filed" {
   allocation.end(1, 3)
   expect not allocation.is_over()
   allocation.filed(0, :finished)
-  expect allocation.is_over() and allocation.outcomes == [:finished, :failed("exit code 3")]
+  expect allocation.is_over() and allocation.outcomes == [:finished, :crashed("exit code 3")]
 }
 
 test "withheld nodes are the job's until they're restored, and nobody waits for them" {

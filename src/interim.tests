@@ -210,7 +210,7 @@ test "whatever the jobs do, none runs twice or delays the reserved one, and the 
   var total = 0s
   for id, job in machine.jobs {
     account = ended.account(id)
-    total += account.saved + account.lost + account.unsaved
+    total += account.saved + account.lost + account.crashed + account.unsaved
     expect account.saved >= job.saved_work * job.sample.nodes
     if job.saved_work == 0s { expect account.saved == 0s and account.lost == 0s }
     if ended.outcomes[id] is :saved { expect account.unsaved == 0s }

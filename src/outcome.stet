@@ -16,6 +16,7 @@ pub type Outcome =
   | may_have_saved(StopReason?)  // It wasn't asked. Filing finds out whether it filled its save.
   | unconfirmed                  // It may have saved or finished, and there's no telling which.
   | stopped(StopReason)
+  | crashed(Text)  // It ended by itself, with a bad exit code or at a signal.
   | failed(Text)
 
 // A job exits with this code to say that its save is complete. It's EX_TEMPFAIL, "try again later".
@@ -38,8 +39,8 @@ pub fn judge(
   if stopped_for is some(reason) { return :stopped(reason) }
   match exit {
     :code(0) => if request is some(:signal) { :unconfirmed } else { :finished }
-    :code(code) => :failed("exit code {code}")
-    :signal(number) => :failed("killed by signal {number}")
+    :code(code) => :crashed("exit code {code}")
+    :signal(number) => :crashed("killed by signal {number}")
     :error(message) => :failed(message)
   }
 }
@@ -57,14 +58,15 @@ pub fn Outcome.describe(self) -> Text {
     :stopped(:interruption) => "interrupted"
     :stopped(:stalled_save) => "failed: wrote nothing for a whole turn when asked to save"
     :stopped(:slow_save) => "failed: was still writing its save after three turns"
-    :failed(why) => "failed: {why}"
+    :crashed(why) | :failed(why) => "failed: {why}"
   }
 }
 
 // A failure needs a person's attention, whereas the others just need another allocation.
 pub fn Outcome.is_failure(self) -> Bool {
   match self {
-    :unfit(_) | :unconfirmed | :stopped(:limit | :stalled_save | :slow_save) | :failed(_) => true
+    :unfit(_) | :unconfirmed | :stopped(:limit | :stalled_save | :slow_save) => true
+    :crashed(_) | :failed(_) => true
     :not_started | :finished | :saved | :may_have_saved(_) | :stopped(:cutoff | :interruption) =>
       false
   }

@@ -37,7 +37,8 @@ fn group_of(outcome: Outcome) -> Group {
     :finished => :finished
     :saved | :may_have_saved(_) => :saved
     :not_started | :unfit(_) => :not_started
-    :unconfirmed | :stopped(_) | :failed(_) => if outcome.is_failure() { :failed } else { :cut_off }
+    :unconfirmed | :crashed(_) | :failed(_) => :failed
+    :stopped(_) => if outcome.is_failure() { :failed } else { :cut_off }
   }
 }
 
@@ -47,6 +48,7 @@ fn time_in(group: Group, account: Account, outcome: Outcome) -> Duration {
   var time = 0s
   if group == saved_group { time += account.saved }
   if group is :cut_off { time += account.lost }
+  if group is :failed { time += account.crashed }
   if group == group_of(outcome) { time += account.unsaved }
   time
 }

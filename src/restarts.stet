@@ -4,6 +4,7 @@ part of allocation
 // A job that's stopped at its limit doesn't fail if it has saved since it got its nodes.
 fn fate_of(run: Run, outcome: Outcome) -> Fate {
   if outcome is :saved { return :saved }
+  if outcome is :crashed(_) { return :crashed }
   if outcome is :stopped(:limit) and run.has_saved { :lost } else { :unsaved }
 }
 
@@ -12,7 +13,7 @@ fn status_of(run: Run, outcome: Outcome) -> Outcome {
   match fate_of(run, outcome) {
     :saved if run.stopped_for is some(:slow_save) => :stopped(:slow_save)
     :saved | :lost => :saved
-    :unsaved => outcome
+    :unsaved | :crashed => outcome
   }
 }
 
