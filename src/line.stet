@@ -10,6 +10,7 @@ pub data Request {
   nodes: Count,
   duration: Duration,      // the longest that the job may hold its nodes
   latest_start: Duration,  // There's no point in starting it after this.
+  is_retry: Bool = false,
 }
 
 pub data Placement { job: JobId, nodes: List<NodeId> }
@@ -28,6 +29,14 @@ pub fn Line.join(edit self, request: Request) {
   }
 
   @waiting.push(request)
+}
+
+// Puts a retry ahead of the waiting jobs, except for earlier retries and the reserved job. If there
+// is one, `start_next` has left it at the front.
+pub fn Line.cut_in(edit self, request: Request, has_reservation: Bool) {
+  var position = if has_reservation { 1 } else { 0 }
+  while position < @waiting.size and @waiting[position].is_retry { position += 1 }
+  @waiting.insert(position, Request { ..request, is_retry: true })
 }
 
 // How many times a job is in the line.

@@ -53,6 +53,17 @@ test "a job that outstays its limit doesn't let others onto the reserved nodes" 
   expect start_all(edit line, edit nodes, 61m) == []
 }
 
+test "retries cut in behind the reserved job, if there is one, in the order in which they come" {
+  has_reservation = each(true, false)
+  var nodes = Nodes.new(4), line = line_of([(1, 1h), (1, 1h)])
+  for job in [3, 2] {
+    line.cut_in(Request { job, nodes: 1, duration: 1h, latest_start: 5h }, has_reservation)
+  }
+
+  started = start_all(edit line, edit nodes, 0s)
+  expect started == if has_reservation { [0, 3, 2, 1] } else { [3, 2, 0, 1] }
+}
+
 type Width = Int where 1 <= it <= 7
 type Minutes = Int where 1 <= it <= 200
 data Sample { nodes: Width, limit: Minutes, needs: Minutes }
