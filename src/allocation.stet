@@ -1,6 +1,6 @@
 // The state of the allocation, and every decision about it. It uses no ports: the worker tells it
 // the time and what has happened, and carries out its orders.
-part interim, overruns, restarts
+part interim, overruns, restarts, retries
 
 import ./account { Account, Fate }
 import ./jobs { Job, JobId }
@@ -45,6 +45,7 @@ pub type Allocation {
   // The jobs that keep their nodes, as they may still have processes.
   pub readonly withheld: Set<JobId> = Set(),
   accounts: List<Account>,  // one for each job
+  crashes: List<Size>,      // how many each job has had
   nodes: Nodes,
   idle_cause: IdleCause = :no_fit,  // as of the last orders
   line: Line,
@@ -52,10 +53,12 @@ pub type Allocation {
   runs: Map<JobId, Run> = Map(),
   // The jobs that have exited, and whose files aren't in place yet.
   filing: Map<JobId, Run> = Map(),
-  // The jobs that have exited with a routine save, and keep their nodes in order to start again.
+  // The jobs that keep their nodes after a routine save or a crash, in order to start again.
   paused: Map<JobId, Run> = Map(),
   // The jobs that go back in the line, once they've been filed as saved and their nodes are free.
   pub readonly rejoining: Set<JobId> = Set(),
+  // The jobs that cut into the line, once they've been filed as crashed and their nodes are free.
+  retrying: Set<JobId> = Set(),
 }
   // A withheld lease has no end. Any other is a running or paused job's, and lasts until a whole
   // grace period after that has to be stopped.
@@ -129,6 +132,7 @@ pub fn Allocation.new(take jobs: List<Job>, terms: Terms) -> Allocation {
   Allocation {
     outcomes: jobs.map(job => outcome_before_start(job, terms)),
     accounts: jobs.map(job => Account.new(job.nodes)),
+    crashes: List.filled(jobs.size, 0),
     tally: Tally.new(terms.node_count),
     jobs,
     terms,
@@ -185,6 +189,7 @@ pub fn Allocation.orders(edit self, now: Duration) -> List<Order> {
   @tally.advance(now, @nodes, @idle_cause)
   @mark_slow_saves(now)
   var orders = @resume_jobs(now) + @stop_jobs(now)
+  @queue_retries(now)
   @rejoin_line(now)
   orders += @start_jobs(now) + @begin_saves(now) + @check_saves(now)
   @idle_cause = @why_idle(now)
@@ -490,8 +495,12 @@ pub fn Allocation.exited(edit self, job: JobId, exit: Exit, now: Duration) -> Ou
     @frees_only(job, old self)
   }
 
-  // A job only keeps its nodes in order to start again if it has confirmed a routine save.
-  claim if @paused.has(job) { result is :saved and @storage.turns[job].kind is :routine }
+  // A job only keeps its nodes in order to start again if it has confirmed a routine save, or may
+  // have crashed and has a retry left.
+  claim if @paused.has(job) {
+    (result is :saved and @storage.turns[job].kind is :routine)
+      or (result is (:crashed(_) | :may_have_saved(none)) and @crashes[job] < @terms.retries)
+  }
 
   @tally.advance(now, @nodes, @idle_cause)
   run = @runs.swap_remove(job) else panic("only a running job can exit")
@@ -505,6 +514,10 @@ pub fn Allocation.exited(edit self, job: JobId, exit: Exit, now: Duration) -> Ou
 
   if outcome is :saved and run.stopped_for is none and @storage.turns[job].kind is :routine {
     @paused[job] = run
+  } else if outcome.may_be_crash() and @can_retry(job, @crashes[job] + 1, now) {
+    // Until it's been filed it can't be in the line, and the jobs that are would take its nodes.
+    @paused[job] = run
+    @retrying.add(job)
   } else if not @withheld.has(job) {
     @nodes.release(job)
   }
@@ -536,6 +549,7 @@ pub fn Allocation.filed(edit self, job: JobId, outcome: Outcome) {
   run = @filing.swap_remove(job) else panic("only a job that has exited is filed")
   @accounts[job].settle(fate_of(run, outcome))
   @outcomes[job] = status_of(run, outcome)
+  if outcome is :crashed(_) { @crashes[job] += 1 }
 
   if @outcomes[job] is :saved and @has_ended_for_limit(job, run) { @rejoining.add(job) }
   @storage.release(job)

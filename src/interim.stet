@@ -64,6 +64,8 @@ fn Allocation.timetable(self, now: Duration) -> Timetable? {
 }
 
 fn Allocation.limit_save(self, id: JobId, run: Run, now: Duration) -> LimitSave? {
+  if @retrying.has(id) { return none }
+
   job = @jobs[id]
   limit = run.placed + job.limit
   if job.save_every is none or limit > @terms.cutoff() or run.stopped_for is not none {

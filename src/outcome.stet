@@ -45,6 +45,9 @@ pub fn judge(
   }
 }
 
+// Whether filing may find that this is a crash. An unasked 75 is one if it left no save.
+pub fn Outcome.may_be_crash(self) -> Bool { self is :crashed(_) | :may_have_saved(none) }
+
 pub fn Outcome.describe(self) -> Text {
   match self {
     :not_started => "not started"

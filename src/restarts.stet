@@ -49,13 +49,14 @@ fn Allocation.resume_jobs(edit self, now: Duration) -> List<Order> {
     if @withheld.has(job) or (@filing.has(job) and is_in_time) { continue }
 
     @accounts[job].charge(now)
-    if is_in_time and @outcomes[job] is :saved and @is_before_final_saves(now) {
+    has_routine_save = @outcomes[job] is :saved and not @retrying.has(job)
+    if is_in_time and has_routine_save and @is_before_final_saves(now) {
       @accounts[job].begin_run(now)
       @runs[job] = Run { placed, started: now, has_saved: true }
       orders.push(:restart(Placement { job, nodes: @nodes.held_by(job) }))
     } else {
       @nodes.release(job)
-      if not is_in_time { @rejoining.add(job) }
+      if not is_in_time and not @retrying.has(job) { @rejoining.add(job) }
     }
 
     @paused.swap_remove(job)

@@ -10,6 +10,8 @@ pub table Obstacle | message: Str {
 // A process that has been killed can take this long to go, if it has a lot of memory to give back.
 const dying_time = 5s
 
+pub type Retries = Int where it >= 0, "can't be negative"
+
 pub data Terms {
   node_count: Size,
   length: Period,
@@ -18,6 +20,7 @@ pub data Terms {
   writers: Count,         // how many saves share that at once
   save_delay: Period,     // how long a job may take to begin writing
   save_window: Duration,  // how long the final saves may take together
+  retries: Retries = 0,   // how many times a job may be tried again after a crash
 }
 
 // When the last jobs are stopped. That leaves one grace period for them to exit, and another for
