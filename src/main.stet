@@ -13,7 +13,7 @@ import ./nodes
 import ./outcome { Outcome }
 import ./report
 import ./storage
-import ./terms { Terms }
+import ./terms { Retries, Terms }
 import ./worker { Site }
 import ./workspace { Workspace }
 
@@ -72,6 +72,7 @@ data Options {
   writers: Count = 1,        // how many saves share that bandwidth at once
   save_delay: Period = 30s,  // how long a job may take to begin its save
   save_window: Period?,      // the most time for the final saves (a tenth of --time by default)
+  retries: Retries = 0,      // how many times to try a job again after it crashes
   accept_changed: Bool,      // let a job keep results or a save that another command made
 }
 
@@ -123,6 +124,7 @@ fn read_terms(options: Options, list: JobList, node_count: Size) -> Terms {
     writers: options.writers,
     save_delay: options.save_delay,
     save_window: options.save_window else options.time / 10,
+    retries: options.retries,
   }
 
   if options.bandwidth is some(size) {

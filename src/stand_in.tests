@@ -3,6 +3,7 @@
 // The command is words such as `work=10m exit=3`:
 // - work: how long the job takes
 // - exit: its exit code when that's done
+// - crashes: how many tries end in a crash instead. Crash number n exits with 10 + n
 // - saves: how long it takes to save. Without this it ignores a request to
 // - save_exit: its exit code after it has saved
 // - ignores=TERM: it carries on at SIGTERM
@@ -33,9 +34,7 @@ pub fn run_job() -> u8 {
   }
 }
 
-fn exit_code(name: Str, usual: Str) -> u8 {
-  u8((word(name) else usual).to_int() else panic("a typo"))
-}
+fn number(name: Str, usual: Str) -> u8 { u8((word(name) else usual).to_int() else panic("a typo")) }
 
 fn work() -> u8 {
   io.save("{folder("FILL_OUTPUT")}/nodes", Env.get("FILL_NODES") else "", durable: false)
@@ -47,14 +46,21 @@ fn work() -> u8 {
     done += step
   }
 
+  for crash in 1..=number("crashes", "0") {
+    mark: Path = "{folder("FILL_OUTPUT")}/crash{crash}"
+    if io.exists(mark) { continue }
+    io.save(mark, "", durable: false)
+    return 10 + crash
+  }
+
   io.save("{folder("FILL_OUTPUT")}/answer", "42", durable: false)
-  exit_code("exit", "0")
+  number("exit", "0")
 }
 
 fn save_at_signal(signals: sockets.SignalQueue) -> u8 {
   _ = signals.next(wait: length("work"))
   io.make_folders(folder("FILL_SAVE"), durable: false)
-  if word("saves") is none { exit_code("save_exit", "75") } else { save(0s) }
+  if word("saves") is none { number("save_exit", "75") } else { save(0s) }
 }
 
 // A save is three files, each of which holds the seconds of work that are done.
@@ -66,7 +72,7 @@ fn save(done: Duration) -> u8 {
     _ = tasks.sleep(length("saves") / parts.size)
   }
 
-  exit_code("save_exit", "75")
+  number("save_exit", "75")
 }
 
 fn restore() -> Duration {
