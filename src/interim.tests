@@ -7,6 +7,7 @@ const window = 16m
 const window_opens = 101m
 
 type Few = Int where 1 <= it <= 3
+type Retries = Int where 0 <= it <= 3
 type Quarters = Int where 1 <= it <= 4
 type Minutes = Int where 1 <= it <= 130
 type Period = Int where 1 <= it <= 60
@@ -14,6 +15,7 @@ type Kilobytes = Int where 1 <= it <= 120
 type Habit = keeps_to_turn | writes_slowly | syncs_slowly | ignores_requests | crashes
 
 // `uses` is how much of its turn a job takes if it keeps to it, up to when its files are in place.
+// `lasts` is how long a run may go on before it crashes, for each of the job's crashes in turn.
 data Sample {
   nodes: Few,
   limit: Minutes,
@@ -23,6 +25,7 @@ data Sample {
   uses: Quarters,
   habit: Habit,
   ignores_term: Bool,
+  lasts: List<Period>,
 }
 
 data Process { exits_at: Duration, code: Int }
@@ -37,7 +40,10 @@ data FakeJob {
   filing: (Duration, Outcome)? = none,  // when its files will be in place
   has_turn: Bool = false,
   saved_work: Duration = 0s,
-  is_done: Bool = false,  // It has finished or failed.
+  crashes: Size = 0,
+  crashed_work: Duration = 0s,
+  awaits_retry: Bool = false,
+  is_done: Bool = false,  // It has finished or failed for good.
 }
 
 type Machine {
@@ -48,7 +54,7 @@ type Machine {
   now: Duration = 0s,
 }
 
-fn Machine.new(samples: [Sample], writers: Few) -> Machine {
+fn Machine.new(samples: [Sample], writers: Few, retries: Retries) -> Machine {
   terms = Terms {
     node_count: 6,
     length: 2h,
@@ -57,6 +63,7 @@ fn Machine.new(samples: [Sample], writers: Few) -> Machine {
     writers,
     save_delay: 1m,
     save_window: window,
+    retries,
   }
 
   jobs = samples.map(sample => Job {
@@ -99,7 +106,7 @@ fn Machine.carry_out(edit self, order: Order) {
   match order {
     :start(placement) => {
       edit job = @jobs[placement.job]
-      expect job.nodes.is_empty() or job.sample.save_every is not none
+      expect job.nodes.is_empty() or job.sample.save_every is not none or job.awaits_retry
       job.placed = @now
       @promises.swap_remove(placement.job)
       @start(placement)
@@ -137,6 +144,8 @@ fn Machine.start(edit self, placement: Placement) {
   job.started = @now
   code = if job.sample.habit is :crashes { 1 } else { 0 }
   job.process = Process { exits_at: @now + max(job.sample.needs * 2m - job.saved_work, 1s), code }
+  job.awaits_retry = false
+  if job.sample.lasts.get(job.crashes) is some(minutes) { job.exit_by(@now + minutes * 1m, 1) }
 }
 
 fn Machine.ask(edit self, id: JobId) {
@@ -170,6 +179,12 @@ fn Machine.report_events(edit self, id: JobId) {
     expect @now <= job.placed + job.sample.limit * 1m + grace
     outcome = @allocation.exited(id, :code(code), @now)
     if outcome is :saved { job.saved_work += @now - job.started }
+    if outcome is :crashed(_) {
+      job.crashes += 1
+      job.crashed_work += @now - job.started
+      job.awaits_retry = job.crashes <= @allocation.terms.retries
+    }
+
     sync = if job.sample.habit is :syncs_slowly {
       15m
     } else if code == 75 {
@@ -184,7 +199,7 @@ fn Machine.report_events(edit self, id: JobId) {
 
   if job.filing is some((time, outcome)) and time == @now {
     @allocation.filed(id, outcome)
-    job.is_done = @allocation.outcomes[id] is not :saved
+    job.is_done = @allocation.outcomes[id] is not :saved and not job.awaits_retry
     job.has_turn = false
     job.filing = none
   }
@@ -202,8 +217,9 @@ fn Machine.check_reservation(edit self) {
 test "whatever the jobs do, none runs twice or delays the reserved one, and the accounts add up" (
   drawn: List<Sample>,
   writers: Few,
+  retries: Retries,
 ) {
-  var machine = Machine.new(drawn.first_items(10), writers)
+  var machine = Machine.new(drawn.first_items(10), writers, retries)
   machine.play_until(forever)
   ended = machine.allocation
 
@@ -215,20 +231,31 @@ test "whatever the jobs do, none runs twice or delays the reserved one, and the 
     if job.saved_work == 0s { expect account.saved == 0s and account.lost == 0s }
     if ended.outcomes[id] is :saved { expect account.unsaved == 0s }
     if job.sample.save_every is none { expect account.lost == 0s }
+    expect account.crashed >= job.crashed_work * job.sample.nodes
+    if job.crashes == 0 { expect account.crashed == 0s }
+
+    // A retry is only given up for lack of time.
+    if job.awaits_retry {
+      expect ended.outcomes[id] is :crashed(_) and machine.now > window_opens
+    }
   }
 
   expect total.micros() == ended.tally.nodes.sum(node => node.busy.micros())
 }
 
-fn well_behaved(drawn: [Sample]) -> List<Sample> {
-  drawn.first_items(10).map(sample => Sample { ..sample, habit: :keeps_to_turn, needs: 130 })
+// These jobs don't run out of retries, so they last until the final saves.
+fn well_behaved(drawn: [Sample], retries: Retries) -> List<Sample> {
+  drawn.first_items(10).map(sample => {
+    Sample { ..sample, habit: :keeps_to_turn, needs: 130, lasts: sample.lasts.first_items(retries) }
+  })
 }
 
 test "if every save keeps to its turn, no routine or limit save costs a final save its turn" (
   drawn: List<Sample>,
   writers: Few,
+  retries: Retries,
 ) {
-  var machine = Machine.new(well_behaved(drawn), writers)
+  var machine = Machine.new(well_behaved(drawn, retries), writers, retries)
   machine.play_until(window_opens)
 
   at_risk = machine.jobs.filter(job => {
@@ -253,11 +280,11 @@ test "if every save keeps to its turn, no routine or limit save costs a final sa
 test "with a writer each, jobs that keep to their turns lose nothing at their limits" (
   drawn: List<Sample>,
 ) {
-  samples = well_behaved(drawn).first_items(3).map(sample => {
+  samples = well_behaved(drawn, retries: 0).first_items(3).map(sample => {
     Sample { ..sample, save_every: sample.save_every else 60, limit: max(sample.limit, 15) }
   })
 
-  var machine = Machine.new(samples, 3)
+  var machine = Machine.new(samples, 3, retries: 0)
   machine.play_until(forever)
   for id, outcome in machine.allocation.outcomes {
     expect outcome is (:saved | :not_started) and machine.allocation.account(id).lost == 0s
