@@ -69,12 +69,26 @@ pub type Allocation {
 
   // A job that's between runs is neither running nor in the line, and has only one way back.
   claim every job: JobId {
-    if @filing.has(job) or @paused.has(job) or @rejoining.has(job) {
+    if @filing.has(job) or @paused.has(job) or @rejoining.has(job) or @retrying.has(job) {
       job < @jobs.size and not @runs.has(job) and @line.places_of(job) == 0
     }
   }
 
   claim every job, _ in @paused { not @rejoining.has(job) }
+  claim every job in @retrying { not @rejoining.has(job) }
+
+  // A job that has crashed on its last try stays that way, and no crash is ever forgotten.
+  claim @crashes.size == @jobs.size
+  claim every job, count in @crashes {
+    if count > @terms.retries {
+      @outcomes.get(job) is some(:crashed(_))
+        and not @runs.has(job)
+        and not @filing.has(job)
+        and @line.places_of(job) == 0
+    }
+  }
+
+  claim every pub method except [filed] { @crashes == old @crashes }
 
   // A running job that's been asked to save has a turn, and Storage limits those to its writers.
   claim @storage.writers == @terms.writers
@@ -175,6 +189,11 @@ pub fn Allocation.orders(edit self, now: Duration) -> List<Order> {
     if order is (:start(placement) | :restart(placement)) { (old self).is_at_rest(placement.job) }
   }
 
+  // No job starts once it's out of retries, or the worker has been told to stop.
+  claim every order in result {
+    if order is (:start(placement) | :restart(placement)) { @may_be_tried(placement.job) }
+  }
+
   // A paused job doesn't keep its nodes past its limit, unless it may have processes.
   claim @has_no_late_pause(now)
 
@@ -224,6 +243,10 @@ spec fn Allocation.keeps_leases_in_use(self, before: Allocation) -> Bool {
 
 spec fn Allocation.is_at_rest(self, job: JobId) -> Bool {
   not @runs.has(job) and not @filing.has(job) and not @withheld.has(job)
+}
+
+spec fn Allocation.may_be_tried(self, job: JobId) -> Bool {
+  @stage is :working and @crashes.get(job) is some(count) and count <= @terms.retries
 }
 
 spec fn Allocation.has_no_late_pause(self, now: Duration) -> Bool {
@@ -296,6 +319,7 @@ fn Allocation.start_jobs(edit self, now: Duration) -> List<Order> {
     order is :start(placement)
       and @is_newly_leased(placement, old self)
       and (old self).is_at_rest(placement.job)
+      and @may_be_tried(placement.job)
       and every node in placement.nodes { (old @nodes).leases[node] is none }
   }
 
@@ -503,6 +527,7 @@ pub fn Allocation.exited(edit self, job: JobId, exit: Exit, now: Duration) -> Ou
   }
 
   @tally.advance(now, @nodes, @idle_cause)
+  can_retry = @can_retry(job, @crashes[job] + 1, now)
   run = @runs.swap_remove(job) else panic("only a running job can exit")
   @accounts[job].charge(now)
   @filing[job] = run
@@ -514,7 +539,7 @@ pub fn Allocation.exited(edit self, job: JobId, exit: Exit, now: Duration) -> Ou
 
   if outcome is :saved and run.stopped_for is none and @storage.turns[job].kind is :routine {
     @paused[job] = run
-  } else if outcome.may_be_crash() and @can_retry(job, @crashes[job] + 1, now) {
+  } else if outcome.may_be_crash() and can_retry {
     // Until it's been filed it can't be in the line, and the jobs that are would take its nodes.
     @paused[job] = run
     @retrying.add(job)
@@ -540,6 +565,11 @@ pub fn Allocation.filed(edit self, job: JobId, outcome: Outcome) {
       } else {
         outcome
       }
+
+  // Each crash is counted, and nothing else is.
+  claim @crashes.size == (old @crashes).size and every other, before in old @crashes {
+    @crashes[other] == before + if other == job and outcome is :crashed(_) { 1 } else { 0 }
+  }
 
   claim every other, before in old @outcomes { other == job or @outcomes[other] == before }
   claim every other: JobId {

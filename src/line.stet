@@ -34,6 +34,15 @@ pub fn Line.join(edit self, request: Request) {
 // Puts a retry ahead of the waiting jobs, except for earlier retries and the reserved job. If there
 // is one, `start_next` has left it at the front.
 pub fn Line.cut_in(edit self, request: Request, has_reservation: Bool) {
+  claim if has_reservation { @waiting.first() == (old @waiting).first() }
+  claim @end == old @end and every other in @waiting {
+    (old @waiting).has(other) or other == Request { ..request, is_retry: true }
+  }
+
+  claim every job: JobId {
+    @places_of(job) == (old self).places_of(job) + if job == request.job { 1 } else { 0 }
+  }
+
   var position = if has_reservation { 1 } else { 0 }
   while position < @waiting.size and @waiting[position].is_retry { position += 1 }
   @waiting.insert(position, Request { ..request, is_retry: true })

@@ -70,6 +70,7 @@ fn Allocation.resume_jobs(edit self, now: Duration) -> List<Order> {
 spec fn Allocation.has_resumed(self, placement: Placement, before: Allocation) -> Bool {
   job = placement.job
   before.is_at_rest(job)
+    and @may_be_tried(job)
     and @outcomes.get(job) is some(:saved)
     and before.paused.get(job) is some(earlier)
     and @runs.get(job) is some(run)
@@ -80,7 +81,7 @@ spec fn Allocation.has_resumed(self, placement: Placement, before: Allocation) -
 }
 
 fn Allocation.has_ended_for_limit(self, job: JobId, run: Run) -> Bool {
-  if @paused.has(job) { return false }
+  if @paused.has(job) or @retrying.has(job) { return false }
   if run.stopped_for is some(reason) {
     return reason is :limit and @jobs[job].save_every is not none
   }
