@@ -95,7 +95,20 @@ nodes, even at that stop, and otherwise it fails. Any other unasked save is fina
 
 A save that writes nothing for a whole turn is stopped once another is waiting for its writer. So is
 one that's still writing after three turns, once a limit or final save is. Its job fails. A job that
-fails keeps its latest save, and isn't tried again in this allocation.
+fails keeps its latest save.
+
+## Trying a crashed job again
+With `--retries N` (0), a job that crashes is tried again, up to N times in this allocation. A crash
+is a failure that's shown as `exit code …` or `killed by signal …`. No other is tried again, and
+nothing is once the worker has been told to stop. Starting again after a save neither uses a retry
+nor gives one back.
+
+The job goes ahead of all that are waiting, except the reserved one, which is the first in the line
+that can count on getting its nodes. Like any job, it only jumps that one if its limit won't delay it.
+It gets its nodes anew, with a fresh limit, and finds its old output and its latest save.
+
+The log adds `, and will be tried again` to a crash if the job has a retry left, and time to finish
+or save. If it then never starts again, the crash stays as its status.
 
 ## When a node is used again
 Only once all of its last job's processes on the worker's machine are gone. A helper process tracks
@@ -124,7 +137,8 @@ It logs events to standard error, and prints a tally of node time at the end. In
 
 The tally counts each job once, by its last status, which is `saved` if it ends back in the line.
 Node time that ended in a save counts as saved, or as finished if the job went on to finish. What a
-job lost at its limit before it rejoined the line counts as cut off.
+job lost at its limit before it rejoined the line counts as cut off. What a crash lost counts as
+failed, even if the job went on to finish.
 
 resume.csv keeps the unfinished jobs of earlier lists, after this run's own. They aren't run, and
 don't affect the tally or the exit code. To drop one, delete its row between runs. If resume.csv
@@ -140,7 +154,8 @@ starts, signals and kills the right processes on time is only tested.
 **Nodes**
 - Proved: a job is given as many nodes as it needs, none of which another job holds. It keeps them
   until its exit is recorded, or until they're restored if they were put out of use, and that frees
-  no others. It only keeps them longer if it has confirmed a routine save.
+  no others. It only keeps them longer if it has confirmed a routine save, or may have crashed and
+  has a retry left.
 - Only tested: that nodes are only freed once the job's processes are gone, even if its helper is
   killed or a process outlives SIGKILL, and that it's told the right host names.
 
@@ -156,8 +171,11 @@ starts, signals and kills the right processes on time is only tested.
 - Proved: after a routine save it only starts again if that was filed as saved, on nodes that it
   still holds, and with the same end to its limit. Unless they're out of use, it gives them up at
   that limit even if the save is still being synced. The rule for the reservation covers these
-  nodes, and the jobs that rejoin the line.
-- Only tested: that it does start again or rejoin the line when it should, and not otherwise.
+  nodes, and the jobs that rejoin the line or are tried again.
+- Proved: each run that's filed as a crash is counted, and a job with more of those than `--retries`
+  never starts again and stays failed. No job starts once the worker has acted on a signal.
+- Only tested: that it does start again or rejoin the line when it should, and not otherwise, which
+  failures are crashes, and that a retry goes ahead of the other waiting jobs.
 
 **Stopping on time**
 - Proved: the cutoff is twice `--grace` before the end. Each round of decisions orders a stop for
@@ -210,8 +228,8 @@ starts, signals and kills the right processes on time is only tested.
 - Only tested: why a node was idle, each job's share, and the figures as they're printed.
 
 **Checked as it runs,** by a panic: time doesn't go backward, only a running job exits, a job's turn
-isn't ended, nor its nodes restored, while it's still running, and a routine or limit save is only
-given a writer that's free.
+isn't ended, nor its nodes restored, while it's still running, a retry doesn't join the line while it
+still has nodes, and a routine or limit save is only given a writer that's free.
 
 Scripts run real processes, up to 1,000 jobs on 128 pretend nodes. It hasn't been run under a real
 batch system, or on a parallel file system. [REVIEWS.md](REVIEWS.md) lists the known gaps.
