@@ -50,3 +50,61 @@ saves at an outside SIGTERM, nodes that were shared with a lost process, and sav
 - **Each running job takes a file descriptor.** With a hard limit of 1,024 and 1,500 nodes, two
   thirds of 3,000 jobs failed at once. They stay on the resumption list, but could wait instead.
 - **A job's node names have to fit in one variable,** of 128 KB. A job on 10,000 nodes couldn't start.
+
+## Second independent review, 2027-01-07
+I read all of the code and its claims, looking hardest at saves along the way and at retries, and ran
+the built program with real jobs. I tried the gaps that README.md and NOTES.md name, odd values of
+`--retries`, links, pipes and odd names in a job's output, killing the worker mid-save and restarting
+it at once, and up to 3,000 long jobs on 1,500 nodes. In 400 random allocations with saves, crashes
+and SIGTERMs, no node was shared, no job went missing or got a stale save, and neither `--writers` nor
+`--retries` was exceeded.
+
+### Bugs
+I found one, and it's open.
+1. **Jobs with the most unsaved work never get a limit save, while others are saved over and over.**
+   - Input: 16 jobs that each need 15 s, with a limit of 10 s. A turn is 1 s, and a save takes 0.2 s
+     at most.
+
+         seq -f n%g 16 > hosts
+         echo name,nodes,limit,save_size,save_every,command > jobs.csv
+         seq -f 'j%02g,1,10s,1k,4s,sh example/count.sh 75' 16 >> jobs.csv
+         tmp/main jobs.csv --nodes hosts --out run --time 1h --bandwidth 1G \
+           --save-delay 1s --grace 500ms
+
+   - Right answer: README.md says that if the limit saves don't all fit, "more unsaved work wins", and
+     NOTES.md counts that from when a job last started. So a job that has never saved should get a turn
+     before one that has just saved gets another. There's time for all: when the same jobs finish as
+     soon as they resume, all 16 are saved in about 6 s.
+   - What it did: j01 to j09 were each saved two or three times. j10 to j16 were never asked for a save
+     of either kind, and lost all of their work as `failed: ran past its limit`. It exited with 1.
+   - It does the same with the default grace, delay and window. With rows of `1,5m,1G,2m`, `count.sh 2000`
+     and `--time 6h --bandwidth 2G`, nine jobs got 33 saves in five minutes, most for about a minute's
+     work. The other seven lost five minutes each, though the writer was idle nearly all the time.
+
+### For the owner to decide
+These come on top of the first review's. They look deliberate, but can hurt a user. I saw each happen.
+
+**Retries**
+- **A retry may never get its nodes back** (the open question in NOTES.md). The next job in the line
+  is the reserved one, however small, and takes them. A 4-node job crashed 0.1 s into an allocation,
+  and the log said that it would be tried again. Then 24 one-node jobs with long limits started, and
+  it never did. A retry could go ahead of a job that can only start because of the crash.
+- **One bad node fails nearly the whole list.** Retries follow at once, on the node that has just come
+  free. With one of four nodes failing every job and `--retries 2`, 37 of 40 jobs failed within 2 s.
+  A retry could wait for other nodes, or a node could be put out of use after a run of crashes.
+- **A retry can turn a failure into wrong results.** Its output may be ahead of its save. A job that
+  appends, and is right across every save, crashed once and finished with 38 rows of 30 and exit code
+  0. README.md warns of old output, but a job also has to cut that back to match its save.
+
+**Saving along the way**
+- **Routine saves can be put off for good, with nothing in the log.** Beside two jobs with limits of
+  about 4 s, one with a 3.5 s turn and a `save_every` of 4 s was never asked, and lost 24 s at a crash.
+- **A limit of under two turns makes `save_every` useless, with nothing in the log.** The job fails at
+  its limit, unsaved. The log could say so, as it does for a turn that's longer than the window.
+- **A limit save with a `save_signal` fails a job that's about to finish.** One that ignored USR1 in its
+  last second, wrote its results and exited with 0 within its limit was "failed: exited with 0 and not 75".
+- **Room is kept for more final saves than there are nodes.** On one node, a job that needed 22 s of
+  its 27 s limit finished if one job was waiting. With 20 waiting, it was sent to the back at 15 s.
+- **After a SIGTERM, a save that's slow to begin is stopped even if no other is waiting.** A lone job
+  lost all of its work after one turn, with an hour left. README.md only gives that rule for a save
+  that's in another's way.
