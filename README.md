@@ -148,14 +148,15 @@ It exits with 0 if every job has finished, 3 if the rest only need another alloc
 failed or can't fit. 2 means that it couldn't begin, and 4 that it couldn't write its reports.
 
 ## How far to trust it
-The proofs are about the worker's decisions, and the order of its file operations. That it then
-starts, signals and kills the right processes on time is only tested.
+The proofs are about the worker's decisions in one allocation, and the order of its file operations.
+That it reads the job list and options correctly, and starts, signals and kills the right processes on
+time, is only tested.
 
 **Nodes**
 - Proved: a job is given as many nodes as it needs, none of which another job holds. It keeps them
-  until its exit is recorded, or until they're restored if they were put out of use, and that frees
-  no others. It only keeps them longer if it has confirmed a routine save, or may have crashed and
-  has a retry left.
+  until its exit is recorded, and that frees no other job's.
+- Proved: it only keeps them longer if they've been put out of use, if it has confirmed a routine
+  save, or if it may have crashed and has a retry left.
 - Only tested: that nodes are only freed once the job's processes are gone, even if its helper is
   killed or a process outlives SIGKILL, and that it's told the right host names.
 
@@ -163,19 +164,19 @@ starts, signals and kills the right processes on time is only tested.
 - Proved: a job that jumps the line never makes the reserved job's nodes come later, counting each
   job for its limit plus `--grace`, or until `--grace` after the cutoff if that's sooner. The line
   gives the reserved job its nodes as soon as they're free.
-- Only tested: which job is reserved, and the count of free nodes that the proof shares with the code.
+- Only tested: which job is reserved, that a retry doesn't take that job's place at the front of the
+  line, and the count of free nodes that the proof shares with the code.
 
 **Starting again**
 - Proved: a job is never started while it's running, while its last run's files aren't in place, or
   while its nodes are out of use.
-- Proved: after a routine save it only starts again if that was filed as saved, on nodes that it
-  still holds, and with the same end to its limit. Unless they're out of use, it gives them up at
-  that limit even if the save is still being synced. The rule for the reservation covers these
-  nodes, and the jobs that rejoin the line or are tried again.
-- Proved: each run that's filed as a crash is counted, and a job with more of those than `--retries`
-  never starts again and stays failed. No job starts once the worker has acted on a signal.
-- Only tested: that it does start again or rejoin the line when it should, and not otherwise, which
-  failures are crashes, and that a retry goes ahead of the other waiting jobs.
+- Proved: after a routine save, a job only starts again once that save is in place. It uses only nodes
+  that it still holds, and its limit keeps counting. If the save is still being synced at that limit,
+  its nodes are freed, unless they're out of use.
+- Proved: each crash is counted, and a job with more crashes than `--retries` never starts again and
+  stays failed. No job starts once the worker has acted on a signal.
+- Only tested: that a job starts again or rejoins the line just when it should, that it's given all of
+  its nodes after a routine save, which failures are crashes, and where a retry goes in the line.
 
 **Stopping on time**
 - Proved: the cutoff is twice `--grace` before the end. Each round of decisions orders a stop for
@@ -185,9 +186,9 @@ starts, signals and kills the right processes on time is only tested.
   after `--grace`, and that the reports are then written in time, even if nobody reads the log.
 
 **Keeping saves**
-- Proved: all that the worker ever removes is a job's draft or one of its numbered saves. It removes
-  a save only after a newer one of the same job has been synced and renamed into place. The job's
-  output folder, and that folder's name, are synced before that rename.
+- Proved: all that the worker ever removes is a job's draft (its `$FILL_SAVE` folder) or one of its
+  numbered saves. It removes a save only after a newer one of the same job has been synced and renamed
+  into place. The job's output folder, and that folder's name, are synced before that rename.
 - Proved: a save is only picked to resume from if the job's output folder is still there. What's in
   that folder isn't checked.
 - Only tested: that the paths of different saves and drafts are really apart, that other files are
@@ -201,17 +202,17 @@ starts, signals and kills the right processes on time is only tested.
 
 **Finished or not**
 - Proved: only exit code 75, from a job that was asked to save or whose `save_signal` is TERM, is
-  judged to be a save. Filing such a job never discards a draft that it finds filled.
+  judged to be a save. If the worker then finds something in `$FILL_SAVE`, it doesn't discard that.
 - Proved: only exit code 0, from a job that was neither stopped nor asked by a signal, is judged to
   be a finish, and not once the worker has had a signal. It looks for one before it judges any exit.
-- Proved: filing a job's files gives "finished" or "saved" just when they've been synced and renamed
-  into place. That's then its status, except that one stopped at its limit is "saved" if it's marked
-  as having saved on those nodes, and one stopped after three turns has failed.
+- Proved: a run ends as "finished" or "saved" just when its results or save have been synced and
+  renamed into place, with two exceptions. A job that's stopped after three turns fails even if it
+  saves. One that's stopped at its limit is "saved" if the worker has noted an earlier save.
 - Proved: each job that isn't finished is picked for the resumption list, and a list is written
   before the first job starts and again before the worker exits with 0, 1 or 3.
 - Only tested: reading the exit code, passing each outcome from one of those steps to the next,
-  which jobs are skipped as already finished, the text of the list, and that it keeps other lists'
-  jobs.
+  noting whether a job has saved since it got its nodes, which jobs are skipped as already finished,
+  the text of the list, and that it keeps other lists' jobs.
 
 **Sharing the storage**
 - Proved: each running job that's asked to save has a turn, which lasts until its files are in place,
@@ -232,4 +233,4 @@ isn't ended, nor its nodes restored, while it's still running, a retry doesn't j
 still has nodes, and a routine or limit save is only given a writer that's free.
 
 Scripts run real processes, up to 1,000 jobs on 128 pretend nodes. It hasn't been run under a real
-batch system, or on a parallel file system. [REVIEWS.md](REVIEWS.md) lists the known gaps.
+batch system, or on a parallel file system. [REVIEWS.md](REVIEWS.md) lists the known bugs and gaps.
