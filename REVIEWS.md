@@ -108,3 +108,72 @@ These come on top of the first review's. They look deliberate, but can hurt a us
 - **After a SIGTERM, a save that's slow to begin is stopped even if no other is waiting.** A lone job
   lost all of its work after one turn, with an hour left. README.md only gives that rule for a save
   that's in another's way.
+
+## Third independent review, 2027-01-07
+I read all of the code and its claims, and ran the built program where the other reviews hadn't. I
+tried a warning signal that meets a job's limit, what a job inherits from the worker, saves with odd
+names, links, deep folders and 20,000 files, and an `--out` with links in it or moved during a run.
+I also tried odd commands through resume.csv, lists from pipes, a worker as another's job, a list of
+30,000 jobs, and more of the gaps that README.md and NOTES.md name.
+
+### Bugs
+I found one, and it's open.
+1. **After a warning signal, a job that's near its limit waits behind jobs with hours left, and loses
+   all of its work.**
+   - Input: four jobs whose saves take 1.5 s of a 2 s turn. The signal comes 4 s before one's limit.
+
+         seq -f n%g 4 > hosts
+         echo 'until [ -d "$FILL_SAVE" ]; do sleep 0.05; done' > slow.sh
+         echo 'echo 1 > "$FILL_SAVE/state"; sleep 1.5; exit 75' >> slow.sh
+         echo name,nodes,limit,save_size,save_every,command > jobs.csv
+         printf '%s,1,2h,1k,,sh slow.sh\n' a b c >> jobs.csv
+         echo near,1,10s,1k,1h,sh slow.sh >> jobs.csv
+         timeout --foreground --preserve-status -s USR1 6 tmp/main jobs.csv --nodes hosts \
+           --out run --time 1h --bandwidth 1G --save-delay 2s --grace 500ms
+
+   - Right answer: all four are saved, and it exits with 3. README.md promises `near` a limit save,
+     "before the final saves begin", and says that a late one "is still made if it would end by the
+     limit and cost no final save". Both hold here. The warning is there to rescue work, so it
+     shouldn't cost a save: without it, `near` is asked at 7.5 s and saved. There's time for all,
+     too: with `near` in the first row, all four are saved.
+   - What it did: it asked a, b and c, at about 6, 7.5 and 9 s. `near` was never asked, and at 10 s it
+     was `failed: ran past its limit`, with no save. It exited with 1, with nearly an hour left.
+   - It does the same with the default grace, delay and window: three rows of `1,12h,1G,` and then
+     `near,1,3m,1G,1h`, saves of 25 s, `--time 6h --bandwidth 2G`, and the signal at two minutes.
+
+### For the owner to decide
+These come on top of the earlier reviews'. They follow rules in README.md or NOTES.md, or aren't
+settled there, but can hurt a user. I saw each one happen.
+
+**Results that may be wrong**
+- **A job that makes results/NAME itself is taken for finished, even if it failed.** That's easily
+  done with `--out .`. One ran `mkdir -p results/j; echo half > results/j/x; exit 1`, and was on
+  resume.csv as failed. Running that list skipped it without a word, dropped its row and exited with
+  0. The worker could refuse, or say so, when a job that's listed as failed has results.
+- **A second list's job replaces an unfinished one of the same name,** with no warning if that has no
+  save. The first one's row was gone from resume.csv, and its half-done files were in the second
+  one's results. The check for a changed command could cover partial/NAME too.
+
+**Work that's lost**
+- **With two writers, the job with most to lose may be the only one that isn't saved.** Seven one-node
+  jobs had turns of 1 s, and a four-node job one of 5.5 s, in a window of 6 s. Both writers took small
+  jobs, and then sat idle for 3 s until the large one was cut off. A writer for each kind rescues more.
+- **A job that finishes after a warning, while it waits for its turn, loses all of its work.** Only the
+  worker got the SIGUSR1, but the job was "interrupted", with neither results nor a save.
+- **A job whose turn is longer than the window can't save, and without a `save_every` nothing says
+  so.** A lone job with a 75-minute turn was stopped unsaved at a SIGUSR1, with three hours left.
+- **A slightly shorter allocation can cost a job its final save.** One with a `save_size` and no
+  `save_every` was saved when its limit ended 0.1 s after the cutoff. When that ended 0.1 s before the
+  cutoff, it failed unsaved. A job that waits for its nodes can't know which it will be.
+- **A final save that writes and then hangs held the writer for two turns.** That cost the last of
+  three good jobs its save, though over half of the window had gone unused.
+- **A save that links to a file in `$FILL_RESTORE` is confirmed, and that file is then removed.** A job
+  that used `ln -s` for an unchanged file could never resume. README.md could warn of it.
+
+**Jobs that fail needlessly**
+- **A job that starts just before the window can get its `save_signal` before it's ready for one.** It
+  was sent within a second of the start: `failed: killed by signal 10`, and the worker exited with 1.
+  Routine and limit saves wait until a job has run for a turn, but final ones don't.
+- **A link that leads out of `--out` is refused,** as when saves/ or partial/NAME has been moved to a
+  scratch disk. No save is lost, but README.md doesn't give the rule, and the message says "access is
+  denied" and tells the user to edit package.stet.
