@@ -691,6 +691,15 @@ test "a job that needs longer than its limit finishes by way of limit saves" wit
   })
 }
 
+test "sixteen alike jobs all finish, though only nine turns fit before their limit" with scenarios {
+  rows = List.filled_by(16, number => "j{number},1,10m,work=15m saves=3s,1k,4m")
+  with_long_jobs(rows, () => {
+    write_file("hosts", List.filled_by(16, number => "n{number}\n").join(""))
+    result = run_command("{saving} --save-delay 1m --grace 30s")
+    expect resumption_list() == [] and result.exit_code == 0
+  })
+}
+
 test "a job that ends back in the line is saved, and what it lost is cut off" with scenarios {
   // The job's saves overrun their turns, so only the routine one is made.
   rows = ["long,1,20m,work=9h saves=114s,4G,10m10s", "rest,4,39m,work=38m,,"]

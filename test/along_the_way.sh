@@ -37,6 +37,24 @@ done
 exit 1
 END
 
+# Finishes once all eight jobs have saved. Fails if it's asked for a second save before that.
+cat > once.sh <<'END'
+mkdir -p saved
+all_saved() { [ "$(ls saved | wc -l)" -eq 8 ]; }
+for i in $(seq 70); do
+  if all_saved; then exit 0; fi
+  if [ -d "$FILL_SAVE" ]; then
+    if [ -n "$FILL_RESTORE" ]; then all_saved; exit; fi
+    echo 1 > "$FILL_SAVE/state"
+    touch "saved/$FILL_JOB"
+    sleep 0.3
+    exit 75
+  fi
+  sleep 0.2
+done
+exit 1
+END
+
 check() {
   "$@" || { echo "failed in $PWD: $*"; cat log; exit 1; }
 }
@@ -48,11 +66,11 @@ given() {
   printf '%s\n' name,nodes,limit,save_size,save_every,command "$@" > jobs.csv
 }
 
-# Takes the list to run, the exit code, and something that the log has to say.
+# Takes the list to run, the exit code, something that the log has to say, and any other save delay.
 expect() {
   code=0
-  "$PROGRAM" "$1" --nodes hosts --out run --time 1h --bandwidth 1M --save-delay 1s --grace 1s \
-    > summary 2> log || code=$?
+  "$PROGRAM" "$1" --nodes hosts --out run --time 1h --bandwidth 1M --save-delay "${4:-1s}" \
+    --grace 1s > summary 2> log || code=$?
   check [ "$code" = "$2" ]
   check grep -q "$3" log
 }
@@ -92,9 +110,18 @@ endless_save_is_stopped() {
   check grep -q '^hog,.*failed: was still writing' run/resume.csv
 }
 
+# Only five whole turns fit before the limits.
+none_is_saved_twice_first() {
+  later='1,12400ms,1k,1h,sh ../once.sh'
+  sooner='1,12s,1k,1h,sh ../once.sh'
+  given 8 "j1,$later" "j2,$later" "j3,$later" "j4,$later" "j5,$later" \
+    "j6,$sooner" "j7,$sooner" "j8,$sooner"
+  expect jobs.csv 0 'j8: finished' 2s
+}
+
 cases=
 for name in keeps_its_nodes rejoins_the_line keeps_its_save_after_a_crash limit_saves_take_turns \
-  limit_keeps_counting endless_save_is_stopped; do
+  limit_keeps_counting endless_save_is_stopped none_is_saved_twice_first; do
   (mkdir $name; cd $name; $name) &
   cases="$cases $!"
 done
