@@ -52,6 +52,7 @@ type Machine {
   last_users: List<JobId?> = List.filled(6, none),  // for each node
   promises: Map<JobId, Duration> = Map(),           // when each reserved job is to have started
   now: Duration = 0s,
+  checks_fairness: Bool = false,  // This needs one writer, and jobs that keep to their turns.
 }
 
 fn Machine.new(samples: [Sample], writers: Few, retries: Retries) -> Machine {
@@ -150,6 +151,8 @@ fn Machine.start(edit self, placement: Placement) {
 
 fn Machine.ask(edit self, id: JobId) {
   expect @jobs.count(other => other.has_turn) < @allocation.terms.writers
+  if @checks_fairness and @allocation.storage.turns[id].kind is :limit { @check_fairness(id) }
+
   edit job = @jobs[id]
   limit = job.placed + job.sample.limit * 1m
   is_final = @now >= window_opens and limit > cutoff
@@ -165,6 +168,41 @@ fn Machine.ask(edit self, id: JobId) {
     :ignores_requests => {}
   }
 }
+
+// The jobs with more unsaved work than this one have first claim on the writer, in that order. None
+// of them may lose a turn that it could have had, now or in the order of their limits.
+fn Machine.check_fairness(self, asked: JobId) {
+  running = @allocation.running_jobs()
+    .filter(id => @jobs[id].process is not none and @jobs[id].limit_end() > @now)
+    .sorted_by(id => ((@jobs[id].started - @now) * @jobs[id].sample.nodes, id))
+  ahead = running[..running.find(asked) else panic("it's running")].map(id => @jobs[id])
+
+  // Near the window, the final saves have a say too.
+  if ahead.any(job => job.limit_end() > window_opens) { return }
+
+  var winners = List<FakeJob>()
+  for job in ahead {
+    could_go_now = job.started + job.turn <= @now
+      and @now + job.turn <= job.limit_end()
+      and all_fit(winners, @now + job.turn)
+    if could_go_now or all_fit(winners + [job], @now) { winners.push(job) }
+  }
+
+  expect all_fit(winners, @now + @jobs[asked].turn)
+}
+
+// Whether one writer could make these limit saves, earliest limit first.
+fn all_fit(jobs: [FakeJob], from: Duration) -> Bool {
+  var end = from
+  for job in jobs.sorted_by(other => (other.limit_end(), other.started + other.turn)) {
+    end = max(end, job.started + job.turn) + job.turn
+    if end > job.limit_end() { return false }
+  }
+
+  true
+}
+
+fn FakeJob.limit_end(self) -> Duration { @placed + @sample.limit * 1m }
 
 fn FakeJob.time_to_save(self) -> Duration { @turn * @sample.uses / 4 }
 
@@ -289,4 +327,15 @@ test "with a writer each, jobs that keep to their turns lose nothing at their li
   for id, outcome in machine.allocation.outcomes {
     expect outcome is (:saved | :not_started) and machine.allocation.account(id).lost == 0s
   }
+}
+
+test "no limit save is given a turn that a job with more unsaved work needs" (drawn: List<Sample>) {
+  // The limits are short, so that the saves often don't all fit.
+  samples = well_behaved(drawn, retries: 0).map(sample => {
+    Sample { ..sample, save_every: sample.save_every else 60, limit: 6 + sample.limit % 20 }
+  })
+
+  var machine = Machine.new(samples, 1, retries: 0)
+  machine.checks_fairness = true
+  machine.play_until(forever)
 }
