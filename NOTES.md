@@ -26,13 +26,15 @@
 12. A job that starts again never delays the reserved job beyond the stated limits.
 13. No job is tried again after a crash more than `--retries` times in one allocation.
 14. Without `--retries`, no answer depends on whether a failure was a crash.
+15. No limit save is given a turn that a job with more unsaved work then needs for its own.
 
 ## Other rules
 - A job is asked to save by a folder that appears, and confirms by filling it and exiting with 75.
   Only a job with a `save_every` runs again after it saves, or gets a turn at its limit.
 - Unsaved work is worth nodes × time since the job last started × its `priority`. The final saves go
   to the set of jobs with the largest total that the storage has time for.
-- Limit saves that don't all fit are picked one at a time, by what each job would lose at its limit.
+- Limit saves that don't all fit are picked one at a time, by each job's unsaved work at that moment.
+  One goes out of the order of the limits if that makes room for it. Only a few orders are tried.
 - The only bound on how early a limit save is asked for is a turn's length of running. If many jobs
   share a limit and few writers, the first give up their nodes long before it.
 - Until the window opens, limit saves leave room for the final save of every waiting job that might

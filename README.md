@@ -87,8 +87,9 @@ to stop, the save is final.
 **A limit save** is for a job whose limit ends by the cutoff. These go earliest limit first, as late
 as lets each end `--grace` before its limit, and before the final saves begin (by `--grace`, if
 those fill the window). A late one is still made if it would end by the limit and cost no final
-save. If they don't all fit, more unsaved work wins. The job then gives up its nodes and joins the
-back of the line, and has a fresh limit if it starts again.
+save. If they don't all fit, more unsaved work wins. That's what each job has done so far, weighed as
+for the final saves, and ties go by the list. The job then gives up its nodes and joins the back of
+the line, and has a fresh limit if it starts again.
 
 A job that reaches its limit anyway is stopped. It rejoins the line if it has saved since it got its
 nodes, even at that stop, and otherwise it fails. Any other unasked save is final.
@@ -221,7 +222,8 @@ time, is only tested.
 - Only tested: when the turns begin, that all are made if they fit, the choice of saves (against
   trying every set, for one writer), and telling a stalled save from a slow or unreadable one.
 - Only tested, on generated allocations too: when routine and limit saves are asked for, and that
-  they cost no final save its turn if every save keeps to its own.
+  they cost no final save its turn if every save keeps to its own. For one writer, the same goes for
+  no limit save taking a turn that a job with more unsaved work could have had.
 
 **The tally**
 - Proved: each node's busy and idle times add up to the time that has passed, and it's counted as

@@ -60,7 +60,7 @@ and SIGTERMs, no node was shared, no job went missing or got a stale save, and n
 `--retries` was exceeded.
 
 ### Bugs
-I found one, and it's open.
+I found one, and it's fixed.
 1. **Jobs with the most unsaved work never get a limit save, while others are saved over and over.**
    - Input: 16 jobs that each need 15 s, with a limit of 10 s. A turn is 1 s, and a save takes 0.2 s
      at most.

@@ -402,12 +402,12 @@ fn Allocation.at_risk(self, now: Duration) -> List<Candidate> {
 // Returns a running job's save, or none if it can't make one.
 fn Allocation.candidate(self, job: JobId, now: Duration) -> Candidate? {
   turn = try @terms.save_turn(@jobs[job])
-  Candidate { job, turn, worth: worth_of(@jobs[job], now - @runs[job].started) }
+  unsaved = now - @runs[job].started
+  Candidate { job, turn, worth: weight_of(@jobs[job]) * unsaved.float_seconds() }
 }
 
-fn worth_of(job: Job, unsaved: Duration) -> F64 {
-  F64(job.priority) * F64(job.nodes) * unsaved.float_seconds()
-}
+// Returns what each second of a job's unsaved work is worth.
+fn weight_of(job: Job) -> F64 { F64(job.priority) * F64(job.nodes) }
 
 fn Allocation.reason_to_stop(self, job: JobId, now: Duration) -> StopReason? {
   if @runs[job].stopped_for is not none { return none }

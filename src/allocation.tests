@@ -465,6 +465,13 @@ fn Allocation.check_until(edit self, end: Duration, has_changed: Bool) -> Text {
   "nothing"
 }
 
+test "the worker wakes in time for a limit save that has come to be worth more" {
+  // At the start neither has done anything, and the first would have the only turn, at 6m.
+  var allocation = Allocation.new([long(1, 11m, 1h), long(2, 10m, 1h)], hour)
+  _ = allocation.orders(0s)
+  expect allocation.check_until(1h, has_changed: true) == "5m: save 1"
+}
+
 test "a stalled routine save is stopped once a save of any kind is due, and no sooner" {
   (other, minute) = each((long(1, 2h, 23m), 23), (long(1, 30m, 1h), 25), (saver(1, 2h), 53))
   var allocation = Allocation.new([long(1, 2h, 10m), other], hour)

@@ -44,6 +44,7 @@ fn Allocation.limit_save_times(self, now: Duration) -> List<Duration> {
 
   // Once the window has opened, no more room is kept for jobs that haven't started.
   var times: List<Duration> = [@terms.window_opens() + 1us]
+  if timetable.next_upset() is some(time) { times.push(time) }
   if timetable.next_due() is some(due) {
     // The turns that have just begun may have made another due.
     times.push(if @storage.free_writers() > 0 { max(due, now + 1us) } else { due })
@@ -82,7 +83,7 @@ fn Allocation.limit_save(self, id: JobId, run: Run, now: Duration) -> LimitSave?
   }
 
   turn = try @terms.save_turn(job)
-  LimitSave { job: id, turn, worth: worth_of(job, limit - started), ready: started + turn, limit }
+  LimitSave { job: id, turn, weight: weight_of(job), started, ready: started + turn, limit }
 }
 
 // Returns the final saves of the running jobs, and of those that may yet start or start again.

@@ -170,7 +170,7 @@ fn Machine.ask(edit self, id: JobId) {
 }
 
 // The jobs with more unsaved work than this one have first claim on the writer, in that order. None
-// of them may lose a turn that it could have had, now or in the order of their limits.
+// of them may lose a turn that it could have had.
 fn Machine.check_fairness(self, asked: JobId) {
   running = @allocation.running_jobs()
     .filter(id => @jobs[id].process is not none and @jobs[id].limit_end() > @now)
@@ -182,24 +182,39 @@ fn Machine.check_fairness(self, asked: JobId) {
 
   var winners = List<FakeJob>()
   for job in ahead {
-    could_go_now = job.started + job.turn <= @now
-      and @now + job.turn <= job.limit_end()
-      and all_fit(winners, @now + job.turn)
-    if could_go_now or all_fit(winners + [job], @now) { winners.push(job) }
+    if fit_by_limit(winners + [job], @now) {
+      winners.push(job)
+    } else if all_fit(winners + [job], @now) {
+      // The worker doesn't try every order. It has to see that this job could go now, but past
+      // here there's no telling who has won.
+      can_begin = job.started + job.turn <= @now and @now + job.turn <= job.limit_end()
+      if can_begin and fit_by_limit(winners, @now + job.turn) { winners.push(job) }
+      break
+    }
   }
 
   expect all_fit(winners, @now + @jobs[asked].turn)
 }
 
-// Whether one writer could make these limit saves, earliest limit first.
-fn all_fit(jobs: [FakeJob], from: Duration) -> Bool {
+// Whether one writer could make these limit saves earliest limit first, however ties are broken.
+fn fit_by_limit(jobs: [FakeJob], from: Duration) -> Bool {
   var end = from
-  for job in jobs.sorted_by(other => (other.limit_end(), other.started + other.turn)) {
+  for job in jobs.sorted_by(other => (other.limit_end(), from - other.started - other.turn)) {
     end = max(end, job.started + job.turn) + job.turn
     if end > job.limit_end() { return false }
   }
 
   true
+}
+
+// Whether one writer could make these limit saves, in any order.
+fn all_fit(jobs: [FakeJob], from: Duration) -> Bool {
+  for at, first in jobs {
+    end = max(from, first.started + first.turn) + first.turn
+    if end <= first.limit_end() and all_fit(jobs[..at] + jobs[at + 1..], end) { return true }
+  }
+
+  jobs.is_empty()
 }
 
 fn FakeJob.limit_end(self) -> Duration { @placed + @sample.limit * 1m }

@@ -8,9 +8,23 @@ import ./jobs { JobId }
 pub data LimitSave {
   job: JobId,
   turn: Duration,
-  worth: F64,       // what the job would lose at its limit
-  ready: Duration,  // It can't be asked before this.
-  limit: Duration,  // when the job will be stopped
+  weight: F64,        // what each second of its job's unsaved work is worth
+  started: Duration,  // when that work began, or will once a routine save has ended
+  ready: Duration,    // It can't be asked before this.
+  limit: Duration,    // when the job will be stopped
+}
+
+// Until the job has started this is negative, so any that's running comes first.
+fn LimitSave.worth(self, time: Duration) -> F64 { @weight * (time - @started).float_seconds() }
+
+// If the saves don't all fit, the lowest of these wins.
+fn LimitSave.standing(self, now: Duration) -> (F64, JobId) { (-@worth(now), @job) }
+
+// Returns when this job's unsaved work will pass the other's, if it's behind now and catching up.
+fn LimitSave.passes(self, other: LimitSave, now: Duration) -> Duration? {
+  if @weight <= other.weight or @standing(now) < other.standing(now) { return none }
+  seconds = (other.worth(now) - @worth(now)) / (@weight - other.weight)
+  now + (try (seconds * 1e6).to_int()) * 1us + 1us
 }
 
 // The final saves that the others have to leave time for.
@@ -39,6 +53,7 @@ pub type Timetable {
   bookings: Bookings,  // of the turns that are under way
   finals: FinalSaves,
   slots: List<Slot> = [],
+  left_out: List<LimitSave> = [],  // most unsaved work first
 }
 
 pub fn Timetable.new(
@@ -49,7 +64,7 @@ pub fn Timetable.new(
   now: Duration,
 ) -> Timetable {
   var timetable = Timetable { now, bookings, finals }
-  timetable.slots = timetable.choose(saves)
+  timetable.choose(saves)
 
   // A turn that's bound to be late is to be no later than it has to.
   ends = timetable.ends(now)
@@ -61,26 +76,47 @@ pub fn Timetable.new(
   timetable
 }
 
-// Returns the saves that can end by their limits, preferring those with more unsaved work.
-fn Timetable.choose(self, saves: [LimitSave]) -> List<Slot> {
+// Picks the saves that can end by their limits, preferring those with more unsaved work.
+fn Timetable.choose(edit self, saves: [LimitSave]) {
   slots = saves
     .filter(save => max(save.ready, @now) + save.turn <= save.limit)
     .map(save => Slot { save, deadline: save.limit })
 
-  var plan = Timetable { ..self, slots: slots.sorted_by(slot => slot.rank()) }
-  if plan.holds(@now) { return take plan.slots }
+  @slots = slots.sorted_by(slot => slot.rank())
+  if @holds(@now) { return }
 
-  plan.slots.clear()
-  for slot in slots.sorted_by(other => (-other.save.worth, other.save.job)) {
-    position = plan.slots.partition_point(other => other.rank() < slot.rank())
-    plan.slots.insert(position, slot)
-    if not plan.holds(@now) { _ = plan.slots.remove(position) }
+  @slots.clear()
+  for slot in slots.sorted_by(other => other.save.standing(@now)) {
+    if not @make_room(slot) { @left_out.push(slot.save) }
   }
-
-  take plan.slots
 }
 
-fn Slot.rank(self) -> (Duration, F64, JobId) { (@save.limit, -@save.worth, @save.job) }
+// Adds a turn if the plan still holds with it. The order of the limits may leave a writer idle, as
+// it waits for a job to be ready or for a long turn to end, so other places are tried too.
+fn Timetable.make_room(edit self, slot: Slot) -> Bool {
+  rank = slot.rank()
+  ready = max(slot.save.ready, @now)
+  usual = @slots.find_last_where(other => other.rank() < rank).map(at => at + 1) else 0
+  places = [
+    some(usual),
+    @slots[..usual].find_where(other => other.save.ready > ready),
+    @slots[..usual].find_where(other => other.save.turn < slot.save.turn),
+    @slots[usual..]
+      .find_last_where(other => max(other.save.ready, @now) < ready)
+      .map(at => usual + at + 1),
+  ]
+
+  for position in places.filter_map(place => place) {
+    @slots.insert(position, slot)
+    if @holds(@now) { return true }
+    _ = @slots.remove(position)
+  }
+
+  false
+}
+
+// The order of the turns mustn't change as time passes, or one could be overdue without warning.
+fn Slot.rank(self) -> (Duration, F64, JobId) { (@save.limit, -@save.worth(@save.limit), @save.job) }
 
 // Returns when each turn would end, if none began before `from`.
 fn Timetable.ends(self, from: Duration) -> List<Duration> {
@@ -100,7 +136,7 @@ fn Timetable.holds(self, from: Duration) -> Bool {
   @slots.is_empty() or @finals.survive(bookings, last)
 }
 
-// Returns the saves that can't be put off any longer, earliest limit first.
+// Returns the saves that can't be put off any longer, in the plan's order.
 pub fn Timetable.due(self) -> List<LimitSave> {
   later = @now + 1us
   if @holds(later) { return [] }
@@ -128,6 +164,11 @@ pub fn Timetable.next_due(self) -> Duration? {
   }
 
   low
+}
+
+// Returns when a save that's left out will next come to be worth more than one that's planned.
+pub fn Timetable.next_upset(self) -> Duration? {
+  @left_out.filter_map(save => @slots.filter_map(slot => save.passes(slot.save, @now)).min()).min()
 }
 
 // Books a routine save that begins now, unless its turn would delay a limit save.

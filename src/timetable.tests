@@ -3,8 +3,8 @@ import ./jobs { Count }
 const grace = 1m
 const no_finals = FinalSaves { turns: [], due: forever, earliest: 47m, cutoff: 58m }
 
-fn save(job: JobId, turn: Duration, limit: Duration, worth: F64 = 1.0) -> LimitSave {
-  LimitSave { job, turn, worth, ready: turn, limit }
+fn save(job: JobId, turn: Duration, limit: Duration, weight: F64 = 1.0) -> LimitSave {
+  LimitSave { job, turn, weight, started: 0s, ready: turn, limit }
 }
 
 // Returns each job that's asked, and when. Like the worker, it only wakes when a save ends or at
@@ -34,7 +34,7 @@ fn turns_given(
     next_due = timetable.next_due() else forever
     if writing.is_empty() and next_due == forever { return given }
     expect next_due > now
-    now = min(next_end, next_due + lag)
+    now = min(min(next_end, next_due + lag), timetable.next_upset() else forever)
   }
 }
 
@@ -56,6 +56,31 @@ test "a late turn is given as soon as it can be, if it would end by the limit" {
 test "if they don't all fit, the one with least to lose is left out" {
   saves = [save(0, 4m, 14m, 2.0), save(1, 4m, 13m, 1.0), save(2, 4m, 15m, 3.0)]
   expect turns_given(saves) == [(0, 6m), (2, 10m)]
+}
+
+test "the job that has done more so far wins, whatever its limit, and a tie goes by the list" {
+  restarted = LimitSave { ..save(0, 4m, 11m), started: each(0s, 1s), ready: 4m + 1s }
+  winner = if restarted.started == 0s { (0, 6m) } else { (1, 5m) }
+  expect turns_given([restarted, save(1, 4m, 10m)]) == [winner]
+}
+
+test "a job that catches up gets its turn, though that has to begin before the other's would" {
+  heavy = LimitSave { ..save(1, 8m, 21m, 2.0), started: 4m, ready: 12m }
+  expect turns_given([LimitSave { ..save(0, 2m, 20m), ready: 16m }, heavy]) == [(1, 12m)]
+}
+
+test "a gap that a job can only use out of order doesn't go to one with less to lose" {
+  saves = [save(0, 8m, 16m, 3.0), save(1, 4m, 17m, 2.0), save(2, 4m, 8m, 1.0)]
+  expect turns_given(saves) == [(1, 4m), (0, 8m)]
+
+  // The first job has the later limit, but has to save while the second gets ready.
+  crossed = [save(0, 4m, 15m, 3.0), save(1, 6m, 14m, 2.0), save(2, 3m, 6m, 1.0)]
+  expect turns_given(crossed) == [(0, 4m), (1, 8m)]
+
+  // A long turn has to begin before two short ones that have earlier limits.
+  mixed = [save(0, 1m, 7m, 4.0), save(1, 1m, 7m, 3.0), save(2, 4m, 8m, 2.0), save(3, 1m, 5m, 1.0)]
+  given = turns_given(mixed.map(other => LimitSave { ..other, ready: 4m }), writers: 2)
+  expect given.has((2, 4m)) and given.size == 4
 }
 
 test "a turn ends before the final saves begin, and a grace period before a full window" {
@@ -119,7 +144,7 @@ test "no turn ends after its limit, and if they all fit, each ends a grace perio
 
   // Whatever is left out, it isn't the one with most to lose.
   possible = saves.filter(other => other.turn * 2 <= other.limit)
-  if possible.min_by(other => (-other.worth, other.job)) is some(best) {
+  if possible.min_by(other => (-other.weight, other.job)) is some(best) {
     expect given.any(((job, _)) => job == best.job)
   }
 }
