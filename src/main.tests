@@ -573,6 +573,17 @@ test "a batch system's warning brings the final saves forward" with scenarios {
   })
 }
 
+test "a warning doesn't cost a job that's near its limit its save" with scenarios {
+  far = ["a", "b", "c"].map(name => "{name},1,2h,work=2h saves=1m,4G,")
+  with_long_jobs(far + ["near,1,10m,work=2h saves=1m,4G,{each("1h", "")}"], () => {
+    process = start_command(saving)
+    wait(7m + 10s)
+    process.signal(:usr1)
+    expect process.wait_for_exit(1h) == 3 and not process.stderr().contains("back in the line")
+    expect resumption_list() == ["a: saved", "b: saved", "c: saved", "near: saved"]
+  })
+}
+
 test "a job that exits with 0 at the same signal as the worker's isn't finished" with scenarios {
   with_jobs(["job,4,50m,work=10m"], () => {
     process = start_command(arguments)

@@ -55,6 +55,22 @@ done
 exit 1
 END
 
+# Takes a little over half of a 4s turn to save.
+cat > slow.sh <<'END'
+for i in $(seq 400); do
+  if [ -d "$FILL_SAVE" ]; then echo 1 > "$FILL_SAVE/state"; sleep 2.2; exit 75; fi
+  sleep 0.05
+done
+exit 1
+END
+
+# Sends the worker a warning. $1 is this job's helper, whose parent is the worker.
+cat > warn.sh <<'END'
+sleep 0.6
+kill -USR1 "$(cut -d' ' -f4 /proc/$1/stat)"
+exec sh ../slow.sh
+END
+
 check() {
   "$@" || { echo "failed in $PWD: $*"; cat log; exit 1; }
 }
@@ -119,9 +135,22 @@ none_is_saved_twice_first() {
   expect jobs.csv 0 'j8: finished' 2s
 }
 
+# Takes the save_every of the job that's near its limit.
+warn() {
+  far='1,2h,1k,,sh ../slow.sh'
+  given 5 'a,1,2h,1k,,sh ../warn.sh $PPID' "b,$far" "c,$far" "d,$far" \
+    "near,1,8s,1k,$1,sh ../slow.sh"
+  expect jobs.csv 3 'near: saved$' 4s
+  check [ "$(grep -c ',saved$' run/resume.csv)" = 5 ]
+}
+
+warning_meets_limit_save() { warn 1h; }
+warning_meets_limit() { warn ''; }
+
 cases=
 for name in keeps_its_nodes rejoins_the_line keeps_its_save_after_a_crash limit_saves_take_turns \
-  limit_keeps_counting endless_save_is_stopped none_is_saved_twice_first; do
+  limit_keeps_counting endless_save_is_stopped none_is_saved_twice_first \
+  warning_meets_limit_save warning_meets_limit; do
   (mkdir $name; cd $name; $name) &
   cases="$cases $!"
 done
