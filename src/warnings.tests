@@ -1,0 +1,99 @@
+// Plays the saves that follow a signal. They're compared with those of a worker that isn't told of
+// the limits, and so keeps to the usual order.
+import ./allocation { Allocation }
+import ./jobs { Job, JobId }
+import ./terms { Terms }
+
+const signal = 10m
+
+type Few = Int where 1 <= it <= 3
+type Minutes = Int where 1 <= it <= 4
+type Seconds = Int where 1 <= it <= 900
+type Priority = Int where 1 <= it <= 5
+
+// `left` is how long the job has at the signal, or none if that's hours.
+data Sample { turn: Minutes, left: Seconds?, priority: Priority = 1, has_save_every: Bool = false }
+
+fn Sample.limit(self) -> Duration { signal + (@left else 30_000) * 1s }
+
+data Scene { samples: List<Sample>, writers: Few = 1, cutoff: Duration = 1h }
+
+fn Scene.allocation(self, knows_limits: Bool) -> Allocation {
+  jobs = @samples.map(sample => Job {
+    name: "job",
+    nodes: 1,
+    limit: if knows_limits { sample.limit() } else { 9h },
+    command: "true",
+    save_size: (sample.turn * 60 - 30) * 2,
+    priority: sample.priority,
+    save_every: if sample.has_save_every { 9h } else { none },
+  })
+
+  Allocation.new(jobs, Terms {
+    node_count: jobs.size,
+    length: @cutoff + 2s,
+    grace: 1s,
+    bandwidth: 3 * @writers,
+    writers: @writers,
+    save_delay: 30s,
+    save_window: 4m,
+  })
+}
+
+// Returns the jobs that save, in the order in which they're asked. Each takes `quarters` of its
+// turn, and dies at its limit or the cutoff.
+fn Scene.saves(self, knows_limits: Bool = true, quarters: Int = 4) -> List<JobId> {
+  var allocation = @allocation(knows_limits), saved = List<JobId>(), now = signal
+  var exits = List.filled_by(@samples.size, job => (@deadline(job), 143))
+  _ = allocation.orders(0s)  // The next orders come after the signal, so no limit save has begun.
+  allocation.wind_up()
+  loop {
+    for order in allocation.orders(now) {
+      :save(job) = order else continue
+      end = now + @samples[job].turn * quarters * 15s
+      if end > @deadline(job) { continue }
+      exits[job] = (end, 75)
+      saved.push(job)
+    }
+
+    now = allocation.running_jobs().map(job => exits[job].0).min() else return saved
+    for job in allocation.running_jobs().filter(job => exits[job].0 == now) {
+      allocation.filed(job, allocation.exited(job, :code(exits[job].1), now))
+    }
+
+    expect allocation.rejoining.is_empty()
+  }
+}
+
+fn Scene.deadline(self, job: JobId) -> Duration { min(@samples[job].limit(), @cutoff) }
+
+// Whether one writer has time for all of these jobs' turns.
+fn Scene.has_time_for(self, jobs: [JobId]) -> Bool {
+  jobs.all(job => {
+    due_by_then = jobs.filter(other => @deadline(other) <= @deadline(job))
+    signal + due_by_then.sum(other => @samples[other].turn) * 1m <= @deadline(job)
+  })
+}
+
+test "going ahead never costs a job its save" (drawn: List<Sample>, writers: Few, left: Seconds) {
+  scene = Scene { samples: drawn.first_items(7), writers, cutoff: signal + left * 1s }
+  saved = scene.saves()
+  expect scene.saves(knows_limits: false).all(job => saved.has(job))
+}
+
+test "a job only loses its save to its limit for the usual saves, or those with more work" (
+  drawn: List<Sample>,
+) {
+  scene = Scene { samples: drawn.first_items(7) }
+  saved = scene.saves()
+  usual = scene.saves(knows_limits: false)
+  if usual.size == scene.samples.size { expect saved == usual }
+
+  for job, sample in scene.samples {
+    rivals = saved.filter(other => {
+      usual.has(other) or (scene.samples[other].priority, job) > (sample.priority, other)
+    })
+
+    expect saved.has(job) or not scene.has_time_for(rivals + [job])
+  }
+}
