@@ -27,14 +27,20 @@
 13. No job is tried again after a crash more than `--retries` times in one allocation.
 14. Without `--retries`, no answer depends on whether a failure was a crash.
 15. No limit save is given a turn that a job with more unsaved work then needs for its own.
+16. After a signal, a job that goes ahead never costs another a turn that would have ended by the
+    cutoff.
 
 ## Other rules
 - A job is asked to save by a folder that appears, and confirms by filling it and exiting with 75.
-  Only a job with a `save_every` runs again after it saves, or gets a turn at its limit.
+  Only a job with a `save_every` runs again after it saves, or gets a limit save.
 - Unsaved work is worth nodes × time since the job last started × its `priority`. The final saves go
   to the set of jobs with the largest total that the storage has time for.
 - Limit saves that don't all fit are picked one at a time, by each job's unsaved work at that moment.
   One goes out of the order of the limits if that makes room for it. Only a few orders are tried.
+- After a signal, a job only goes ahead once it can't wait for the next turn, so a save that overruns
+  its turn can still cost it its own. One whose turn can't end by its limit anyway doesn't go ahead.
+- Whose turn would have ended by the cutoff is judged as if each save took its whole turn. A job that
+  the usual order would save before its limit keeps that save, even from one with more unsaved work.
 - The only bound on how early a limit save is asked for is a turn's length of running. If many jobs
   share a limit and few writers, the first give up their nodes long before it.
 - Until the window opens, limit saves leave room for the final save of every waiting job that might

@@ -72,6 +72,11 @@ SIGTERM, SIGUSR1, SIGUSR2, SIGXCPU, SIGHUP or Ctrl-C begins the saves at once, a
 that can't save. A further Ctrl-C stops them all. If the batch system signals the jobs too, each has
 to survive that signal in order to save.
 
+Those saves keep their usual order, except that a job goes ahead if waiting would leave no room for
+its turn before its limit, with or without a `save_every`. Such jobs go earliest limit first, and if
+they don't all fit, more unsaved work wins. Going ahead never costs another job a turn that would have
+ended by the cutoff. The save is final.
+
 ## Saving along the way
 A job with a `save_every` gets two more kinds of save. They're asked for and confirmed like a final
 one, with the same turns and `--writers`, but only once it has run for a turn's length since it last
@@ -224,6 +229,8 @@ time, is only tested.
 - Only tested, on generated allocations too: when routine and limit saves are asked for, and that
   they cost no final save its turn if every save keeps to its own. For one writer, the same goes for
   no limit save taking a turn that a job with more unsaved work could have had.
+- Only tested, on generated jobs that keep to their turns: that going ahead after a signal costs no
+  job its save and, for one writer, that each job goes ahead if it should.
 
 **The tally**
 - Proved: each node's busy and idle times add up to the time that has passed, and it's counted as

@@ -117,7 +117,7 @@ I also tried odd commands through resume.csv, lists from pipes, a worker as anot
 30,000 jobs, and more of the gaps that README.md and NOTES.md name.
 
 ### Bugs
-I found one, and it's open.
+I found one, and it's fixed.
 1. **After a warning signal, a job that's near its limit waits behind jobs with hours left, and loses
    all of its work.**
    - Input: four jobs whose saves take 1.5 s of a 2 s turn. The signal comes 4 s before one's limit.

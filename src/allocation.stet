@@ -402,8 +402,9 @@ fn Allocation.at_risk(self, now: Duration) -> List<Candidate> {
 // Returns a running job's save, or none if it can't make one.
 fn Allocation.candidate(self, job: JobId, now: Duration) -> Candidate? {
   turn = try @terms.save_turn(@jobs[job])
-  unsaved = now - @runs[job].started
-  Candidate { job, turn, worth: weight_of(@jobs[job]) * unsaved.float_seconds() }
+  weight = weight_of(@jobs[job])
+  worth = weight * (now - @runs[job].started).float_seconds()
+  Candidate { job, turn, worth, weight, limit: @limit_end(job) }
 }
 
 // Returns what each second of a job's unsaved work is worth.

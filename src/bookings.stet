@@ -22,4 +22,10 @@ pub fn Bookings.book(edit self, earliest: Duration, length: Duration) -> Duratio
   end
 }
 
+// Returns when the next turn could begin.
+pub fn Bookings.next_free(self, earliest: Duration) -> Duration {
+  if @ends.size < @writers { return earliest }
+  max(@ends.peek() else panic("it's full"), earliest)
+}
+
 fn is_earlier(time: Duration, other: Duration) -> Bool { time < other }

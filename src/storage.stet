@@ -1,4 +1,6 @@
 // Who is writing to the storage, and when the next of the final saves begins.
+part hurry
+
 import ./bookings { Bookings }
 import ./jobs { Count, JobId }
 import ./timetable { FinalSaves }
@@ -6,7 +8,8 @@ import ./triage { Candidate }
 
 pub type SaveKind = routine | limit | final
 
-pub data Turn { kind: SaveKind, began: Duration, length: Duration }
+// Only a final turn can run past its job's limit, and so needs to have that.
+pub data Turn { kind: SaveKind, began: Duration, length: Duration, limit: Duration = forever }
 
 pub fn Turn.end(self) -> Duration { @began + @length }
 
@@ -21,6 +24,9 @@ pub type Storage {
   lead: Duration,    // how much earlier than they strictly need to the saves begin
   cutoff: Duration,
   is_hurried: Bool = false,
+  has_reordered: Bool = false,  // A job has gone ahead because of its limit.
+  // The order that shows who is owed a turn. It's slow to work out, so that's only done once.
+  forecast: List<JobId>? = none,
   pub readonly turns: Map<JobId, Turn> = Map(),  // the saves under way
 }
   claim @turns.size <= @writers
@@ -69,9 +75,14 @@ pub fn Storage.begin_next(edit self, waiting: [Candidate], now: Duration) -> Job
   claim every job: JobId { @turns.has(job) == ((old @turns).has(job) or result == job) }
 
   if @turns.size == @writers or now < try @next_due(waiting) { return none }
-  chosen = try @choose(waiting, now)
-  @turns[chosen.job] = Turn { kind: :final, began: now, length: chosen.turn }
+  usual = try @choose(waiting, now)
+  chosen = if @is_hurried { @choose_in_hurry(usual, waiting, now) } else { usual }
+  @turns[chosen.job] = final_turn(chosen, now)
   chosen.job
+}
+
+fn final_turn(save: Candidate, now: Duration) -> Turn {
+  Turn { kind: :final, began: now, length: save.turn, limit: save.limit }
 }
 
 pub fn Storage.free_writers(self) -> Size { @writers - @turns.size }
@@ -88,7 +99,8 @@ pub fn Storage.begin(edit self, job: JobId, turn: Turn) {
 fn Storage.choose(self, waiting: [Candidate], now: Duration) -> Candidate? {
   job = try triage.next_save(waiting, @cutoff - now)
   urgent = waiting.first_where(candidate => candidate.job == job) else panic("it's one of them")
-  longest = waiting.max_by(candidate => candidate.turn) else panic("there's at least that one")
+  longest = waiting.max_by(candidate => (candidate.turn, -candidate.job))
+    else panic("there's at least that one")
 
   planned_end = @end_of_saves(longest, waiting, now)
   is_too_late = @end_of_saves(urgent, waiting, now) > max(planned_end, @cutoff - @lead)

@@ -3,8 +3,14 @@ import ./jobs { JobId }
 
 pub data Candidate {
   job: JobId,
-  turn: Duration,  // how long its save is expected to occupy the storage
-  worth: F64,      // what's lost if it isn't saved
+  turn: Duration,             // how long its save is expected to occupy the storage
+  worth: F64,                 // what's lost if it isn't saved
+  weight: F64 = 0.0,          // how much that grows each second
+  limit: Duration = forever,  // when its job's limit ends
+}
+
+pub fn Candidate.after(self, wait: Duration) -> Candidate {
+  Candidate { ..self, worth: @worth + @weight * wait.float_seconds() }
 }
 
 // The search divides the time that's left into this many ticks, and rounds each turn up to them.

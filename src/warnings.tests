@@ -75,6 +75,58 @@ fn Scene.has_time_for(self, jobs: [JobId]) -> Bool {
   })
 }
 
+const far = Sample { turn: 2, left: none, priority: 5 }
+
+fn near(left: Seconds, priority: Priority = 1) -> Sample { Sample { turn: 2, left, priority } }
+
+test "a job only goes ahead once it can't wait for another turn" {
+  (left, order) =
+    each((360, [0, 1, 2]), (359, [0, 2, 1]), (240, [0, 2, 1]), (239, [2, 0, 1]), (120, [2, 0, 1]))
+
+  expect Scene { samples: [far, far, near(left)] }.saves() == order
+}
+
+test "those that go ahead go earliest limit first, and more unsaved work wins" {
+  expect Scene { samples: [far, near(250, 2), near(130)] }.saves() == [2, 1, 0]
+  expect Scene { samples: [far, near(130), near(200, 2)] }.saves() == [2, 0]
+  expect Scene { samples: [far, near(200), near(130)] }.saves() == [1, 0]
+}
+
+test "time that quick saves gain makes room for more to go ahead" {
+  expect Scene { samples: [far, near(230), near(230), near(230)] }.saves(quarters: 1)
+    == [1, 2, 3, 0]
+}
+
+test "a job goes ahead in the time that's to spare before the cutoff, and in no more" {
+  short = Sample { turn: 1, left: 100 }
+  samples: List<Sample> = [far, far, far, short]
+  expect Scene { samples, cutoff: signal + 5m }.saves() == [3, 0, 1]
+  expect Scene { samples, cutoff: signal + 5m - 1s }.saves() == [0, 1]
+}
+
+test "time that quick saves gain goes first to a job that the cutoff would keep out" {
+  scene = Scene { samples: [far, far, far, near(260)], cutoff: signal + 270s }
+  expect scene.saves(quarters: 2) == [0, 1, 2]
+}
+
+test "equally long turns go by the list, so it's known in advance who would be saved" {
+  rows: List<(Minutes, Seconds?)> = [(2, none), (2, 120), (1, none), (4, 240), (4, none), (4, 300)]
+  samples = rows.map(((turn, left)) => Sample { turn, left })
+  scene = Scene { samples, writers: 2, cutoff: signal + 9m }
+  expect scene.saves(knows_limits: false) == [2, 0, 4] and scene.saves() == [1, 3, 2, 0, 4]
+}
+
+test "a job is owed the writer that another's limit is about to free" {
+  samples: List<Sample> = [
+    Sample { turn: 4, left: 240 },
+    Sample { turn: 1, left: none, priority: 2 },
+    Sample { turn: 4, left: none, priority: 2 },
+    Sample { turn: 1, left: 1, priority: 3 },
+  ]
+
+  expect Scene { samples, writers: 2, cutoff: signal + 241s }.saves() == [1, 2]
+}
+
 test "going ahead never costs a job its save" (drawn: List<Sample>, writers: Few, left: Seconds) {
   scene = Scene { samples: drawn.first_items(7), writers, cutoff: signal + left * 1s }
   saved = scene.saves()
