@@ -207,6 +207,25 @@ test "results or a save that another command made aren't taken for a job's" with
   })
 }
 
+test "nor is the output that another command left half done" with scenarios {
+  with_jobs(["heat,1,10m,work=5m exit=1", "melt,1,10m,work=5m exit=1"], () => {
+    first = start_command(arguments)
+    wait(1m)
+    if each(true, false) { first.signal(:kill) }
+    expect first.wait_for_exit(1h) is not none
+    before = read_file("out/resume.csv")
+
+    write_file("jobs.csv", "{header}\nheat,1,1m,heat=350K\nnew,1,1m,true\nmelt,1,1m,true\n")
+    refused = run_command(arguments)
+    expect refused.exit_code == 2 and refused.stdout == "" and refused.stderr.contains("heat, melt")
+    expect read_file("out/resume.csv") == before and read_file("out/logs/new.log") is none
+
+    write_file("out/partial/heat/old", "300K")
+    expect run_command("{arguments} --accept-changed").exit_code == 0
+    expect read_file("out/results/heat/old") == "300K" and run_command(arguments).exit_code == 0
+  })
+}
+
 test "whatever fails, results are never left looking like another command's" with scenarios {
   with_jobs(["job,1,1m,heat=300K"], () => {
     expect run_command(arguments).exit_code == 0
