@@ -10,12 +10,13 @@ const arguments = "jobs.csv --nodes hosts --out out --time 4m --bandwidth 1G --s
 // There are few names and commands, so that they often meet again.
 type JobName = a | b | c
 
-table Work     | command: Str {
-  heats        | "heat=300K"
-  heats_more   | "heat=350K"
-  saves        | "work=9h saves=3s"
-  saves_slower | "work=9h saves=6s"
-  crashes      | "exit=1"
+table Work       | command: Str {
+  heats          | "heat=300K"
+  heats_more     | "heat=350K"
+  saves          | "work=9h saves=3s"
+  saves_slower   | "work=9h saves=6s"
+  crashes        | "exit=1"
+  writes_nothing | "saves_at=TERM save_exit=1"
 }
 
 fn with_folder(scene: fn()) {
@@ -36,7 +37,19 @@ fn remove_folder(folder: Str, job: JobName) {
   })
 }
 
-data Submission { jobs: Map<JobName, Work>, accepts: Bool, clears: JobName? }
+fn has_work(job: JobName) -> Bool {
+  all_files().any((path, _) => {
+    ["results", "saves", "partial"].any(folder => path.contains("out/{folder}/{job.name}/"))
+  })
+}
+
+data Submission {
+  jobs: Map<JobName, Work>,
+  accepts: Bool,
+  is_killed: Bool,
+  clears: JobName?,
+  keeps_output: Bool,  // of the job that it clears
+}
 
 test "a job is refused just when its work is known to be another command's" (
   submissions: List<Submission>,
@@ -48,28 +61,37 @@ test "a job is refused just when its work is known to be another command's" (
     for part in ["a", "b", "c"] { write_file("out/saves/c/1/{part}", "60") }
 
     var makers = Map<JobName, Work>()
-    for Submission { jobs, accepts, clears } in submissions.first_items(6) {
+    for Submission { jobs, accepts, is_killed, clears, keeps_output } in submissions.first_items(
+      6
+    ) {
       if clears is some(job) {
         for folder in ["results", "saves"] { remove_folder(folder, job) }
-        makers.swap_remove(job)
+        if not keeps_output { remove_folder("partial", job) }
       }
 
       rows = jobs.map((job, work) => "{job.name},1,1h,1G,{work.command}\n")
       write_file("jobs.csv", "name,nodes,limit,save_size,command\n{rows.join("")}")
-      changed = jobs.keys().filter(job => makers.has(job) and makers[job] != jobs[job])
+      changed = jobs.keys().filter(job => {
+        has_work(job) and makers.has(job) and makers[job] != jobs[job]
+      })
+
       before = all_files()
-      result = run_command(if accepts { "{arguments} --accept-changed" } else { arguments })
+      process = start_command(if accepts { "{arguments} --accept-changed" } else { arguments })
+      wait(30s)
+      if is_killed and process.exit_code() is none { process.signal(:kill) }
+      exit_code = process.wait_for_exit(4m) else panic("it ends with the allocation")
 
       if not accepts and not changed.is_empty() {
-        expect result.exit_code == 2 and all_files() == before
-        expect result.stderr.contains(" of {changed.map(job => job.name).join(", ")}. ")
+        expect exit_code == 2 and all_files() == before
+        expect process.stderr().contains(" of {changed.map(job => job.name).join(", ")}. ")
         continue
       }
 
-      expect result.exit_code != 2
+      expect exit_code != 2
       for job, work in jobs {
-        has_made = ["finished", "saved"].any(end => result.stderr.contains(" {job.name}: {end}"))
-        if has_made or changed.has(job) { makers[job] = work }
+        if process.stderr().contains(" {job.name}: started") or changed.has(job) {
+          makers[job] = work
+        }
       }
     }
   })

@@ -46,6 +46,9 @@ claim never uses Workspace.publish_results except [clerks.file]
 // All that's ever removed is one job's draft, or one of its saves.
 claim never uses io.remove_tree except [Workspace.remove_save, Workspace.discard_draft]
 
+// A job may put out files from the moment that it starts, so by then its command is on record.
+claim never uses exec.start except [worker.launch]
+
 // Nodes only change hands through the line, and when the worker sees that a job is gone.
 claim never uses nodes.Nodes.lease except [line.Line.start_next]
 

@@ -226,16 +226,23 @@ test "nor is the output that another command left half done" with scenarios {
   })
 }
 
-test "whatever fails, results are never left looking like another command's" with scenarios {
+test "whatever fails, output is never left looking like another command's" with scenarios {
   with_jobs(["job,1,1m,heat=300K"], () => {
     expect run_command(arguments).exit_code == 0
     main_host().run_function(() => io.remove_tree("out/results/job"))
     write_file("jobs.csv", "{header}\njob,1,1m,heat=350K\n")
     _ = simulate(() => run_command(arguments))
 
-    has_results = read_file("out/results/job/answer") is not none
+    has_output = main_host().run_function(() => {
+      ["results", "partial"].any(place => {
+        not (io.list_names("out/{place}/job") catch io.Error { reason: :missing, .. } {
+          []
+        }).is_empty()
+      })
+    })
+
     write_file("jobs.csv", "{header}\njob,1,1m,heat=300K\n")
-    expect run_command(arguments).exit_code == if has_results { 2 } else { 0 }
+    expect run_command(arguments).exit_code == if has_output { 2 } else { 0 }
   })
 }
 

@@ -159,6 +159,10 @@ fn Worker.start(edit self, placement: Placement) {
 }
 
 fn launch(workspace: Workspace, job: Job, hosts: [Text]) -> exec.StartResult {
+  claim before exec.start(_, _) {
+    Workspace.record_command(workspace, job.name, job.command) returned _
+  }
+
   folders = workspace.prepare(job.name)
   options = exec.Start {
     output: :file(workspace.log(job.name), :append),
