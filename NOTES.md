@@ -18,8 +18,8 @@
 6. Every job has been stopped, and the reports written, before the allocation ends, unless the
    storage hangs.
 7. The tally adds up: all node time was either a job's or idle.
-8. I'm never given one command's results or save as another's, unless I accepted that or the command
-   is unknown.
+8. I'm never given one command's results, save or half-done output as another's, unless I accepted
+   that or the command is unknown.
 9. A draft that a killed worker left never looks like a request, or becomes part of a save.
 10. A job never runs twice at once, and always starts again from its latest confirmed save.
 11. If every save keeps to its turn, no routine or limit save costs a final save its turn.
@@ -58,8 +58,10 @@
   partial/NAME back or removes the save.
 - A job is known by its name. One that has a folder in results/ is skipped, and one that has a save
   resumes from it.
-- Work whose command is unknown stays unknown, and so trusted, until its job next saves or finishes.
-  Results that are put back by hand count as the work of the command that's in made-by/NAME.
+- Work whose command is unknown stays unknown, and so trusted, until its job next starts. Results or
+  output that are put back by hand count as the work of the command that's in made-by/NAME.
+- A power cut soon after a job first starts can leave its command unknown, unless it has saved or
+  finished. A worker that's only killed never does.
 - If nobody is reading the log, its lines wait in memory and the work goes on. The worker writes its
   reports, and then waits for the log to be read before it exits.
 - idle.csv describes only the latest run in a folder. If that was killed, idle.csv is still the one

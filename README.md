@@ -34,17 +34,18 @@ It's CSV, in the order of the line. Quote a cell that has commas or quotes, and 
 
 A job starts only if it can finish before the cutoff, or can save and the save window hasn't opened.
 
-If a different command made a listed job's results or save, the worker names each such job and exits
-with 2, having changed nothing. `--accept-changed` lets it go on, and that work then belongs to the
-new commands. Only the command's text is compared, so an edited script isn't noticed. Work whose
-command isn't on record, such as an older version's, is trusted.
+If a different command made a listed job's results or save, or left anything in its partial/NAME, the
+worker names each such job and exits with 2, having changed nothing. `--accept-changed` lets it go on,
+and that work then belongs to the new commands. A job with none of those may change freely. Only the
+command's text is compared, so an edited script isn't noticed. Work whose command isn't on record,
+such as an older version's, is trusted.
 
 ## What a job has to do
 - **Use its own nodes,** as in `srun -N $FILL_NODE_COUNT -w $FILL_NODES ./model`. `$FILL_NODES` has
   commas between the names, and `$FILL_JOB` is the job's name.
 - **Write its results in `$FILL_OUTPUT`,** and exit with 0 only when it has finished.
 - **Expect its old output.** That folder is never emptied, so a job that starts again finds what its
-  last run left there, even with no save or a new command. One that appends would repeat its rows.
+  last run left there, even with no save or an accepted command. One that appends would repeat its rows.
 - **Wait for its background work.** Whatever is still running when the command exits is killed, and
   an exit with 0 counts as finished all the same.
 - **Save when the folder `$FILL_SAVE` appears.** It writes its state there, closes the files, and
@@ -139,7 +140,7 @@ It logs events to standard error, and prints a tally of node time at the end. In
 | `resume.csv` | Every unfinished job and its status, as a job list for the next allocation |
 | `idle.csv` | Each node's busy and idle seconds, and why it was idle |
 | `saves/NAME/N/`, `logs/NAME.log` | Each job's latest save, and what it printed |
-| `made-by/NAME` | The command that made the job's results or save |
+| `made-by/NAME` | The command that made the job's output, results or save |
 
 The tally counts each job once, by its last status, which is `saved` if it ends back in the line.
 Node time that ended in a save counts as saved, or as finished if the job went on to finish. What a
@@ -203,8 +204,9 @@ time, is only tested.
 
 **Whose work it is**
 - Proved: before any job starts, the worker has removed the old draft of each one that it may run.
-- Only tested: that a job's command is on record before its results or save are in place, whatever
-  fails, and that a list is refused, with nothing changed, just when that record differs.
+- Proved: no job starts until the step that records its command has succeeded.
+- Only tested: what that step writes, that the record outlasts a kill and is synced before results or
+  a save are in place, and that a list is refused, with nothing changed, just when it differs.
 
 **Finished or not**
 - Proved: only exit code 75, from a job that was asked to save or whose `save_signal` is TERM, is

@@ -76,7 +76,7 @@ data Options {
   save_delay: Period = 30s,  // how long a job may take to begin its save
   save_window: Period?,      // the most time for the final saves (a tenth of --time by default)
   retries: Retries = 0,      // how many times to try a job again after it crashes
-  accept_changed: Bool,      // let a job keep results or a save that another command made
+  accept_changed: Bool,      // let a job keep output or a save that another command made
 }
 
 Options is cli.Cli {
@@ -144,7 +144,7 @@ fn read_terms(options: Options, list: JobList, node_count: Size) -> Terms {
   terms
 }
 
-// Returns the jobs whose results or save another command made, if they're to be accepted.
+// Returns the jobs whose output, results or save another command made, if they're to be accepted.
 fn changed_jobs(folder: Workspace, list: JobList, are_accepted: Bool) -> List<Job> {
   claim if succeeds { are_accepted or result.is_empty() }
 
@@ -153,8 +153,8 @@ fn changed_jobs(folder: Workspace, list: JobList, are_accepted: Bool) -> List<Jo
 
   names = changed.map(job => job.name).join(", ")
   fail Refused {
-    reason: "a different command made the results or save of {names}. Use another name or --out, "
-      + "or pass --accept-changed to keep that work for the new command",
+    reason: "a different command made the output, results or save of {names}. Use another name or "
+      + "--out, or pass --accept-changed to keep that work for the new command",
   }
 }
 

@@ -195,8 +195,8 @@ test "results or a save that another command made aren't taken for a job's" with
     rows = ["other,1,1m,work=1s,", "run1,1,1m,heat=350K,", "run2,1,2h,work=1h saves=30s,4G"]
     write_file("jobs.csv", "{header},save_size\n{rows.join("\n")}\n")
     expect run_command(saving) == refusal(
-      "a different command made the results or save of run1, run2. Use another name or --out, "
-        + "or pass --accept-changed to keep that work for the new command"
+      "a different command made the output, results or save of run1, run2. Use another name or "
+        + "--out, or pass --accept-changed to keep that work for the new command"
     )
 
     accepted = run_command("{saving} --accept-changed")

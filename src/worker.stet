@@ -164,6 +164,8 @@ fn launch(workspace: Workspace, job: Job, hosts: [Text]) -> exec.StartResult {
   }
 
   folders = workspace.prepare(job.name)
+  workspace.record_command(job.name, job.command)
+
   options = exec.Start {
     output: :file(workspace.log(job.name), :append),
     error: :same_as_output,

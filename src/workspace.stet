@@ -5,7 +5,7 @@
 //   results/NAME/   the same folder, once the job has finished
 //   drafts/NAME/    a save that's being written. Making this folder is what asks for one
 //   saves/NAME/N/   the same folder, once the save is confirmed. The highest N is the latest
-//   made-by/NAME    the command that made the job's results or save, if that's known
+//   made-by/NAME    the command that made the job's output, results or save, if that's known
 //   logs/NAME.log   what the job has printed
 //   resume.csv      the jobs that aren't finished, whichever list they came from, as a job list
 //   idle.csv        where each node's time went
@@ -58,20 +58,33 @@ pub fn Workspace.open(self, names: [Text]) {
 
 pub fn Workspace.is_finished(self, name: Str) -> Bool { io.exists(@results(name)) }
 
-// Whether the job has results or a save that a different command is known to have made.
+// Whether the job has output, results or a save that a different command is known to have made.
 pub fn Workspace.has_changed(self, name: Str, command: Str) -> Bool {
   maker = @recorded_command(name) else return false
-  maker != command and (@is_finished(name) or @latest_save(name) is not none)
+  maker != command
+    and (@is_finished(name)
+      or @latest_save(name) is not none
+      or not names_in(@output(name)).is_empty())
 }
 
+// A power cut can leave a new record empty, or with zeros in it, which no command is or has.
 fn Workspace.recorded_command(self, name: Str) -> Text? {
-  io.read_text(@maker(name)) catch io.Error { reason: :missing, .. } { none }
+  record = io.read(@maker(name)) catch io.Error { reason: :missing, .. } { [] }
+  if record.is_empty() or record.has(0) { none } else { record.utf8_lossy() }
 }
 
-// Makes the job's results and save this command's. Call it before they're put in place, so that a
-// kill can't leave them looking like another's.
+// Makes the job's work this command's. Call it before the job starts, so that a kill can't leave
+// what it writes looking like another's. The worker's deadlines wait for this, so it only syncs if
+// a power cut could otherwise bring back another command's record.
 pub fn Workspace.record_command(self, name: Str, command: Str) {
-  if @recorded_command(name) != command { io.save(@maker(name), command) }
+  earlier = @recorded_command(name)
+  if earlier != command { io.save(@maker(name), command, durable: earlier is not none) }
+}
+
+// Makes sure that the record will last as long as the results or save that are to be put in place.
+pub fn Workspace.sync_command(self, name: Str, command: Str) {
+  @record_command(name, command)
+  io.sync_all([@maker(name), "{@top}/made-by"])
 }
 
 // Whatever an earlier run of the job put out stays in the folder, for this one to add to.
@@ -109,8 +122,11 @@ pub fn Workspace.publish_results(self, name: Str) {
 }
 
 fn Workspace.save_numbers(self, name: Str) -> List<u32> {
-  entries = io.list_names(@saves(name)) catch io.Error { reason: :missing, .. } { [] }
-  entries.filter_map(entry => save_number(entry))
+  names_in(@saves(name)).filter_map(entry => save_number(entry))
+}
+
+fn names_in(folder: Path) -> List<Text> {
+  io.list_names(folder) catch io.Error { reason: :missing, .. } { [] }
 }
 
 // Anything else that a person has put among the saves is left alone.
@@ -124,8 +140,7 @@ fn Workspace.latest_save(self, name: Str) -> Path? { @save(name, try @save_numbe
 pub fn Workspace.request_save(self, name: Str) { io.make_folders(@draft(name), durable: false) }
 
 pub fn Workspace.has_written_draft(self, name: Str) -> Bool {
-  entries = io.list_names(@draft(name)) catch io.Error { reason: :missing, .. } { [] }
-  not entries.is_empty()
+  not names_in(@draft(name)).is_empty()
 }
 
 // Returns the size and time of everything in a draft, which change as it's written.

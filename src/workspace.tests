@@ -173,6 +173,18 @@ test "whenever the power fails, a job is unfinished or has all of its results" {
   }
 }
 
+test "whenever the power fails, a record isn't another command's, and a synced one is kept" {
+  folder.open(["job"])
+  if each(true, false) { folder.sync_command("job", "old") }
+  folder.record_command("job", "new")
+  is_synced = each(true, false)
+  if is_synced { folder.sync_command("job", "new") }
+
+  Disk.restart(each(0..30))
+  recorded = folder.recorded_command("job")
+  expect recorded == "new" or (recorded is none and not is_synced)
+}
+
 test "results that a killed worker hadn't synced are durable before the next relies on them" {
   folder.open(["job"])
   _ = folder.prepare("job")
