@@ -246,6 +246,22 @@ test "whatever fails, output is never left looking like another command's" with 
   })
 }
 
+test "a failed job that made its own results folder doesn't pass for finished" with scenarios {
+  with_jobs(["selfmade,1,1m,exit=1", "other,1,1m,exit=1"], () => {
+    expect run_command(arguments).exit_code == 1
+    for name in ["selfmade", "other"] { write_file("out/results/{name}/x", "half") }
+    rows = resumption_list()
+
+    expect run_command("{arguments} {each("", "--accept-changed")}") == refusal(
+      "both results/NAME and partial/NAME are there for selfmade, other. Move one of the two "
+        + "folders away"
+    )
+
+    write_file("jobs.csv", "{header}\nnew,1,1m,true\n")
+    expect run_command(arguments).exit_code == 0 and resumption_list() == rows
+  })
+}
+
 test "another list's unfinished jobs stay on the resumption list, and aren't run" with scenarios {
   with_savers(["done,1,1m,work=1s,,", "late,1,90m,work=70m saves=30s,4G,2"], () => {
     expect run_command(saving).exit_code == 3
