@@ -174,6 +174,59 @@ test "whichever lists are run, a job has results or keeps its row until that's d
   })
 }
 
+fn has_folder(folder: Str, job: JobName) -> Bool {
+  main_host()
+    .run_function(() => io.exists("out/{folder}/{job.name}") catch _ { panic("no fault is set") })
+}
+
+// Before each run, someone other than the worker may make a job's results, or move a folder away.
+type Meddling = makes_results(JobName) | moves_results(JobName) | moves_output(JobName)
+
+data Visit { meddling: Meddling?, jobs: Map<JobName, Work>, is_killed: Bool }
+
+test "a job that wasn't seen to finish never counts as finished while its output is there" (
+  visits: List<Visit>,
+) with scenarios {
+  with_folder(() => {
+    var unfinished = Set<JobName>()
+    for Visit { meddling, jobs, is_killed } in visits.first_items(6) {
+      match meddling {
+        some(:makes_results(job)) => write_file("out/results/{job.name}/x", "half")
+        some(:moves_results(job)) => remove_folder("results", job)
+        some(:moves_output(job)) => {
+          remove_folder("partial", job)
+          unfinished.swap_remove(job)
+        }
+        none => {}
+      }
+
+      rows = jobs.map((job, work) => "{job.name},1,1m,{work.command}\n")
+      write_file("jobs.csv", "name,nodes,limit,command\n{rows.join("")}")
+      in_doubt = jobs.keys().filter(job => unfinished.has(job) and has_folder("results", job))
+      to_run = jobs.keys().filter(job => not has_folder("results", job))
+      before = all_files()
+
+      process = start_command("{arguments} --accept-changed")
+      wait(30s)
+      if is_killed and process.exit_code() is none { process.signal(:kill) }
+      expect (process.wait_for_exit(4m) == 2) == not in_doubt.is_empty()
+
+      log = process.stderr()
+      if in_doubt.is_empty() {
+        expect jobs.keys().filter(job => log.contains(" {job.name}: started")) == to_run
+        unfinished.extend(to_run)
+        unfinished.retain(job => not log.contains(" {job.name}: finished"))
+      } else {
+        expect log.contains(" for {in_doubt.map(job => job.name).join(", ")}. ")
+        expect all_files() == before
+      }
+
+      listed = resumption_rows().map(row => row["name"])
+      expect unfinished.all(job => listed.has(job.name))
+    }
+  })
+}
+
 test "whatever fails, another list's job keeps its row" with scenarios {
   with_folder(() => {
     write_file("jobs.csv", "name,nodes,limit,command\na,1,1m,exit=1\n")

@@ -56,7 +56,14 @@ pub fn Workspace.open(self, names: [Text]) {
   io.sync_all([@top, @drafts(), "{@top}/results", "{@top}/saves", "{@top}/made-by"])
 }
 
-pub fn Workspace.is_finished(self, name: Str) -> Bool { io.exists(@results(name)) }
+pub fn Workspace.is_finished(self, name: Str) -> Bool {
+  // Finishing takes the output folder away, so a job that still has it wasn't seen to finish.
+  claim if succeeds and result {
+    io.exists(@results(name)) returned true and io.exists(@output(name)) returned false
+  }
+
+  io.exists(@results(name))
+}
 
 // Whether the job has output, results or a save that a different command is known to have made.
 pub fn Workspace.has_changed(self, name: Str, command: Str) -> Bool {
