@@ -29,6 +29,8 @@
 15. No limit save is given a turn that a job with more unsaved work then needs for its own.
 16. After a signal, a job that goes ahead never costs another a turn that would have ended by the
     cutoff.
+17. A job that the worker started and didn't see finish never counts as finished while its
+    partial/NAME is there.
 
 ## Other rules
 - A job is asked to save by a folder that appears, and confirms by filling it and exiting with 75.
@@ -56,8 +58,10 @@
   it to start.
 - A job that has a save, but whose output is gone, fails without being started, until its owner puts
   partial/NAME back or removes the save.
-- A job is known by its name. One that has a folder in results/ is skipped, and one that has a save
-  resumes from it.
+- A job is known by its name. One that has a folder in results/ and none in partial/ is skipped, and
+  one that has a save resumes from it.
+- A power cut just as a job's results are put in place can leave it with both folders, on a file
+  system that doesn't rename in one step. It's then refused like any other that has both.
 - Work whose command is unknown stays unknown, and so trusted, until its job next starts. Results or
   output that are put back by hand count as the work of the command that's in made-by/NAME.
 - A power cut soon after a job first starts can leave its command unknown, unless it has saved or

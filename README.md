@@ -40,6 +40,11 @@ and that work then belongs to the new commands. A job with none of those may cha
 command's text is compared, so an edited script isn't noticed. Work whose command isn't on record,
 such as an older version's, is trusted.
 
+A job that has results/NAME alone is skipped. The worker can't tell who made that folder, so don't let
+a job or anything else make it, as is easily done with `--out .`. A job that also has partial/NAME,
+even empty, isn't finished. If it's listed, the worker names it and exits with 2 until you move one of
+the two away, even with `--accept-changed`. If it isn't, its row stays on resume.csv.
+
 ## What a job has to do
 - **Use its own nodes,** as in `srun -N $FILL_NODE_COUNT -w $FILL_NODES ./model`. `$FILL_NODES` has
   commas between the names, and `$FILL_JOB` is the job's name.
@@ -216,11 +221,12 @@ time, is only tested.
 - Proved: a run ends as "finished" or "saved" just when its results or save have been synced and
   renamed into place, with two exceptions. A job that's stopped after three turns fails even if it
   saves. One that's stopped at its limit is "saved" if the worker has noted an earlier save.
+- Proved: a job's folders only show it as finished if results/NAME is there and partial/NAME isn't.
 - Proved: each job that isn't finished is picked for the resumption list, and a list is written
   before the first job starts and again before the worker exits with 0, 1 or 3.
 - Only tested: reading the exit code, passing each outcome from one of those steps to the next,
-  noting whether a job has saved since it got its nodes, which jobs are skipped as already finished,
-  the text of the list, and that it keeps other lists' jobs.
+  noting whether a job has saved since it got its nodes, which jobs are skipped as already finished or
+  refused for having both folders, the text of the list, and that it keeps other lists' jobs.
 
 **Sharing the storage**
 - Proved: each running job that's asked to save has a turn, which lasts until its files are in place,

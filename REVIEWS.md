@@ -143,14 +143,8 @@ I found one, and it's fixed.
 
 ### For the owner to decide
 These come on top of the earlier reviews'. They follow rules in README.md or NOTES.md, or aren't
-settled there, but can hurt a user. I saw each one happen. One that has since been mended is left out:
-half-done output that passed to another command.
-
-**Results that may be wrong**
-- **A job that makes results/NAME itself is taken for finished, even if it failed.** That's easily
-  done with `--out .`. One ran `mkdir -p results/j; echo half > results/j/x; exit 1`, and was on
-  resume.csv as failed. Running that list skipped it without a word, dropped its row and exited with
-  0. The worker could refuse, or say so, when a job that's listed as failed has results.
+settled there, but can hurt a user. I saw each one happen. Two that have since been mended are left
+out: half-done output that passed to another command, and a failed job that made its own results.
 
 **Work that's lost**
 - **With two writers, the job with most to lose may be the only one that isn't saved.** Seven one-node

@@ -144,19 +144,33 @@ fn read_terms(options: Options, list: JobList, node_count: Size) -> Terms {
   terms
 }
 
-// Returns the jobs whose output, results or save another command made, if they're to be accepted.
-fn changed_jobs(folder: Workspace, list: JobList, are_accepted: Bool) -> List<Job> {
+// Refuses a list whose jobs would be given work that may not be theirs. Returns the jobs whose
+// output, results or save another command made, if they're to be accepted.
+fn check_earlier_work(folder: Workspace, list: JobList, are_accepted: Bool) -> List<Job> {
   claim if succeeds { are_accepted or result.is_empty() }
 
-  changed = list.jobs.filter(job => folder.has_changed(job.name, job.command))
-  if are_accepted or changed.is_empty() { return changed }
-
-  names = changed.map(job => job.name).join(", ")
-  fail Refused {
-    reason: "a different command made the output, results or save of {names}. Use another name or "
-      + "--out, or pass --accept-changed to keep that work for the new command",
+  var reasons = List<Text>()
+  in_doubt = list.jobs.filter(job => folder.is_in_doubt(job.name))
+  if not in_doubt.is_empty() {
+    reasons.push(
+      "both results/NAME and partial/NAME are there for {names_of(in_doubt)}. Move one of the two "
+        + "folders away"
+    )
   }
+
+  changed = list.jobs.filter(job => folder.has_changed(job.name, job.command))
+  if not are_accepted and not changed.is_empty() {
+    reasons.push(
+      "a different command made the output, results or save of {names_of(changed)}. Use another "
+        + "name or --out, or pass --accept-changed to keep that work for the new command"
+    )
+  }
+
+  if not reasons.is_empty() { fail Refused { reason: reasons.join(". Also, ") } }
+  changed
 }
+
+fn names_of(named: [Job]) -> Text { named.map(job => job.name).join(", ") }
 
 // Keeps the unfinished jobs of earlier lists on this one's resumption lists.
 fn keep_other_jobs(edit list: JobList, folder: Workspace, out: cli.File) {
@@ -196,7 +210,7 @@ fn fill(options: Options) -> Verdict {
     fail Refused { reason: "another worker is using {options.out}" }
   }
 
-  changed = changed_jobs(folder, list, options.accept_changed)
+  changed = check_earlier_work(folder, list, options.accept_changed)
   keep_other_jobs(edit list, folder, options.out)
 
   // Up to here nothing in the folder has changed, so a refusal leaves it as it was.

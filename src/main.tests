@@ -259,6 +259,11 @@ test "a failed job that made its own results folder doesn't pass for finished" w
 
     write_file("jobs.csv", "{header}\nnew,1,1m,true\n")
     expect run_command(arguments).exit_code == 0 and resumption_list() == rows
+
+    // One refusal names the jobs of both kinds.
+    write_file("jobs.csv", "{header}\nselfmade,1,1m,exit=1\nnew,1,1m,false\n")
+    log = run_command(arguments).stderr
+    expect log.contains(" for selfmade. ") and log.contains(" of new. ")
   })
 }
 

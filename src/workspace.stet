@@ -53,7 +53,14 @@ pub fn Workspace.open(self, names: [Text]) {
   for name in names { @discard_draft(name) }
 
   // An earlier worker may have been killed before it synced a name that this one will rely on.
-  io.sync_all([@top, @drafts(), "{@top}/results", "{@top}/saves", "{@top}/made-by"])
+  io.sync_all([
+    @top,
+    "{@top}/partial",
+    "{@top}/results",
+    @drafts(),
+    "{@top}/saves",
+    "{@top}/made-by",
+  ])
 }
 
 pub fn Workspace.is_finished(self, name: Str) -> Bool {
@@ -62,7 +69,12 @@ pub fn Workspace.is_finished(self, name: Str) -> Bool {
     io.exists(@results(name)) returned true and io.exists(@output(name)) returned false
   }
 
-  io.exists(@results(name))
+  io.exists(@results(name)) and not io.exists(@output(name))
+}
+
+// Whether the job has results that something else may have made, beside its unfinished output.
+pub fn Workspace.is_in_doubt(self, name: Str) -> Bool {
+  io.exists(@results(name)) and io.exists(@output(name))
 }
 
 // Whether the job has output, results or a save that a different command is known to have made.

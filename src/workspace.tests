@@ -168,7 +168,8 @@ test "whenever the power fails, a job is unfinished or has all of its results" {
   if changes == 12 { expect is_published }
 
   Disk.restart(each(0..10))
-  if is_published or folder.is_finished("job") {
+  if is_published { expect folder.is_finished("job") }
+  if io.exists(folder.results("job")) {
     expect ["a", "b"].all(part => io.read_text("out/results/job/{part}") == "42")
   }
 }
