@@ -19,6 +19,16 @@ test "a missing or misspelled column is refused" {
   expect refusal("").starts_with("1: ")
 }
 
+test "spaces around a column's name are ignored, even in telling whether it's repeated" {
+  list = JobList.parse(" name, nodes,\tlimit , command, status \na, 1, 1m, true, old\n")
+  expect list.jobs == [Job { name: "a", nodes: 1, limit: 1m, command: "true" }]
+  expect list.resumption_list([("a", "saved")])
+    == "name,nodes,limit,command,status\na,1,1m,true,saved\n"
+
+  repeated = refusal("name,nodes,limit,command,nodes\n")
+  expect repeated.starts_with("1: ") and refusal("name,nodes,limit,command, nodes\n") == repeated
+}
+
 test "a name that isn't safe as a file's is refused" {
   name = each("", ".", "..", "../a", "a/b", "-rf", "a b", "é")
   expect refusal("{header}{name},1,1m,true").starts_with("2: name must be")

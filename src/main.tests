@@ -287,6 +287,14 @@ test "another list's unfinished jobs stay on the resumption list, and aren't run
   })
 }
 
+test "a job list and a resumption list may have spaces in their headers" with scenarios {
+  with_list("name, nodes, limit , command\ntypo, 1, 1m, true\n", () => {
+    write_file("out/resume.csv", "name , nodes, limit, command, status\nold, 1, 1m, x, saved\n")
+    expect run_command(arguments).exit_code == 0
+    expect read_file("out/resume.csv") == "{header},status\nold,1,1m,x,saved\n"
+  })
+}
+
 test "a resumption list that can't be read is refused, and left alone" with scenarios {
   with_jobs(["a,1,1m,work=1s"], () => {
     (contents, problem) = each(
