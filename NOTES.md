@@ -110,4 +110,5 @@
   the last of a thousand that start together loses about two seconds.
 - A node that's listed twice in the host file, in any case, is one node. Ranges aren't expanded.
 - Sizes such as `2G` are in powers of 1,000, and such as `2GiB` in powers of 1,024.
-- A column that isn't known is refused. Only one worker may use an `--out` folder at a time.
+- A column that's repeated or isn't known is refused. Only one worker may use an `--out` folder at a
+  time.

@@ -20,6 +20,7 @@ In a real batch script, give it the allocation's nodes and the time that's left:
 
 ## The job list
 It's CSV, in the order of the line. Quote a cell that has commas or quotes, and double its quotes.
+Spaces around a cell or a column's name are ignored.
 
 | Column | |
 |-|-|

@@ -63,6 +63,7 @@ pub fn JobList.parse(text: Str) -> JobList {
 
 fn read_rows(text: Str) -> JobList {
   var reader = csv.named_reader(text, ',')
+  reader.rename_columns(name => name.trim())
   check_columns(reader.names)
 
   columns = reader.names.filter(column => column != status_column)
