@@ -1,10 +1,7 @@
 # Notes
 
 ## Open questions about the spec
-- **May a retry delay the reserved job?** A crashed job is to start again ahead of those that are
-  waiting, but its fresh limit could break rules 2 and 12. Here those win: it only goes ahead of the
-  reserved job if it could jump the line. That job needn't be large, so on one node the next job in
-  the line runs first, and then the retry.
+None.
 
 ## Rules that must always hold
 1. No node runs two jobs at once.
@@ -77,7 +74,8 @@
 - A job that may be tried again keeps its nodes until its draft has been cleared away, though not
   past its limit, and that time counts with the crash. If that fails, it isn't tried again.
 - Retries wait behind the reserved job in the order of their crashes, and are reserved in their turn.
-  Other jobs may still jump one that can't start yet.
+  Other jobs may still jump one that can't start yet. The reserved job needn't be large, so on one
+  node the next job in the line runs first, and then the retry.
 - The log says that a job will be tried again if it has a retry left and could still start. It may
   yet run out of time as it waits for nodes, or for its old processes to go.
 - A finished job's last save is kept.

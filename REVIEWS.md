@@ -85,10 +85,11 @@ I found one, and it's fixed.
 These come on top of the first review's. They look deliberate, but can hurt a user. I saw each happen.
 
 **Retries**
-- **A retry may never get its nodes back** (the open question in NOTES.md). The next job in the line
-  is the reserved one, however small, and takes them. A 4-node job crashed 0.1 s into an allocation,
-  and the log said that it would be tried again. Then 24 one-node jobs with long limits started, and
-  it never did. A retry could go ahead of a job that can only start because of the crash.
+- **A retry may never get its nodes back** (the owner has settled that it may not delay the reserved
+  job). The next job in the line is the reserved one, however small, and takes them. A 4-node job
+  crashed 0.1 s into an allocation, and the log said that it would be tried again. Then 24 one-node
+  jobs with long limits started, and it never did. A retry could go ahead of a job that can only
+  start because of the crash.
 - **One bad node fails nearly the whole list.** Retries follow at once, on the node that has just come
   free. With one of four nodes failing every job and `--retries 2`, 37 of 40 jobs failed within 2 s.
   A retry could wait for other nodes, or a node could be put out of use after a run of crashes.
