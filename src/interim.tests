@@ -155,7 +155,7 @@ fn Machine.ask(edit self, id: JobId) {
 
   edit job = @jobs[id]
   limit = job.placed + job.sample.limit * 1m
-  is_final = @now >= window_opens and limit > cutoff
+  is_final = @allocation.stage is :winding_up or (@now >= window_opens and limit > cutoff)
   if not is_final {
     expect job.sample.save_every is not none and @now >= job.started + job.turn
     expect @now + job.turn <= if limit > cutoff { window_opens } else { limit }
@@ -260,6 +260,8 @@ fn Machine.report_events(edit self, id: JobId) {
 
 // The reserved job is promised the time by which the others' stated limits free enough nodes.
 fn Machine.check_reservation(edit self) {
+  if @allocation.stage is not :working { return }
+
   expect @promises.all((_, promised) => promised > @now)
   Allocation { line, nodes, .. } = @allocation
   reserved = line.waiting[line.find_reserved(nodes, @now) else return]
@@ -294,6 +296,19 @@ test "whatever the jobs do, none runs twice or delays the reserved one, and the 
   }
 
   expect total.micros() == ended.tally.nodes.sum(node => node.busy.micros())
+}
+
+test "whatever is under way at a signal, the writers aren't overbooked and no job starts again" (
+  drawn: List<Sample>,
+  writers: Few,
+  signal: Minutes,
+) {
+  var machine = Machine.new(drawn.first_items(10), writers, retries: 1)
+  machine.play_until(signal * 1m)
+  starts = machine.jobs.map(job => job.started)
+  machine.allocation.wind_up()
+  machine.play_until(forever)
+  expect machine.jobs.map(job => job.started) == starts
 }
 
 // These jobs don't run out of retries, so they last until the final saves.
