@@ -1,7 +1,9 @@
 # Notes
 
 ## Open questions about the spec
-None.
+- **After a signal, may a job with more unsaved work take the turn of another that's near its limit?**
+  If the two don't both fit, more work is to win, but going ahead is never to cost a turn. Here rule 16
+  wins: a job that the usual order would save before its limit keeps that save.
 
 ## Rules that must always hold
 1. No node runs two jobs at once.
@@ -35,11 +37,12 @@ None.
 - Unsaved work is worth nodes × time since the job last started × its `priority`. The final saves go
   to the set of jobs with the largest total that the storage has time for.
 - Limit saves that don't all fit are picked one at a time, by each job's unsaved work at that moment.
-  One goes out of the order of the limits if that makes room for it. Only a few orders are tried.
+  One goes out of the order of the limits if that makes room for it. Only a few orders are tried,
+  so with unlike turns, rule 15 can miss a job that only some other order has room for.
 - After a signal, a job only goes ahead once it can't wait for the next turn, so a save that overruns
   its turn can still cost it its own. One whose turn can't end by its limit anyway doesn't go ahead.
-- Whose turn would have ended by the cutoff is judged as if each save took its whole turn. A job that
-  the usual order would save before its limit keeps that save, even from one with more unsaved work.
+- Whose turn would have ended by the cutoff is judged as if each save took its whole turn. If they
+  can't all be saved, working that out delays the first save, by up to about 2 s for 1,500 jobs.
 - The only bound on how early a limit save is asked for is a turn's length of running. If many jobs
   share a limit and few writers, the first give up their nodes long before it.
 - Until the window opens, limit saves leave room for the final save of every waiting job that might

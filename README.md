@@ -237,7 +237,8 @@ time, is only tested.
   trying every set, for one writer), and telling a stalled save from a slow or unreadable one.
 - Only tested, on generated allocations too: when routine and limit saves are asked for, and that
   they cost no final save its turn if every save keeps to its own. For one writer, the same goes for
-  no limit save taking a turn that a job with more unsaved work could have had.
+  no limit save taking a turn that a job with more unsaved work could have had, at once or in the
+  order of the limits.
 - Only tested, on generated jobs that keep to their turns: that going ahead after a signal costs no
   job its save and, for one writer, that each job goes ahead if it should.
 

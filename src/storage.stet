@@ -8,7 +8,7 @@ import ./triage { Candidate }
 
 pub type SaveKind = routine | limit | final
 
-// Only a final turn can run past its job's limit, and so needs to have that.
+// `limit` is when the job will be stopped. It's only set for a final turn, as no other outlasts it.
 pub data Turn { kind: SaveKind, began: Duration, length: Duration, limit: Duration = forever }
 
 pub fn Turn.end(self) -> Duration { @began + @length }

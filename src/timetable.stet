@@ -1,7 +1,7 @@
 // Plans the limit saves: which of them there's time for, and when each one begins.
 //
-// A plan takes the saves earliest limit first, and gives each the next writer to come free. It's
-// made afresh for each decision, so time that one save gains or loses is shared out again.
+// A plan takes the saves earliest limit first where it can, and gives each the next writer to come
+// free. It's made afresh for each decision, so time that one gains or loses is shared out again.
 import ./bookings { Bookings }
 import ./jobs { JobId }
 
@@ -53,7 +53,7 @@ pub type Timetable {
   bookings: Bookings,  // of the turns that are under way
   finals: FinalSaves,
   slots: List<Slot> = [],
-  left_out: List<LimitSave> = [],  // most unsaved work first
+  left_out: List<LimitSave> = [],
 }
 
 pub fn Timetable.new(

@@ -11,7 +11,7 @@ type Minutes = Int where 1 <= it <= 4
 type Seconds = Int where 1 <= it <= 900
 type Priority = Int where 1 <= it <= 5
 
-// `left` is how long the job has at the signal, or none if that's hours.
+// `left` is how long the job has before its limit at the signal, or none if that's hours.
 data Sample { turn: Minutes, left: Seconds?, priority: Priority = 1, has_save_every: Bool = false }
 
 fn Sample.limit(self) -> Duration { signal + (@left else 30_000) * 1s }
