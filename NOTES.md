@@ -1,19 +1,17 @@
 # Notes
 
-## Open questions about the spec
-- **After a signal, may a job with more unsaved work take the turn of another that's near its limit?**
-  If the two don't both fit, more work is to win, but going ahead is never to cost a turn. Here rule 16
-  wins: a job that the usual order would save before its limit keeps that save.
-
 ## Rules that must always hold
 1. No node runs two jobs at once.
-2. A job jumps the line only if its stated time limit won't delay the reserved job.
+2. A job jumps the line only if its stated time limit won't delay the reserved job. Nor does one that
+   starts again, after a save or a crash, delay that job beyond the stated limits.
 3. My previous save is kept until the new one is confirmed complete, whenever the worker is killed
    or the power fails. A save is never ahead of the output that it carries on from.
 4. No job goes missing from an `--out` folder, whichever lists I run there: it has results, or stays
-   on resume.csv until I delete it. Half-done work is never shown as finished.
-5. The worker never asks more jobs to save at once than I allowed, and if their turns all fit in
-   the window, taken longest first, and each keeps to its turn, all are made before the cutoff.
+   on resume.csv until I delete it. Half-done work is never shown as finished, so neither is a job
+   that the worker started and didn't see finish, while its partial/NAME is there.
+5. The worker never asks more jobs to save at once than I allowed. If every save keeps to its turn,
+   no routine or limit save costs a final save its turn, and if the final turns all fit in the
+   window, taken longest first, all are made before the cutoff.
 6. Every job has been stopped, and the reports written, before the allocation ends, unless the
    storage hangs.
 7. The tally adds up: all node time was either a job's or idle.
@@ -21,15 +19,13 @@
    that or the command is unknown.
 9. A draft that a killed worker left never looks like a request, or becomes part of a save.
 10. A job never runs twice at once, and always starts again from its latest confirmed save.
-11. If every save keeps to its turn, no routine or limit save costs a final save its turn.
-12. A job that starts again never delays the reserved job beyond the stated limits.
-13. No job is tried again after a crash more than `--retries` times in one allocation.
-14. Without `--retries`, no answer depends on whether a failure was a crash.
-15. No limit save is given a turn that a job with more unsaved work then needs for its own.
-16. After a signal, a job that goes ahead never costs another a turn that would have ended by the
-    cutoff.
-17. A job that the worker started and didn't see finish never counts as finished while its
-    partial/NAME is there.
+11. No job is tried again after a crash more than `--retries` times in one allocation.
+12. No limit save is given a turn that a job with more unsaved work then needs for its own. Not every
+    order of the turns is tried, though, so with unlike turns a job can be missed that only some
+    other order has room for.
+13. After a warning, a job that goes ahead never costs another a turn that would have ended by the
+    cutoff. So a job that the usual order would save keeps its save, even against one with more
+    unsaved work.
 
 ## Other rules
 - A job is asked to save by a folder that appears, and confirms by filling it and exiting with 75.
@@ -37,8 +33,7 @@
 - Unsaved work is worth nodes × time since the job last started × its `priority`. The final saves go
   to the set of jobs with the largest total that the storage has time for.
 - Limit saves that don't all fit are picked one at a time, by each job's unsaved work at that moment.
-  One goes out of the order of the limits if that makes room for it. Only a few orders are tried,
-  so with unlike turns, rule 15 can miss a job that only some other order has room for.
+  One goes out of the order of the limits if that makes room for it.
 - After a signal, a job only goes ahead once it can't wait for the next turn, so a save that overruns
   its turn can still cost it its own. One whose turn can't end by its limit anyway doesn't go ahead.
 - Whose turn would have ended by the cutoff is judged as if each save took its whole turn. If they
