@@ -2,10 +2,10 @@
 import csv
 import io
 import server/scenarios { main_host, read_file, run_command, start_command, wait, write_file }
-import ./main
-import ./stand_in
+import ./cluster { with_files }
 
 const arguments = "jobs.csv --nodes hosts --out out --time 4m --bandwidth 1G --save-window 100s"
+const hosts = "n1\nn2\nn3\n"
 
 // There are few names and commands, so that they often meet again.
 type JobName = a | b | c
@@ -17,16 +17,6 @@ table Work       | command: Str {
   saves_slower   | "work=9h saves=6s"
   crashes        | "exit=1"
   writes_nothing | "saves_at=TERM save_exit=1"
-}
-
-fn with_folder(scene: fn()) {
-  scenarios.run(
-    main.main,
-    autostart: false,
-    files: [("hosts", "n1\nn2\nn3\n")],
-    other_programs: _ => stand_in.run_job(),
-    scene,
-  )
 }
 
 fn all_files() -> Map<Text, List<u8>> { main_host().edit_disk(disk => copy disk.files) }
@@ -54,7 +44,7 @@ data Submission {
 test "a job is refused just when its work is known to be another command's" (
   submissions: List<Submission>,
 ) with scenarios {
-  with_folder(() => {
+  with_files([("hosts", hosts)], () => {
     // An older worker left these, so it isn't known what made them.
     write_file("out/results/b/answer", "42")
     write_file("out/partial/c/nodes", "n1")
@@ -140,7 +130,7 @@ fn has_results(name: Str) -> Bool { read_file("out/results/{name}/answer") is no
 test "whichever lists are run, a job has results or keeps its row until that's deleted" (
   attempts: List<Attempt>,
 ) with scenarios {
-  with_folder(() => {
+  with_files([("hosts", hosts)], () => {
     var submitted = Map<Text, Cells>()
     for Attempt { jobs, extra, is_killed, deletes } in attempts.first_items(6) {
       if deletes is some(job) and read_file("out/resume.csv") is some(text) {
@@ -187,7 +177,7 @@ data Visit { meddling: Meddling?, jobs: Map<JobName, Work>, is_killed: Bool }
 test "a job that wasn't seen to finish never counts as finished while its output is there" (
   visits: List<Visit>,
 ) with scenarios {
-  with_folder(() => {
+  with_files([("hosts", hosts)], () => {
     var unfinished = Set<JobName>()
     for Visit { meddling, jobs, is_killed } in visits.first_items(6) {
       match meddling {
@@ -228,7 +218,7 @@ test "a job that wasn't seen to finish never counts as finished while its output
 }
 
 test "whatever fails, another list's job keeps its row" with scenarios {
-  with_folder(() => {
+  with_files([("hosts", hosts)], () => {
     write_file("jobs.csv", "name,nodes,limit,command\na,1,1m,exit=1\n")
     expect run_command(arguments).exit_code == 1
     before = resumption_rows()
