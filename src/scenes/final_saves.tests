@@ -32,6 +32,16 @@ test "saves take turns, and the least important is left out of a full window" wi
   })
 }
 
+test "priority can outweigh width, and only the job that was saved resumes" with scenarios {
+  with_savers(["wide,2,2h,work=1h saves=30s,4G,1", "urgent,1,2h,work=1h saves=30s,4G,3"], () => {
+    expect run_command("{saving} --save-window 100s").exit_code == 3
+    expect resumption_list() == ["wide: cut off", "urgent: saved"]
+
+    log = run_command("out/resume.csv --nodes hosts --out out --time 3h --bandwidth 100M").stderr
+    expect log.lines()[2..] == ["[2m20s] urgent: finished", "[1h0m0s] wide: finished"]
+  })
+}
+
 test "two writers save two jobs at once, and each gets twice as long to write" with scenarios {
   rows = [("a", 120), ("b", 135), ("c", 135), ("d", 135)].map(((name, seconds)) => {
     "{name},1,2h,work=2h saves={seconds}s,4G,"

@@ -1,6 +1,6 @@
 // Job lists and options that leave nothing to run.
 import server/scenarios { read_file, run_command, write_file }
-import ./cluster { arguments, header, refusal, saving, with_jobs, with_long_jobs }
+import ./cluster { arguments, header, refusal, saving, with_jobs, with_list, with_long_jobs }
 
 test "bad input is refused before any job starts" with scenarios {
   with_jobs(["a,1,1m,work=1s"], () => {
@@ -18,6 +18,12 @@ test "bad input is refused before any job starts" with scenarios {
 
     write_file("jobs.csv", "{header}\na,0,1m,true\n")
     expect run_command(arguments) == refusal("jobs.csv: line 2: nodes must be 1 or more")
+  })
+}
+
+test "a misspelled column is refused" with scenarios {
+  with_list("{header}, save_szie\na,1,1m,true,1G\n", () => {
+    expect run_command(arguments) == refusal(`jobs.csv: line 1: the column "save_szie" is unknown`)
   })
 }
 

@@ -1,7 +1,7 @@
 // Which job gets which nodes, and when a node is used again.
 import exec { Exec, Orphan }
 import sim
-import server/scenarios { read_file, run_command, start_command, wait }
+import server/scenarios { read_file, run_command, start_command, wait, write_file }
 import ./cluster { arguments, resumption_list, saving, with_jobs, with_savers }
 
 test "a short job runs beside another, ahead of a large one, and a long one waits" with scenarios {
@@ -17,6 +17,30 @@ test "a short job runs beside another, ahead of a large one, and a long one wait
     ]
     expect read_file("out/results/short/nodes") == "n3,n4"
     expect read_file("out/results/large/answer") == "42"
+  })
+}
+
+test "it's a job's limit that lets it jump the line, however quick it really is" with scenarios {
+  with_jobs(
+    ["first,2,10m,work=2s", "wide,4,10m,true", "long,2,11m,true", "short,2,9m,true"],
+    () => {
+      result = run_command(arguments)
+      expect result.exit_code == 0
+      expect result.stderr.lines().filter(line => line.contains("started"))[1..] == [
+        "[0s] short: started on n3,n4",
+        "[2s] wide: started on n1,n2,n3,n4",
+        "[2s] long: started on n1,n2",
+      ]
+    },
+  )
+}
+
+test "a node that's listed twice is one node" with scenarios {
+  with_jobs(["three,3,1m,true"], () => {
+    write_file("hosts", "# rack 1\nn1\nN1\n\nn2\n")
+    result = run_command(arguments)
+    expect result.exit_code == 1
+    expect result.stderr == "[0s] three: can't start: it needs more nodes than there are\n"
   })
 }
 

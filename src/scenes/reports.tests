@@ -61,6 +61,17 @@ test "another list's unfinished jobs stay on the resumption list, and aren't run
   })
 }
 
+test "an earlier list's row leaves the resumption list once its job is finished" with scenarios {
+  with_jobs(["look,1,10m,work=5m"], () => {
+    write_file("out/results/done/answer", "42")
+    write_file("out/resume.csv", "{header},status\ndone,1,1m,x,unknown\nleft,1,1m,x,unknown\n")
+    process = start_command(arguments)
+    wait(1m)
+    expect resumption_list() == ["look: unknown", "left: unknown"]
+    expect process.wait_for_exit(1h) == 0 and resumption_list() == ["left: unknown"]
+  })
+}
+
 test "a job list and a resumption list may have spaces in their headers" with scenarios {
   with_list("name, nodes, limit , command\ntypo, 1, 1m, true\n", () => {
     write_file("out/resume.csv", "name , nodes, limit, command, status\nold, 1, 1m, x, saved\n")

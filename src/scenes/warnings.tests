@@ -39,6 +39,29 @@ test "a warning doesn't cost a job that's near its limit its save" with scenario
   })
 }
 
+test "a job that the usual order saves keeps its save, though another has more work"
+    with scenarios {
+  // Only one has time to save. The second rescues more for each second, so it would usually go
+  // first.
+  with_savers(["more,1,5m,work=2h saves=3m,14G,3", "less,1,5m,work=2h saves=75s,4G,2"], () => {
+    process = start_command(saving)
+    wait(30s)
+    process.signal(:usr1)
+    expect process.wait_for_exit(1h) == 1
+    expect resumption_list() == ["more: failed: ran past its limit", "less: saved"]
+  })
+}
+
+test "after a warning, a save that doesn't begin is stopped though none is waiting" with scenarios {
+  with_savers(["lone,1,2h,work=2h,4G,"], () => {
+    process = start_command(saving)
+    wait(1m)
+    process.signal(:usr1)
+    expect process.wait_for_exit(1h) == 1
+    expect process.stderr().contains("[2m30s] lone: failed: wrote nothing for a whole turn")
+  })
+}
+
 test "a job that exits with 0 at the same signal as the worker's isn't finished" with scenarios {
   with_jobs(["job,4,50m,work=10m"], () => {
     process = start_command(arguments)
