@@ -1,17 +1,4 @@
-import ./jobs { Count }
-import ./terms { Terms }
-
-const hour = Terms {
-  node_count: 4,
-  length: 1h,
-  grace: 1m,
-  bandwidth: none,
-  writers: 1,
-  save_delay: 1m,
-  save_window: 10m,
-}
-
-fn job(nodes: Count, limit: Duration) -> Job { Job { name: "job", nodes, limit, command: "true" } }
+import ./fixtures { hour, job }
 
 // Each kind of idle time has a different total, so that one can't be shown in another's place.
 test "each kind of node time is reported under its own name" {
