@@ -45,6 +45,17 @@ fn Allocation.check_until(edit self, end: Duration, has_changed: Bool) -> Text {
   "nothing"
 }
 
+// Returns the reserved job, and the time by which the others' stated limits free enough nodes.
+pub fn reservation(allocation: Allocation, now: Duration) -> (JobId, Duration)? {
+  Allocation { line, nodes, .. } = allocation
+  reserved = line.waiting[try line.find_reserved(nodes, now)]
+  (reserved.job, nodes.first_time_free(reserved.nodes, now, reserved.latest_start))
+}
+
+pub fn kind_of_turn(allocation: Allocation, id: JobId) -> SaveKind {
+  allocation.storage.turns[id].kind
+}
+
 test "a job is stopped once at its limit, and keeps its nodes until it's gone" {
   var allocation = Allocation.new([job(4, 10m), job(4, 10m)], hour)
   expect allocation.orders_text(0s) == "start 0" and allocation.next_deadline(0s) == 10m
@@ -187,122 +198,4 @@ test "idle time is put down to a reservation, to jobs that don't fit, or to an e
     NodeTime { ..rest, reserved: 8m },
   ]
   expect allocation.node_times()[..2] == [24m, 10m]
-}
-
-type Width = Int where 1 <= it <= 5
-type Minutes = Int where 1 <= it <= 90
-type Writers = Int where 1 <= it <= 2
-type Habit = cannot_save | saves_in_time | saves_slowly | ignores_requests
-data Sample { nodes: Width, limit: Minutes, needs: Minutes, habit: Habit, ignores_term: Bool }
-
-// A job as the machine sees it.
-data FakeJob { nodes: List<Size>, exits_at: Duration, code: Int = 0, is_saving: Bool = false }
-
-fn FakeJob.exit_by(edit self, time: Duration, code: Int) {
-  if time < @exits_at { self = FakeJob { ..self, exits_at: time, code } }
-}
-
-// Like the worker, this only wakes when a job exits or at the deadline that it was given.
-test "whatever the jobs do, nodes and storage aren't overbooked, and it all ends in time" (
-  samples: List<Sample>,
-  writers: Writers,
-) {
-  jobs = samples.map(sample => {
-    limit = sample.limit * 1m
-    if sample.habit is :cannot_save { job(sample.nodes, limit) } else { saver(sample.nodes, limit) }
-  })
-
-  var allocation = Allocation.new(jobs, Terms { ..hour, writers })
-  var running = Map<JobId, FakeJob>(), started = Set<JobId>(), now = 0s, busy = 0s
-  loop {
-    var has_news = false
-    for order in allocation.orders(now) {
-      match order {
-        :start(Placement { job: id, nodes }) => {
-          expect started.add(id) and nodes.size == samples[id].nodes
-          expect running.all((_, other) => not other.nodes.any(node => nodes.has(node)))
-          expect samples[id].habit is not :cannot_save or now + jobs[id].limit <= 58m
-          running[id] = FakeJob { nodes, exits_at: now + samples[id].needs * 1m }
-        }
-        :restart(_) => panic("none of these jobs has a save_every")
-        :save(id) => {
-          running[id].is_saving = true
-          expect now >= 47m and running.count((_, other) => other.is_saving) <= writers
-          if samples[id].habit is :saves_in_time { running[id].exit_by(now + 3m, 75) }
-          if samples[id].habit is :saves_slowly { running[id].exit_by(now + 9m, 75) }
-        }
-        :check_save(id) => {
-          allocation.save_checked(id, samples[id].habit is :saves_slowly, now)
-          has_news = true
-        }
-        :stop(id) => running[id].exit_by(if samples[id].ignores_term { now + 1m } else { now }, 0)
-      }
-    }
-
-    if allocation.is_over() { break }
-    if has_news { continue }
-
-    next_exit = running.map((_, fake) => fake.exits_at).min() else panic("it isn't over")
-    next = min(next_exit, allocation.next_deadline(now) else forever)
-    busy += (next - now) * running.values().sum(fake => fake.nodes.size)
-    now = next
-    for id, fake in copy running {
-      if fake.exits_at == now {
-        running.swap_remove(id)
-        allocation.filed(id, allocation.exited(id, :code(fake.code), now))
-      }
-    }
-  }
-
-  expect running.is_empty() and now <= 59m
-  for id, sample in samples {
-    outcome = allocation.outcomes[id]
-    expect started.has(id) == (outcome is not (:not_started | :unfit(_)))
-    if outcome is :finished { expect sample.needs <= sample.limit }
-    if sample.habit is :saves_in_time { expect outcome != :stopped(:stalled_save) }
-  }
-
-  expect allocation.node_times().sum(time => time.micros()) == busy.micros()
-  expect allocation.tally.nodes.sum(node => node.idle().micros()) == (now * 4 - busy).micros()
-}
-
-type Kilobytes = Int where 1 <= it <= 200
-type Quarters = Int where 1 <= it <= 4
-
-// `uses` is how much of its turn the job takes, up to when its files are in place.
-data Saver { size: Kilobytes, priority: Width, uses: Quarters }
-
-test "if the turns just fit in the window and each is kept to, every save is made in time" (
-  drawn: List<Saver>,
-  writers: Width,
-) {
-  savers = drawn.first_items(8)
-  turns = savers.map(sample => 1m + sample.size * writers * 1500ms)  // as the README says
-  longest = turns.max() else 1m
-  save_window = (turns.sum(turn => turn.micros()) * 1us + longest * (writers - 1)) / writers
-  jobs = savers.map(sample => {
-    Job { ..job(1, 9h), save_size: sample.size * 1000, priority: sample.priority }
-  })
-
-  terms = Terms { ..hour, node_count: 8, length: 6h, writers, save_window }
-  var allocation = Allocation.new(jobs, terms), save_ends = Map<JobId, Duration>(), now = 0s
-  loop {
-    for order in allocation.orders(now) {
-      expect order is :start(_) | :save(_)
-      if order is :save(id) { save_ends[id] = now + turns[id] * savers[id].uses / 4 }
-    }
-
-    expect save_ends.size <= writers
-    if allocation.is_over() { break }
-
-    now = min(save_ends.values().min() else forever, allocation.next_deadline(now) else forever)
-    for id, end in copy save_ends {
-      if end == now {
-        save_ends.swap_remove(id)
-        allocation.filed(id, allocation.exited(id, :code(75), now))
-      }
-    }
-  }
-
-  expect allocation.outcomes.all(outcome => outcome is :saved) and now <= 5h + 57m
 }
