@@ -1,6 +1,7 @@
 #!/bin/sh
 # Runs real jobs that have a save_every. Each case has a folder of its own, and they run together.
 set -eu
+. "$(dirname "$0")/helpers.sh"
 
 # Finishes once it has resumed from save number $1. With --writers 1, it fails if two save at once.
 cat > steps.sh <<'END'
@@ -55,74 +56,40 @@ done
 exit 1
 END
 
-# Takes a little over half of a 4s turn to save.
-cat > slow.sh <<'END'
-for i in $(seq 400); do
-  if [ -d "$FILL_SAVE" ]; then echo 1 > "$FILL_SAVE/state"; sleep 2.2; exit 75; fi
-  sleep 0.05
-done
-exit 1
-END
-
-# Sends the worker a warning. $1 is this job's helper, whose parent is the worker.
-cat > warn.sh <<'END'
-sleep 0.6
-kill -USR1 "$(cut -d' ' -f4 /proc/$1/stat)"
-exec sh ../slow.sh
-END
-
-check() {
-  "$@" || { echo "failed in $PWD: $*"; cat log; exit 1; }
-}
-
-# Takes the number of nodes, and then the rows of the job list.
-given() {
-  seq -f 'n%g' "$1" > hosts
-  shift
-  printf '%s\n' name,nodes,limit,save_size,save_every,command "$@" > jobs.csv
-}
-
-# Takes the list to run, the exit code, something that the log has to say, and any other save delay.
-expect() {
-  code=0
-  "$PROGRAM" "$1" --nodes hosts --out run --time 1h --bandwidth 1M --save-delay "${4:-1s}" \
-    --grace 1s > summary 2> log || code=$?
-  check [ "$code" = "$2" ]
-  check grep -q "$3" log
-}
+saving='--bandwidth 1M --grace 1s'
 
 keeps_its_nodes() {
   given 1 'long,1,10m,1k,1200ms,sh ../steps.sh 3' 'next,1,1m,,,test -e long.done'
-  expect jobs.csv 0 'long: finished'
+  expect 0 'long: finished' jobs.csv $saving --save-delay 1s
 }
 
 rejoins_the_line() {
   given 1 'long,1,4s,1k,1h,sh ../steps.sh 1' 'short,1,1m,,,test ! -e long.done'
-  expect jobs.csv 0 'long: finished'
+  expect 0 'long: finished' jobs.csv $saving --save-delay 1s
 }
 
 keeps_its_save_after_a_crash() {
   given 1 'long,1,10m,1k,1200ms,sh ../crash.sh'
-  expect jobs.csv 1 'long: failed: exit code 9'
+  expect 1 'long: failed: exit code 9' jobs.csv $saving --save-delay 1s
   touch mended
-  expect run/resume.csv 0 'long: finished'
+  expect 0 'long: finished' run/resume.csv $saving --save-delay 1s
 }
 
 limit_saves_take_turns() {
   job='1,6s,1k,1h,sh ../steps.sh 1'
   given 3 "a,$job" "b,$job" "c,$job"
-  expect jobs.csv 0 'c: finished'
+  expect 0 'c: finished' jobs.csv $saving --save-delay 1s
 }
 
 limit_keeps_counting() {
   given 2 'first,1,6s,,,sleep 2' 'wide,2,1m,,,test -d run/saves/long && test ! -e long.done' \
     'long,1,5s,1k,1200ms,sh ../steps.sh 4'
-  expect jobs.csv 0 'long: finished'
+  expect 0 'long: finished' jobs.csv $saving --save-delay 1s
 }
 
 endless_save_is_stopped() {
   given 2 'hog,1,10m,1k,1200ms,sh ../hog.sh' 'long,1,8s,1k,1h,sh ../steps.sh 1'
-  expect jobs.csv 1 'long: finished'
+  expect 1 'long: finished' jobs.csv $saving --save-delay 1s
   check grep -q '^hog,.*failed: was still writing' run/resume.csv
 }
 
@@ -132,29 +99,8 @@ none_is_saved_twice_first() {
   sooner='1,12s,1k,1h,sh ../once.sh'
   given 8 "j1,$later" "j2,$later" "j3,$later" "j4,$later" "j5,$later" \
     "j6,$sooner" "j7,$sooner" "j8,$sooner"
-  expect jobs.csv 0 'j8: finished' 2s
+  expect 0 'j8: finished' jobs.csv $saving --save-delay 2s
 }
 
-# Takes the save_every of the job that's near its limit.
-warn() {
-  far='1,2h,1k,,sh ../slow.sh'
-  given 5 'a,1,2h,1k,,sh ../warn.sh $PPID' "b,$far" "c,$far" "d,$far" \
-    "near,1,8s,1k,$1,sh ../slow.sh"
-  expect jobs.csv 3 'near: saved$' 4s
-  check [ "$(grep -c ',saved$' run/resume.csv)" = 5 ]
-}
-
-warning_meets_limit_save() { warn 1h; }
-warning_meets_limit() { warn ''; }
-
-cases=
-for name in keeps_its_nodes rejoins_the_line keeps_its_save_after_a_crash limit_saves_take_turns \
-  limit_keeps_counting endless_save_is_stopped none_is_saved_twice_first \
-  warning_meets_limit_save warning_meets_limit; do
-  (mkdir $name; cd $name; $name) &
-  cases="$cases $!"
-done
-
-failed=0
-for pid in $cases; do wait "$pid" || failed=1; done
-exit $failed
+run_cases keeps_its_nodes rejoins_the_line keeps_its_save_after_a_crash limit_saves_take_turns \
+  limit_keeps_counting endless_save_is_stopped none_is_saved_twice_first

@@ -1,21 +1,9 @@
 #!/bin/sh
 # Runs one list after another with --out . , among the files that real jobs have left half done.
 set -eu
+. "$(dirname "$0")/helpers.sh"
 
-check() {
-  "$@" || { echo "failed: $*"; cat log; exit 1; }
-}
-
-# Takes the exit code, something that the log has to say, the list, and any more options.
-expect() {
-  wanted=$1 words=$2 code=0
-  shift 2
-  "$PROGRAM" "$@" --nodes hosts --time 1h --out . > summary 2> log || code=$?
-  check [ "$code" = "$wanted" ]
-  check grep -q "$words" log
-  [ "$code" != 2 ] || check [ ! -s summary ]
-}
-
+out=.
 echo n1 > hosts
 cat > first.csv <<'END'
 name,nodes,limit,command

@@ -2,10 +2,7 @@
 # Runs 1,000 real jobs on 128 nodes. The jobs themselves check the rules: each takes a lock on its
 # nodes, and on the storage while it saves, and fails if someone else has it.
 set -eu
-
-check() {
-  "$@" || { echo "failed: $*"; cat summary; grep failed log; exit 1; }
-}
+. "$(dirname "$0")/helpers.sh"
 
 seq -f 'n%g' 128 > hosts
 mkdir locks

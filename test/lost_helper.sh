@@ -1,19 +1,7 @@
 #!/bin/sh
 # Kills the helper process that tracks a job, which is its shell's parent. A simulated job has none.
 set -eu
-
-check() {
-  "$@" || { echo "failed: $*"; cat log; exit 1; }
-}
-
-# Runs the worker, and checks its exit code.
-fill() {
-  expected=$1
-  shift
-  code=0
-  "$PROGRAM" jobs.csv --nodes hosts --time 1h "$@" > summary 2> log || code=$?
-  check [ "$code" = "$expected" ]
-}
+. "$(dirname "$0")/helpers.sh"
 
 # The next job fails if it shares its node with the lost one's program.
 cat > lost.sh <<'END'
@@ -33,7 +21,7 @@ filler,1,1m,sleep 1
 next,1,1m,sh next.sh
 END
 printf 'n1\nn2\n' > hosts
-fill 1 --out one
+fill 1 jobs.csv --time 1h --out one
 check grep -q 'next: finished' log
 
 # Each of these jobs holds a lock on its node, which lasts until the last of its processes is gone.
@@ -66,7 +54,7 @@ END
   done
 } > jobs.csv
 seq -f 'n%g' 8 > hosts
-fill 1 --out many
+fill 1 jobs.csv --time 1h --out many
 check [ ! -e shared ]
 check [ "$(grep -c ',failed: killed by signal 9$' many/resume.csv)" = 42 ]
 check [ "$(ls many/results | wc -l)" = 6 ]

@@ -2,10 +2,7 @@
 # Runs 300 real jobs that have a save_every on 128 nodes, with more saves due than writers. Each job
 # takes a lock on itself and its node, and checks that it was given its latest save.
 set -eu
-
-check() {
-  "$@" || { echo "failed: $*"; cat summary; grep failed log; exit 1; }
-}
+. "$(dirname "$0")/helpers.sh"
 
 seq -f 'n%g' 128 > hosts
 mkdir locks

@@ -1,19 +1,7 @@
 #!/bin/sh
 # Runs real shell jobs through the built program, for what the simulated ones can't show.
 set -eu
-
-check() {
-  "$@" || { echo "failed: $*"; cat log; exit 1; }
-}
-
-# Runs the worker on two nodes, and checks its exit code.
-fill() {
-  expected=$1
-  shift
-  code=0
-  "$PROGRAM" "$@" --nodes hosts > summary 2> log || code=$?
-  check [ "$code" = "$expected" ]
-}
+. "$(dirname "$0")/helpers.sh"
 
 printf 'n1\nn2\n' > hosts
 

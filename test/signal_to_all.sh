@@ -1,10 +1,7 @@
 #!/bin/sh
 # Signals the worker, the helpers and all of the jobs' processes together, as a batch system may.
 set -eu
-
-check() {
-  "$@" || { echo "failed: $*"; cat log; exit 1; }
-}
+. "$(dirname "$0")/helpers.sh"
 
 # Each job notes its helper, and its shell, which leads its process group.
 start='echo $PPID -$$ > $FILL_JOB.pids;'

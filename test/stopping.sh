@@ -2,10 +2,7 @@
 # Stops real jobs in the middle of their saves. A simulated job has no shell between it and the
 # worker, so only these show what a signal does to that shell.
 set -eu
-
-check() {
-  "$@" || { echo "failed: $*"; cat log; exit 1; }
-}
+. "$(dirname "$0")/helpers.sh"
 
 # Waits until this many files match a pattern.
 await() {

@@ -2,10 +2,7 @@
 # Gives real jobs a process that outlives SIGKILL. A debugger can hold one at its exit, which looks
 # just like one that's stuck in a disk call.
 set -eu
-
-check() {
-  "$@" || { echo "failed: $*"; cat log; exit 1; }
-}
+. "$(dirname "$0")/helpers.sh"
 
 # Holds the processes that the named files give, until there's a file named `release`.
 cat > hold.py <<'END'

@@ -1,10 +1,7 @@
 #!/bin/sh
 # Sends the log into a pipe that nobody is reading, as under a pager or a stalled connection.
 set -eu
-
-check() {
-  "$@" || { echo "failed: $*"; exit 1; }
-}
+. "$(dirname "$0")/helpers.sh"
 
 # Each job logs over 400 bytes, so together they're well over what a pipe holds.
 seq -f 'n%g' 32 > hosts
