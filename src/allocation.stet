@@ -47,6 +47,7 @@ pub type Allocation {
   accounts: List<Account>,  // one for each job
   crashes: List<Size>,      // how many each job has had
   nodes: Nodes,
+  has_reservation: Bool = false,    // as of the last orders
   idle_cause: IdleCause = :no_fit,  // as of the last orders
   line: Line,
   storage: Storage,
@@ -211,7 +212,9 @@ pub fn Allocation.orders(edit self, now: Duration) -> List<Order> {
   @queue_retries(now)
   @rejoin_line(now)
   orders += @start_jobs(now) + @begin_saves(now) + @check_saves(now)
-  @idle_cause = @why_idle(now)
+
+  @has_reservation = @stage is :working and @line.find_reserved(@nodes, now) is not none
+  @idle_cause = @why_idle()
   orders
 }
 
@@ -384,17 +387,16 @@ fn Allocation.ask(edit self, job: JobId) -> Order {
   :save(job)
 }
 
-fn Allocation.why_idle(self, now: Duration) -> IdleCause {
+fn Allocation.why_idle(self) -> IdleCause {
   if @line.waiting.is_empty() { return :no_jobs }
-  has_reservation = @stage is :working and @line.find_reserved(@nodes, now) is not none
-  if has_reservation { :reserved } else { :no_fit }
+  if @has_reservation { :reserved } else { :no_fit }
 }
 
 // Returns the jobs that could save, and that will lose their work at the cutoff if they don't.
 fn Allocation.at_risk(self, now: Duration) -> List<Candidate> {
   @runs.filter_map((id, run) => {
     if not run.can_be_asked() { return none }
-    if @stage is :working and @limit_end(id) <= @terms.cutoff() { return none }
+    if @stage is :working and @limit_end(id, run.placed) <= @terms.cutoff() { return none }
     @candidate(id, now)
   })
 }
@@ -404,23 +406,28 @@ fn Allocation.candidate(self, job: JobId, now: Duration) -> Candidate? {
   turn = try @terms.save_turn(@jobs[job])
   weight = weight_of(@jobs[job])
   worth = weight * (now - @runs[job].started).float_seconds()
-  Candidate { job, turn, worth, weight, limit: @limit_end(job) }
+  Candidate { job, turn, worth, weight, limit: @limit_end(job, @runs[job].placed) }
 }
 
 // Returns what each second of a job's unsaved work is worth.
 fn weight_of(job: Job) -> F64 { F64(job.priority) * F64(job.nodes) }
 
 fn Allocation.reason_to_stop(self, job: JobId, now: Duration) -> StopReason? {
-  if @runs[job].stopped_for is not none { return none }
-  if @runs[job].save_fault is some(fault) { return fault }
+  run = @runs[job]
+  if run.stopped_for is not none { return none }
+  if run.save_fault is some(fault) { return fault }
   if @stage is :halted or (@stage is :winding_up and @terms.save_turn(@jobs[job]) is none) {
     return :interruption
   }
 
-  if now >= @limit_end(job) { :limit } else if now >= @terms.cutoff() { :cutoff } else { none }
+  if now >= @limit_end(job, run.placed) { return :limit }
+  if now >= @terms.cutoff() { :cutoff } else { none }
 }
 
-fn Allocation.limit_end(self, job: JobId) -> Duration { @runs[job].placed + @jobs[job].limit }
+// Returns when a job's limit ends, if it gets its nodes at `placed`.
+fn Allocation.limit_end(self, job: JobId, placed: Duration) -> Duration {
+  placed + @jobs[job].limit
+}
 
 // Returns the next time after `now` at which there may be orders, even if nothing has happened.
 pub fn Allocation.next_deadline(self, now: Duration) -> Duration? {
@@ -438,14 +445,16 @@ pub fn Allocation.next_deadline(self, now: Duration) -> Duration? {
 
   var times: List<Duration> = [@terms.cutoff()]
   for job, run in @runs {
-    invariant every other, _ in @runs { _rest.has(other) or times.has(@limit_end(other)) }
+    invariant every other, its_run in @runs {
+      _rest.has(other) or times.has(@limit_end(other, its_run.placed))
+    }
 
-    times.push(@limit_end(job))
+    times.push(@limit_end(job, run.placed))
     if run.next_check is some(time) { times.push(time) }
     if @routine_time(job) is some(time) { times.push(time) }
   }
 
-  times += @paused.map((job, run) => run.placed + @jobs[job].limit)
+  times += @paused.map((job, run) => @limit_end(job, run.placed))
   if @storage.next_due(@at_risk(now)) is some(due) { times.push(due) }
   times += @limit_save_times(now) + @storage.turns.filter_map((_, turn) => turn.give_up_time())
   times.filter(time => time > now).min()
@@ -473,7 +482,7 @@ pub fn Allocation.restore(edit self, job: JobId, now: Duration) {
   @accounts[job].charge(now)
   @withheld.swap_remove(job)
   if @paused.get(job) is some(run) {
-    @nodes.hold_until(job, min(run.placed + @jobs[job].limit, @terms.cutoff()) + @terms.grace)
+    @nodes.hold_until(job, min(@limit_end(job, run.placed), @terms.cutoff()) + @terms.grace)
   } else {
     @nodes.release(job)
   }

@@ -8,7 +8,7 @@ fn Allocation.routine_saves_due(self, now: Duration, count: Size) -> List<Candid
   due = @runs.filter_map((job, _) => {
     if now < try @routine_time(job) { return none }
     candidate = try @candidate(job, now)
-    if now + candidate.turn > min(@limit_end(job), @terms.window_opens()) { return none }
+    if now + candidate.turn > min(candidate.limit, @terms.window_opens()) { return none }
     candidate
   })
 
@@ -68,7 +68,7 @@ fn Allocation.limit_save(self, id: JobId, run: Run, now: Duration) -> LimitSave?
   if @retrying.has(id) { return none }
 
   job = @jobs[id]
-  limit = run.placed + job.limit
+  limit = @limit_end(id, run.placed)
   if job.save_every is none or limit > @terms.cutoff() or run.stopped_for is not none {
     return none
   }
@@ -107,7 +107,7 @@ fn Allocation.expected_final_saves(self, now: Duration) -> List<Candidate> {
 
 // Returns the final save that a job would need if it got its nodes at this time.
 fn Allocation.future_final_save(self, job: JobId, placed: Duration) -> Candidate? {
-  if placed + @jobs[job].limit <= @terms.cutoff() { return none }
+  if @limit_end(job, placed) <= @terms.cutoff() { return none }
   Candidate { job, turn: try @terms.save_turn(@jobs[job]), worth: 0.0 }
 }
 

@@ -45,7 +45,7 @@ fn Allocation.resume_jobs(edit self, now: Duration) -> List<Order> {
     placed = @paused[job].placed
 
     // However long the sync takes, the nodes are free when the line was told that they would be.
-    is_in_time = now < placed + @jobs[job].limit
+    is_in_time = now < @limit_end(job, placed)
     if @withheld.has(job) or (@filing.has(job) and is_in_time) { continue }
 
     @accounts[job].charge(now)

@@ -25,6 +25,5 @@ fn Allocation.queue_retry(edit self, job: JobId, now: Duration) {
   if not @will_retry(job, now) { return }
 
   // This goes by the last orders, since the nodes that the crash has freed were promised to nobody.
-  has_reservation = @idle_cause is :reserved
-  @line.cut_in(request_for(job, @jobs[job], @terms), has_reservation)
+  @line.cut_in(request_for(job, @jobs[job], @terms), @has_reservation)
 }
