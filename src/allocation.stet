@@ -1,6 +1,6 @@
 // The state of the allocation, and every decision about it. It uses no ports: the worker tells it
 // the time and what has happened, and carries out its orders.
-part interim, overruns, restarts, retries
+part interim, interludes, overruns, restarts, retries
 
 import ./account { Account, Fate }
 import ./jobs { Job, JobId }
@@ -52,31 +52,19 @@ pub type Allocation {
   line: Line,
   storage: Storage,
   runs: Map<JobId, Run> = Map(),
-  // The jobs that have exited, and whose files aren't in place yet.
-  filing: Map<JobId, Run> = Map(),
-  // The jobs that keep their nodes after a routine save or a crash, in order to start again.
-  paused: Map<JobId, Run> = Map(),
-  // The jobs that go back in the line, once they've been filed as saved and their nodes are free.
-  pub readonly rejoining: Set<JobId> = Set(),
-  // The jobs that cut into the line, once they've been filed as crashed and their nodes are free.
-  retrying: Set<JobId> = Set(),
+  interludes: Interludes = Interludes {},
 }
-  // A withheld lease has no end. Any other is a running or paused job's, and lasts until a whole
-  // grace period after that has to be stopped.
-  claim leases_fit(@nodes, @runs, @paused, @withheld, @jobs, @terms)
+  // A withheld lease has no end. Any other belongs to a job that's running or keeps its nodes
+  // between runs, and lasts until a whole grace period after that job has to be stopped.
+  claim leases_fit(@nodes, @runs, @interludes, @withheld, @jobs, @terms)
   claim every job in @withheld { job < @jobs.size and @line.places_of(job) == 0 }
 
   claim every job, _ in @runs { job < @jobs.size }
 
-  // A job that's between runs is neither running nor in the line, and has only one way back.
-  claim every job: JobId {
-    if @filing.has(job) or @paused.has(job) or @rejoining.has(job) or @retrying.has(job) {
-      job < @jobs.size and not @runs.has(job) and @line.places_of(job) == 0
-    }
+  // A job that's between runs is neither running nor in the line.
+  claim every job, _ in @interludes.by_job {
+    job < @jobs.size and not @runs.has(job) and @line.places_of(job) == 0
   }
-
-  claim every job, _ in @paused { not @rejoining.has(job) }
-  claim every job in @retrying { not @rejoining.has(job) }
 
   // A job that has crashed on its last try stays that way, and no crash is ever forgotten.
   claim @crashes.size == @jobs.size
@@ -84,7 +72,7 @@ pub type Allocation {
     if count > @terms.retries {
       @outcomes.get(job) is some(:crashed(_))
         and not @runs.has(job)
-        and not @filing.has(job)
+        and @interludes.unfiled_run(job) is none
         and @line.places_of(job) == 0
     }
   }
@@ -106,7 +94,7 @@ spec fn stop_time(run: Run, job: Job, terms: Terms) -> Duration {
 spec fn leases_fit(
   nodes: Nodes,
   runs: Map<JobId, Run>,
-  paused: Map<JobId, Run>,
+  interludes: Interludes,
   withheld: Set<JobId>,
   jobs: [Job],
   terms: Terms,
@@ -117,7 +105,7 @@ spec fn leases_fit(
         and if withheld.has(held.job) {
           held.until == forever
         } else {
-          (runs.get(held.job) else paused.get(held.job)) is some(run)
+          (runs.get(held.job) else interludes.holding_run(held.job)) is some(run)
             and held.until == stop_time(run, jobs[held.job], terms) + terms.grace
         }
     }
@@ -195,8 +183,8 @@ pub fn Allocation.orders(edit self, now: Duration) -> List<Order> {
     if order is (:start(placement) | :restart(placement)) { @may_be_tried(placement.job) }
   }
 
-  // A paused job doesn't keep its nodes past its limit, unless it may have processes.
-  claim @has_no_late_pause(now)
+  // A job that's between runs doesn't keep its nodes past its limit, unless it may have processes.
+  claim @has_no_late_holder(now)
 
   claim @has_tallied(old self, now)
 
@@ -209,8 +197,7 @@ pub fn Allocation.orders(edit self, now: Duration) -> List<Order> {
   @tally.advance(now, @nodes, @idle_cause)
   @mark_slow_saves(now)
   var orders = @resume_jobs(now) + @stop_jobs(now)
-  @queue_retries(now)
-  @rejoin_line(now)
+  @return_jobs_to_line(now)
   orders += @start_jobs(now) + @begin_saves(now) + @check_saves(now)
 
   @has_reservation = @stage is :working and @line.find_reserved(@nodes, now) is not none
@@ -232,10 +219,14 @@ spec fn Allocation.keeps_leases(self, before: Allocation) -> Bool {
     and every node, lease in before.nodes.leases { lease is none or @nodes.leases[node] == lease }
 }
 
-// Whether a node is free, or is only held by a paused job whose processes are all gone.
+spec fn Allocation.keeps_nodes(self, job: JobId) -> Bool {
+  @interludes.holding_run(job) is not none
+}
+
+// Whether a node is free, or is only kept between runs by a job whose processes are all gone.
 spec fn Allocation.is_unused(self, node: Size) -> Bool {
   @nodes.leases.get(node) is some(lease)
-    and if lease is some(held) { @paused.has(held.job) and not @withheld.has(held.job) }
+    and if lease is some(held) { @keeps_nodes(held.job) and not @withheld.has(held.job) }
 }
 
 spec fn Allocation.keeps_leases_in_use(self, before: Allocation) -> Bool {
@@ -245,15 +236,19 @@ spec fn Allocation.keeps_leases_in_use(self, before: Allocation) -> Bool {
 }
 
 spec fn Allocation.is_at_rest(self, job: JobId) -> Bool {
-  not @runs.has(job) and not @filing.has(job) and not @withheld.has(job)
+  not @runs.has(job) and @interludes.unfiled_run(job) is none and not @withheld.has(job)
 }
 
 spec fn Allocation.may_be_tried(self, job: JobId) -> Bool {
   @stage is :working and @crashes.get(job) is some(count) and count <= @terms.retries
 }
 
-spec fn Allocation.has_no_late_pause(self, now: Duration) -> Bool {
-  every job, run in @paused { @withheld.has(job) or now < run.placed + @jobs[job].limit }
+spec fn Allocation.has_no_late_holder(self, now: Duration) -> Bool {
+  every job: JobId {
+    if @interludes.holding_run(job) is some(run) {
+      @withheld.has(job) or now < run.placed + @jobs[job].limit
+    }
+  }
 }
 
 spec fn Allocation.is_newly_leased(self, placement: Placement, before: Allocation) -> Bool {
@@ -396,7 +391,7 @@ fn Allocation.why_idle(self) -> IdleCause {
 fn Allocation.at_risk(self, now: Duration) -> List<Candidate> {
   @runs.filter_map((id, run) => {
     if not run.can_be_asked() { return none }
-    if @stage is :working and @limit_end(id, run.placed) <= @terms.cutoff() { return none }
+    if @stage is :working and @jobs[id].limit_end(run.placed) <= @terms.cutoff() { return none }
     @candidate(id, now)
   })
 }
@@ -406,7 +401,7 @@ fn Allocation.candidate(self, job: JobId, now: Duration) -> Candidate? {
   turn = try @terms.save_turn(@jobs[job])
   weight = weight_of(@jobs[job])
   worth = weight * (now - @runs[job].started).float_seconds()
-  Candidate { job, turn, worth, weight, limit: @limit_end(job, @runs[job].placed) }
+  Candidate { job, turn, worth, weight, limit: @jobs[job].limit_end(@runs[job].placed) }
 }
 
 // Returns what each second of a job's unsaved work is worth.
@@ -420,13 +415,8 @@ fn Allocation.reason_to_stop(self, job: JobId, now: Duration) -> StopReason? {
     return :interruption
   }
 
-  if now >= @limit_end(job, run.placed) { return :limit }
+  if now >= @jobs[job].limit_end(run.placed) { return :limit }
   if now >= @terms.cutoff() { :cutoff } else { none }
-}
-
-// Returns when a job's limit ends, if it gets its nodes at `placed`.
-fn Allocation.limit_end(self, job: JobId, placed: Duration) -> Duration {
-  placed + @jobs[job].limit
 }
 
 // Returns the next time after `now` at which there may be orders, even if nothing has happened.
@@ -437,24 +427,27 @@ pub fn Allocation.next_deadline(self, now: Duration) -> Duration? {
     due <= now or (result is some(next) and now < next <= due)
   }
 
-  // Nor does it sleep past the time to free a paused job's nodes.
-  claim every job, run in @paused {
-    due = run.placed + @jobs[job].limit
-    due <= now or (result is some(next) and now < next <= due)
+  // Nor does it sleep past the time to free the nodes that a job keeps between runs.
+  claim every job, interlude in @interludes.by_job {
+    due = interlude.run.placed + @jobs[job].limit
+    not interlude.keeps_nodes or due <= now or (result is some(next) and now < next <= due)
   }
 
   var times: List<Duration> = [@terms.cutoff()]
   for job, run in @runs {
     invariant every other, its_run in @runs {
-      _rest.has(other) or times.has(@limit_end(other, its_run.placed))
+      _rest.has(other) or times.has(@jobs[other].limit_end(its_run.placed))
     }
 
-    times.push(@limit_end(job, run.placed))
+    times.push(@jobs[job].limit_end(run.placed))
     if run.next_check is some(time) { times.push(time) }
     if @routine_time(job) is some(time) { times.push(time) }
   }
 
-  times += @paused.map((job, run) => @limit_end(job, run.placed))
+  times += @interludes.by_job.filter_map((job, interlude) => {
+    if interlude.keeps_nodes { @jobs[job].limit_end(interlude.run.placed) } else { none }
+  })
+
   if @storage.next_due(@at_risk(now)) is some(due) { times.push(due) }
   times += @limit_save_times(now) + @storage.turns.filter_map((_, turn) => turn.give_up_time())
   times.filter(time => time > now).min()
@@ -471,18 +464,18 @@ pub fn Allocation.withhold(edit self, job: JobId) {
   @nodes.hold_until(job, forever)
 }
 
-// Frees the nodes that were withheld, once the job's processes are all gone. A paused job keeps
-// them for as long as it would have.
+// Frees the nodes that were withheld, once the job's processes are all gone. If it keeps them in
+// order to start again, it has them for as long as it would have.
 pub fn Allocation.restore(edit self, job: JobId, now: Duration) {
   require not @runs.has(job)
   claim @has_tallied(old self, now)
-  claim if @paused.has(job) { @has_same_holders(old self) } else { @frees_only(job, old self) }
+  claim if @keeps_nodes(job) { @has_same_holders(old self) } else { @frees_only(job, old self) }
 
   @tally.advance(now, @nodes, @idle_cause)
   @accounts[job].charge(now)
   @withheld.swap_remove(job)
-  if @paused.get(job) is some(run) {
-    @nodes.hold_until(job, min(@limit_end(job, run.placed), @terms.cutoff()) + @terms.grace)
+  if @interludes.holding_run(job) is some(run) {
+    @nodes.hold_until(job, min(@jobs[job].limit_end(run.placed), @terms.cutoff()) + @terms.grace)
   } else {
     @nodes.release(job)
   }
@@ -523,7 +516,7 @@ pub fn Allocation.exited(edit self, job: JobId, exit: Exit, now: Duration) -> Ou
 
   // Only this job's nodes are freed. It keeps any turn that it has until it's `filed`.
   claim identical(@storage, old @storage)
-  claim if (old @withheld).has(job) or @paused.has(job) {
+  claim if (old @withheld).has(job) or @keeps_nodes(job) {
     @nodes.leases == (old @nodes).leases
   } else {
     @frees_only(job, old self)
@@ -531,32 +524,24 @@ pub fn Allocation.exited(edit self, job: JobId, exit: Exit, now: Duration) -> Ou
 
   // A job only keeps its nodes in order to start again if it has confirmed a routine save, or may
   // have crashed and has a retry left.
-  claim if @paused.has(job) {
+  claim if @keeps_nodes(job) {
     (result is :saved and @storage.turns[job].kind is :routine)
       or (result is (:crashed(_) | :may_have_saved(none)) and @crashes[job] < @terms.retries)
   }
 
   @tally.advance(now, @nodes, @idle_cause)
-  can_retry = @can_retry(job, @crashes[job] + 1, now)
-  run = @runs.swap_remove(job) else panic("only a running job can exit")
+  run = @runs.get(job) else panic("only a running job can exit")
   @accounts[job].charge(now)
-  @filing[job] = run
 
   // A batch system signals the jobs along with the worker, so they count as stopped from then on.
   interruption: StopReason? = if @stage is :working { none } else { :interruption }
   saves_at_term = @jobs[job].save_signal is some(:term)
   outcome = judge(exit, run.save_request, run.stopped_for else interruption, saves_at_term)
+  way_back = @way_back_at_exit(job, run, outcome, now)
 
-  if outcome is :saved and run.stopped_for is none and @storage.turns[job].kind is :routine {
-    @paused[job] = run
-  } else if outcome.may_be_crash() and can_retry {
-    // Until it's been filed it can't be in the line, and the jobs that are would take its nodes.
-    @paused[job] = run
-    @retrying.add(job)
-  } else if not @withheld.has(job) {
-    @nodes.release(job)
-  }
-
+  @runs.swap_remove(job)
+  @interludes.begin(job, run, way_back)
+  if way_back is none and not @withheld.has(job) { @nodes.release(job) }
   outcome
 }
 
@@ -566,7 +551,7 @@ pub fn Allocation.filed(edit self, job: JobId, outcome: Outcome) {
   require not @runs.has(job)
 
   // The outcome stands, but for a job that has an earlier save to go back to or was too slow.
-  claim (old @filing).get(job) is some(run)
+  claim (old @interludes).unfiled_run(job) is some(run)
     and @outcomes[job]
       == if outcome is :stopped(:limit) and run.has_saved {
         Outcome.saved
@@ -586,13 +571,29 @@ pub fn Allocation.filed(edit self, job: JobId, outcome: Outcome) {
     @storage.turns.has(other) == ((old @storage).turns.has(other) and other != job)
   }
 
-  run = @filing.swap_remove(job) else panic("only a job that has exited is filed")
+  run = @interludes.unfiled_run(job) else panic("only a job that has exited is filed")
+  status = status_of(run, outcome)
+  @interludes.mark_filed(job, may_rejoin: status is :saved and @has_ended_for_limit(job, run))
   @accounts[job].settle(fate_of(run, outcome))
-  @outcomes[job] = status_of(run, outcome)
+  @outcomes[job] = status
   if outcome is :crashed(_) { @crashes[job] += 1 }
-
-  if @outcomes[job] is :saved and @has_ended_for_limit(job, run) { @rejoining.add(job) }
   @storage.release(job)
+}
+
+// A job that's stopped at its limit doesn't fail if it has saved since it got its nodes.
+fn fate_of(run: Run, outcome: Outcome) -> Fate {
+  if outcome is :saved { return :saved }
+  if outcome is :crashed(_) { return :crashed }
+  if outcome is :stopped(:limit) and run.has_saved { :lost } else { :unsaved }
+}
+
+// Returns a job's status after this run. A save that comes too slowly is kept, but its job fails.
+fn status_of(run: Run, outcome: Outcome) -> Outcome {
+  match fate_of(run, outcome) {
+    :saved if run.stopped_for is some(:slow_save) => :stopped(:slow_save)
+    :saved | :lost => :saved
+    :unsaved | :crashed => outcome
+  }
 }
 
 // Ends the allocation early: nothing more starts, jobs that can save do so, and the rest stop.
@@ -605,4 +606,4 @@ pub fn Allocation.wind_up(edit self) {
 pub fn Allocation.halt(edit self) { @stage = :halted }
 
 // Ask this after `orders`. If that left every node free, no waiting job will ever start.
-pub fn Allocation.is_over(self) -> Bool { @runs.is_empty() and @filing.is_empty() }
+pub fn Allocation.is_over(self) -> Bool { @runs.is_empty() and @interludes.are_all_filed() }

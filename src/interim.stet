@@ -56,8 +56,11 @@ fn Allocation.limit_save_times(self, now: Duration) -> List<Duration> {
 // Returns none if no job is to have a limit save.
 fn Allocation.timetable(self, now: Duration) -> Timetable? {
   if @stage is not :working { return none }
-  saves = @runs.filter_map((job, run) => @limit_save(job, run, now))
-    + @paused.filter_map((job, run) => @limit_save(job, run, now))
+  var saves = @runs.filter_map((job, run) => @limit_save(job, run, now))
+  saves += @interludes.by_job.filter_map((job, interlude) => {
+    if interlude.way_back is some(:restart) { @limit_save(job, interlude.run, now) } else { none }
+  })
+
   if saves.is_empty() { return none }
 
   finals = @storage.final_saves(@expected_final_saves(now), now)
@@ -65,10 +68,8 @@ fn Allocation.timetable(self, now: Duration) -> Timetable? {
 }
 
 fn Allocation.limit_save(self, id: JobId, run: Run, now: Duration) -> LimitSave? {
-  if @retrying.has(id) { return none }
-
   job = @jobs[id]
-  limit = @limit_end(id, run.placed)
+  limit = job.limit_end(run.placed)
   if job.save_every is none or limit > @terms.cutoff() or run.stopped_for is not none {
     return none
   }
@@ -102,12 +103,14 @@ fn Allocation.expected_final_saves(self, now: Duration) -> List<Candidate> {
     if @future_final_save(job, run.placed) is some(save) { saves.push(save) }
   }
 
-  saves + @paused.filter_map((job, run) => @future_final_save(job, run.placed))
+  saves + @interludes.by_job.filter_map((job, interlude) => {
+    if interlude.keeps_nodes { @future_final_save(job, interlude.run.placed) } else { none }
+  })
 }
 
 // Returns the final save that a job would need if it got its nodes at this time.
 fn Allocation.future_final_save(self, job: JobId, placed: Duration) -> Candidate? {
-  if @limit_end(job, placed) <= @terms.cutoff() { return none }
+  if @jobs[job].limit_end(placed) <= @terms.cutoff() { return none }
   Candidate { job, turn: try @terms.save_turn(@jobs[job]), worth: 0.0 }
 }
 

@@ -24,6 +24,9 @@ pub data Job {
   save_every: Period? = none,            // Without this, it's only asked for a final save.
 }
 
+// Returns when the job's limit ends, if it gets its nodes at `placed`.
+pub fn Job.limit_end(self, placed: Duration) -> Duration { placed + @limit }
+
 // A job's cells as they were written, by their columns.
 type Row = Map<Text, Text>
 

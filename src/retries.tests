@@ -58,6 +58,18 @@ test "jobs that crash together are tried again in that order, after only the res
   expect allocation.orders_text(2m) == "start 1"
 }
 
+test "it's the order of the crashes that counts, and not the order in which they're filed" {
+  var allocation = Allocation.new(List.filled(4, job(1, 10m)), retry_once)
+  _ = allocation.orders(0s)
+  for id in [3, 2, 0, 1] {
+    _ = allocation.exited(id, :code(if id == 3 { 0 } else { 1 }), 1m)
+  }
+
+  allocation.filed(3, :finished)
+  for id in 0..3 { allocation.filed(id, :crashed("exit code 1")) }
+  expect allocation.orders_text(1m) == "start 2, start 0, start 1"
+}
+
 test "a retry needs time to finish or to save" {
   (crasher, latest) = each((job(1, 50m), 8m), (saver(1, 2h), 47m))
   is_in_time = each(true, false)

@@ -61,7 +61,7 @@ fn Scene.saves(self, knows_limits: Bool = true, quarters: Int = 4) -> List<JobId
       allocation.filed(job, allocation.exited(job, :code(exits[job].1), now))
     }
 
-    expect allocation.rejoining.is_empty()
+    for job in 0..@samples.size { expect not allocation.is_rejoining(job) }
   }
 }
 

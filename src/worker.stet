@@ -336,7 +336,7 @@ fn Worker.handle_replies(edit self) {
 fn Worker.describe_filing(self, job: JobId, outcome: Outcome) -> Text {
   status = @allocation.outcomes[job]
   if @allocation.will_retry(job, @now()) { return "{status.describe()}, and will be tried again" }
-  if status is not :saved or not @allocation.rejoining.has(job) { return status.describe() }
+  if status is not :saved or not @allocation.is_rejoining(job) { return status.describe() }
   if outcome is :saved { return "saved, and back in the line" }
   "stopped at its limit, and back in the line with its last save"
 }
