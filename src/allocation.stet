@@ -20,7 +20,8 @@ pub type Order =
   | check_save(JobId)
   | stop(JobId)
 
-pub type Stage = working | winding_up | halted
+// The first signal that the worker gets is a warning. Ctrl-C after that halts it.
+pub type Stage = working | warned | halted
 
 // A job that has processes.
 type Run {
@@ -178,7 +179,7 @@ pub fn Allocation.orders(edit self, now: Duration) -> List<Order> {
     if order is (:start(placement) | :restart(placement)) { (old self).is_at_rest(placement.job) }
   }
 
-  // No job starts once it's out of retries, or the worker has been told to stop.
+  // No job starts once it's out of retries, or the worker has been warned.
   claim every order in result {
     if order is (:start(placement) | :restart(placement)) { @may_be_tried(placement.job) }
   }
@@ -411,7 +412,7 @@ fn Allocation.reason_to_stop(self, job: JobId, now: Duration) -> StopReason? {
   run = @runs[job]
   if run.stopped_for is not none { return none }
   if run.save_fault is some(fault) { return fault }
-  if @stage is :halted or (@stage is :winding_up and @terms.save_turn(@jobs[job]) is none) {
+  if @stage is :halted or (@stage is :warned and @terms.save_turn(@jobs[job]) is none) {
     return :interruption
   }
 
@@ -596,10 +597,11 @@ fn status_of(run: Run, outcome: Outcome) -> Outcome {
   }
 }
 
-// Ends the allocation early: nothing more starts, jobs that can save do so, and the rest stop.
-pub fn Allocation.wind_up(edit self) {
-  if @stage is :working { @stage = :winding_up }
-  @storage.hurry()
+// A warning ends the allocation early: nothing more starts, jobs that can save do so, and the rest
+// stop.
+pub fn Allocation.warn(edit self) {
+  if @stage is :working { @stage = :warned }
+  @storage.warn()
 }
 
 // Stops every job without waiting for its save.

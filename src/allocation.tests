@@ -166,10 +166,10 @@ test "a job that could neither finish nor save isn't started" {
   expect allocation.orders_text(0s) == "" and allocation.outcomes == [:unfit(:save_too_long)]
 }
 
-test "winding up saves every job that can, stops the rest, and trusts no exit with 0" {
+test "a warning saves every job that can, stops the rest, and trusts no exit with 0" {
   var allocation = Allocation.new([saver(2, 20m), saver(1, 20m), job(1, 20m), job(1, 1m)], hour)
   _ = allocation.orders(0s)
-  allocation.wind_up()
+  allocation.warn()
   expect allocation.orders_text(5m) == "stop 2, save 0"
 
   allocation.end(1, 0)

@@ -145,7 +145,7 @@ fn Machine.ask(edit self, id: JobId) {
 
   edit fake = @jobs[id]
   limit = fake.limit_end()
-  is_final = @allocation.stage is :winding_up or (@now >= @window_opens and limit > @cutoff)
+  is_final = @allocation.stage is :warned or (@now >= @window_opens and limit > @cutoff)
   if not is_final {
     expect fake.role.job.save_every is not none and @now >= fake.started + fake.role.turn
     expect @now + fake.role.turn <= if limit > @cutoff { @window_opens } else { limit }

@@ -43,7 +43,7 @@ fn Allocation.check_saves(edit self, now: Duration) -> List<Order> {
 }
 
 fn Allocation.is_writer_wanted(self, now: Duration) -> Bool {
-  if @stage is :winding_up { return true }
+  if @stage is :warned { return true }
   @storage.free_writers() == 0
     and (@count_pressing_saves(now) > 0 or not @routine_saves_due(now, 1).is_empty())
 }

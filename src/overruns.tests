@@ -32,10 +32,10 @@ test "a check that comes back after its job has exited is ignored" {
   expect allocation.orders_text(57m) == "" and allocation.outcomes == [:saved]
 }
 
-test "winding up doesn't wait for a stalled save" {
+test "a warning doesn't wait for a stalled save" {
   var allocation = Allocation.new([saver(1, 2h)], hour)
   _ = allocation.orders(0s)
-  allocation.wind_up()
+  allocation.warn()
   expect allocation.orders_text(5m) == "save 0" and allocation.orders_text(9m) == "check 0"
   allocation.save_checked(0, false, 9m)
   expect allocation.orders_text(9m) == "stop 0"

@@ -12,7 +12,7 @@ test "a job keeps its nodes through a routine save, and starts again once that's
   expect allocation.next_deadline(12m) == 22m
 }
 
-test "a routine save is final if the window has opened, or the worker was told to stop" {
+test "a routine save is final if the window has opened, or the worker was warned" {
   var allocation = Allocation.new([long(4, 2h, 40m), job(4, 1m)], hour)
   _ = allocation.orders(0s)
   expect allocation.orders_text(40m) == "save 0"
@@ -20,7 +20,7 @@ test "a routine save is final if the window has opened, or the worker was told t
   if each(true, false) {
     expect allocation.orders_text(47m) == "start 1"
   } else {
-    allocation.wind_up()
+    allocation.warn()
     expect allocation.orders_text(41m) == "" and allocation.is_over()
   }
 

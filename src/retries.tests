@@ -82,11 +82,11 @@ test "a retry needs time to finish or to save" {
   expect allocation.outcomes == [:crashed("exit code 1")]
 }
 
-test "nothing is tried again once the worker has been told to stop" {
+test "nothing is tried again once the worker has been warned" {
   var allocation = Allocation.new([job(1, 10m), job(1, 10m)], retry_once)
   _ = allocation.orders(0s)
   allocation.end(0, 1)
-  allocation.wind_up()
+  allocation.warn()
   allocation.end(1, 1)
   expect not allocation.will_retry(0, 1m) and allocation.orders_text(1m) == ""
   expect allocation.outcomes == [:crashed("exit code 1"), :stopped(:interruption)]

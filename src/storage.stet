@@ -1,5 +1,5 @@
 // Who is writing to the storage, and when the next of the final saves begins.
-part hurry
+part warning
 
 import ./bookings { Bookings }
 import ./jobs { Count, JobId }
@@ -23,10 +23,7 @@ pub type Storage {
   window: Duration,  // the most time that the saves may take from the jobs' work
   lead: Duration,    // how much earlier than they strictly need to the saves begin
   cutoff: Duration,
-  is_hurried: Bool = false,
-  has_reordered: Bool = false,  // A job has gone ahead because of its limit.
-  // The order that shows who is owed a turn. It's slow to work out, so that's only done once.
-  forecast: List<JobId>? = none,
+  warning: Warning? = none,
   pub readonly turns: Map<JobId, Turn> = Map(),  // the saves under way
 }
   claim @turns.size <= @writers
@@ -39,7 +36,7 @@ pub fn Storage.new(writers: Count, window: Duration, lead: Duration, cutoff: Dur
 // time for all of them, since a job that has saved does no more work.
 pub fn Storage.next_due(self, waiting: [Candidate]) -> Duration? {
   if waiting.is_empty() { return none }
-  if @is_hurried { return 0s }
+  if @warning is not none { return 0s }
 
   // Other kinds of turn only count if one of them runs into the final saves.
   due = @due_after(@turns.values().filter(turn => turn.kind is :final), waiting)
@@ -66,8 +63,10 @@ pub fn Storage.final_saves(self, waiting: [Candidate], now: Duration) -> FinalSa
   }
 }
 
-// Makes every save due at once.
-pub fn Storage.hurry(edit self) { @is_hurried = true }
+// Makes every save due at once. A second warning changes nothing.
+pub fn Storage.warn(edit self) {
+  if @warning is none { @warning = Warning {} }
+}
 
 // Gives a turn to one of the waiting jobs, if one is due and the storage has room.
 pub fn Storage.begin_next(edit self, waiting: [Candidate], now: Duration) -> JobId? {
@@ -76,7 +75,7 @@ pub fn Storage.begin_next(edit self, waiting: [Candidate], now: Duration) -> Job
 
   if @turns.size == @writers or now < try @next_due(waiting) { return none }
   usual = try @choose(waiting, now)
-  chosen = if @is_hurried { @choose_in_hurry(usual, waiting, now) } else { usual }
+  chosen = @choose_to_go_ahead(usual, waiting, now) else usual
   @turns[chosen.job] = final_turn(chosen, now)
   chosen.job
 }

@@ -185,15 +185,15 @@ test "whatever the jobs do, none runs twice or delays the reserved one, and the 
   expect accounted_time(ended).micros() == ended.tally.nodes.sum(node => node.busy.micros())
 }
 
-test "whatever is under way at a signal, the writers aren't overbooked and no job starts again" (
+test "whatever is under way at a warning, the writers aren't overbooked and no job starts again" (
   drawn: List<Sample>,
   writers: Few,
-  signal: Minutes,
+  warning: Minutes,
 ) {
   var machine = machine_for(drawn.first_items(10), writers, retries: 1)
-  machine.play_until(signal * 1m)
+  machine.play_until(warning * 1m)
   starts = machine.jobs.map(fake => fake.started)
-  machine.allocation.wind_up()
+  machine.allocation.warn()
   machine.play_until(forever)
   expect machine.jobs.map(fake => fake.started) == starts
 }

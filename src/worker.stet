@@ -215,7 +215,7 @@ fn Worker.handle_signal(edit self, signal: unix.SignalKind) {
 
   if @allocation.stage is :working {
     @log("ending early: making the final saves now. Ctrl-C skips them")
-    @allocation.wind_up()
+    @allocation.warn()
   } else if signal is :int {
     @log("stopping every job")
     @allocation.halt()

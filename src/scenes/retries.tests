@@ -77,11 +77,11 @@ test "the log only promises a retry for a crash, and if there's time for one" wi
 }
 
 test "a retry that never gets its nodes leaves the crash as the job's status" with scenarios {
-  is_told_to_stop = each(true, false)
+  is_warned = each(true, false)
   with_jobs(["flaky,1,30m,work=5m crashes=1", "wide,4,29m,work=28m"], () => {
     process = start_command("{arguments} --retries 1")
     wait(10m)
-    if is_told_to_stop { process.signal(:term) }
+    if is_warned { process.signal(:term) }
     expect process.wait_for_exit(1h) == 1 and process.stderr().count("flaky: started") == 1
     expect process.stderr().contains("[5m0s] wide: started")
     expect resumption_list()[0] == "flaky: failed: exit code 11"

@@ -1,20 +1,20 @@
-// Plays the saves that follow a signal. They're compared with those of a worker that isn't told of
+// Plays the saves that follow a warning. They're compared with those of a worker that isn't told of
 // the limits, and so keeps to the usual order.
 import ./allocation { Allocation }
 import ./jobs { Job, JobId }
 import ./terms { Terms }
 
-const signal = 10m
+const warning = 10m
 
 type Few = Int where 1 <= it <= 3
 type Minutes = Int where 1 <= it <= 4
 type Seconds = Int where 1 <= it <= 900
 type Priority = Int where 1 <= it <= 5
 
-// `left` is how long the job has before its limit at the signal, or none if that's hours.
+// `left` is how long the job has before its limit at the warning, or none if that's hours.
 data Sample { turn: Minutes, left: Seconds?, priority: Priority = 1, has_save_every: Bool = false }
 
-fn Sample.limit(self) -> Duration { signal + (@left else 30_000) * 1s }
+fn Sample.limit(self) -> Duration { warning + (@left else 30_000) * 1s }
 
 data Scene { samples: List<Sample>, writers: Few = 1, cutoff: Duration = 1h }
 
@@ -43,10 +43,10 @@ fn Scene.allocation(self, knows_limits: Bool) -> Allocation {
 // Returns the jobs that save, in the order in which they're asked. Each takes `quarters` of its
 // turn, and dies at its limit or the cutoff.
 fn Scene.saves(self, knows_limits: Bool = true, quarters: Int = 4) -> List<JobId> {
-  var allocation = @allocation(knows_limits), saved = List<JobId>(), now = signal
+  var allocation = @allocation(knows_limits), saved = List<JobId>(), now = warning
   var exits = List.filled_by(@samples.size, job => (@deadline(job), 143))
-  _ = allocation.orders(0s)  // The next orders come after the signal, so no limit save has begun.
-  allocation.wind_up()
+  _ = allocation.orders(0s)  // The next orders come after the warning, so no limit save has begun.
+  allocation.warn()
   loop {
     for order in allocation.orders(now) {
       :save(job) = order else continue
@@ -71,7 +71,7 @@ fn Scene.deadline(self, job: JobId) -> Duration { min(@samples[job].limit(), @cu
 fn Scene.has_time_for(self, jobs: [JobId]) -> Bool {
   jobs.all(job => {
     due_by_then = jobs.filter(other => @deadline(other) <= @deadline(job))
-    signal + due_by_then.sum(other => @samples[other].turn) * 1m <= @deadline(job)
+    warning + due_by_then.sum(other => @samples[other].turn) * 1m <= @deadline(job)
   })
 }
 
@@ -100,19 +100,19 @@ test "time that quick saves gain makes room for more to go ahead" {
 test "a job goes ahead in the time that's to spare before the cutoff, and in no more" {
   short = Sample { turn: 1, left: 100 }
   samples: List<Sample> = [far, far, far, short]
-  expect Scene { samples, cutoff: signal + 5m }.saves() == [3, 0, 1]
-  expect Scene { samples, cutoff: signal + 5m - 1s }.saves() == [0, 1]
+  expect Scene { samples, cutoff: warning + 5m }.saves() == [3, 0, 1]
+  expect Scene { samples, cutoff: warning + 5m - 1s }.saves() == [0, 1]
 }
 
 test "time that quick saves gain goes first to a job that the cutoff would keep out" {
-  scene = Scene { samples: [far, far, far, near(260)], cutoff: signal + 270s }
+  scene = Scene { samples: [far, far, far, near(260)], cutoff: warning + 270s }
   expect scene.saves(quarters: 2) == [0, 1, 2]
 }
 
 test "equally long turns go by the list, so it's known in advance who would be saved" {
   rows: List<(Minutes, Seconds?)> = [(2, none), (2, 120), (1, none), (4, 240), (4, none), (4, 300)]
   samples = rows.map(((turn, left)) => Sample { turn, left })
-  scene = Scene { samples, writers: 2, cutoff: signal + 9m }
+  scene = Scene { samples, writers: 2, cutoff: warning + 9m }
   expect scene.saves(knows_limits: false) == [2, 0, 4] and scene.saves() == [1, 3, 2, 0, 4]
 }
 
@@ -124,11 +124,11 @@ test "a job is owed the writer that another's limit is about to free" {
     Sample { turn: 1, left: 1, priority: 3 },
   ]
 
-  expect Scene { samples, writers: 2, cutoff: signal + 241s }.saves() == [1, 2]
+  expect Scene { samples, writers: 2, cutoff: warning + 241s }.saves() == [1, 2]
 }
 
 test "going ahead never costs a job its save" (drawn: List<Sample>, writers: Few, left: Seconds) {
-  scene = Scene { samples: drawn.first_items(7), writers, cutoff: signal + left * 1s }
+  scene = Scene { samples: drawn.first_items(7), writers, cutoff: warning + left * 1s }
   saved = scene.saves()
   expect scene.saves(knows_limits: false).all(job => saved.has(job))
 }
