@@ -12,6 +12,7 @@ import ./tally { IdleCause, Tally }
 import ./terms { Terms }
 import ./timetable { LimitSave, Timetable }
 import ./triage { Candidate }
+import ./unsaved { UnsavedWork }
 
 pub type Order =
   | start(Placement)
@@ -400,13 +401,10 @@ fn Allocation.at_risk(self, now: Duration) -> List<Candidate> {
 // Returns a running job's save, or none if it can't make one.
 fn Allocation.candidate(self, job: JobId, now: Duration) -> Candidate? {
   turn = try @terms.save_turn(@jobs[job])
-  weight = weight_of(@jobs[job])
-  worth = weight * (now - @runs[job].started).float_seconds()
-  Candidate { job, turn, worth, weight, limit: @jobs[job].limit_end(@runs[job].placed) }
+  Run { placed, started, .. } = @runs[job]
+  work = UnsavedWork.new(@jobs[job], started).at(now)
+  Candidate { job, turn, work, limit: @jobs[job].limit_end(placed) }
 }
-
-// Returns what each second of a job's unsaved work is worth.
-fn weight_of(job: Job) -> F64 { F64(job.priority) * F64(job.nodes) }
 
 fn Allocation.reason_to_stop(self, job: JobId, now: Duration) -> StopReason? {
   run = @runs[job]

@@ -15,7 +15,7 @@ fn Allocation.routine_saves_due(self, now: Duration, count: Size) -> List<Candid
   if due.is_empty() { return [] }
 
   var timetable = @timetable(now), admitted = List<Candidate>()
-  for candidate in due.sorted_by(other => (-other.worth, other.job)) {
+  for candidate in due.sorted_by(other => other.standing()) {
     if admitted.size == count { break }
     if edit timetable is some(plan) and not plan.admit(candidate.job, candidate.turn) { continue }
     admitted.push(candidate)
@@ -84,7 +84,7 @@ fn Allocation.limit_save(self, id: JobId, run: Run, now: Duration) -> LimitSave?
   }
 
   turn = try @terms.save_turn(job)
-  LimitSave { job: id, turn, weight: weight_of(job), started, ready: started + turn, limit }
+  LimitSave { job: id, turn, work: UnsavedWork.new(job, started), ready: started + turn, limit }
 }
 
 // Returns the final saves of the running jobs, and of those that may yet start or start again.
@@ -111,7 +111,7 @@ fn Allocation.expected_final_saves(self, now: Duration) -> List<Candidate> {
 // Returns the final save that a job would need if it got its nodes at this time.
 fn Allocation.future_final_save(self, job: JobId, placed: Duration) -> Candidate? {
   if @jobs[job].limit_end(placed) <= @terms.cutoff() { return none }
-  Candidate { job, turn: try @terms.save_turn(@jobs[job]), worth: 0.0 }
+  Candidate { job, turn: try @terms.save_turn(@jobs[job]), work: UnsavedWork {} }
 }
 
 // Whether this job, if it rejoined the line, might need a final save that there's no room for. The

@@ -5,6 +5,7 @@ import ./bookings { Bookings }
 import ./jobs { Count, JobId }
 import ./timetable { FinalSaves }
 import ./triage { Candidate }
+import ./unsaved { Standing }
 
 pub type SaveKind = routine | limit | final
 

@@ -1,3 +1,5 @@
+import ./unsaved { UnsavedWork }
+
 type Seconds = Int where 1 <= it <= 20
 type Writers = Int where 1 <= it <= 3
 
@@ -12,7 +14,11 @@ const cutoff = 200s
 fn saves_made(samples: [Sample], writers: Count, window: Duration) -> List<Save> {
   var storage = Storage.new(writers, window, 1s, cutoff), saves = List<Save>()
   var waiting = List.filled_by(samples.size, job => {
-    Candidate { job, turn: samples[job].turn * 1s, worth: F64(samples[job].worth) }
+    Candidate {
+      job,
+      turn: samples[job].turn * 1s,
+      work: UnsavedWork { worth: F64(samples[job].worth) },
+    }
   })
 
   for second in 0..=cutoff.seconds() {
@@ -57,9 +63,12 @@ test "two short saves don't take both writers from a long one that has to begin 
 test "saves only hold up a job that has time for its own, and no free writer" {
   writers = each(1, 2)
   var storage = Storage.new(writers, 1m, 1s, cutoff)
-  expect storage.begin_next([Candidate { job: 0, turn: 20s, worth: 1.0 }], 179s) == 0
+  expect storage.begin_next(
+    [Candidate { job: 0, turn: 20s, work: UnsavedWork { worth: 1.0 } }],
+    179s,
+  ) == 0
 
-  waiting = [Candidate { job: 1, turn: 10s, worth: 1.0 }]
+  waiting = [Candidate { job: 1, turn: 10s, work: UnsavedWork { worth: 1.0 } }]
   expect storage.is_holding_up(waiting, 190s) == (writers == 1)
   expect not storage.is_holding_up(waiting, 191s)
 }
@@ -68,7 +77,7 @@ test "the final saves only begin earlier for a limit save that runs into them" {
   var storage = Storage.new(2, 1m, 1s, cutoff)
   is_late = each(true, false)
   storage.begin(2, Turn { kind: :limit, began: if is_late { 175s } else { 174s }, length: 10s })
-  waiting = [0, 1].map(job => Candidate { job, turn: 10s, worth: 1.0 })
+  waiting = [0, 1].map(job => Candidate { job, turn: 10s, work: UnsavedWork { worth: 1.0 } })
   expect storage.next_due(waiting) == if is_late { 179s } else { 184s }
 }
 

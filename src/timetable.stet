@@ -4,26 +4,23 @@
 // free. It's made afresh for each decision, so time that one gains or loses is shared out again.
 import ./bookings { Bookings }
 import ./jobs { JobId }
+import ./unsaved { Standing, UnsavedWork }
 
 pub data LimitSave {
   job: JobId,
   turn: Duration,
-  weight: F64,        // what each second of its job's unsaved work is worth
-  started: Duration,  // when that work began, or will once a routine save has ended
+  work: UnsavedWork,  // from when its job started, or will once a routine save has ended
   ready: Duration,    // It can't be asked before this.
   limit: Duration,    // when the job will be stopped
 }
 
-// Until the job has started this is negative, so any that's running comes first.
-fn LimitSave.worth(self, time: Duration) -> F64 { @weight * (time - @started).float_seconds() }
-
-// If the saves don't all fit, the lowest of these wins.
-fn LimitSave.standing(self, now: Duration) -> (F64, JobId) { (-@worth(now), @job) }
+fn LimitSave.standing(self, time: Duration) -> Standing { @work.at(time).standing(@job) }
 
 // Returns when this job's unsaved work will pass the other's, if it's behind now and catching up.
 fn LimitSave.passes(self, other: LimitSave, now: Duration) -> Duration? {
-  if @weight <= other.weight or @standing(now) < other.standing(now) { return none }
-  seconds = (other.worth(now) - @worth(now)) / (@weight - other.weight)
+  gain = @work.weight - other.work.weight
+  if gain <= 0.0 or @standing(now) < other.standing(now) { return none }
+  seconds = (other.work.at(now).worth - @work.at(now).worth) / gain
   now + (try (seconds * 1e6).to_int()) * 1us + 1us
 }
 
@@ -96,16 +93,20 @@ fn Timetable.choose(edit self, saves: [LimitSave]) {
 fn Timetable.make_room(edit self, slot: Slot) -> Bool {
   rank = slot.rank()
   ready = max(slot.save.ready, @now)
-  usual = @slots.find_last_where(other => other.rank() < rank).map(at => at + 1) else 0
-  places = [
-    some(usual),
-    @slots[..usual].find_where(other => other.save.ready > ready),
-    @slots[..usual].find_where(other => other.save.turn < slot.save.turn),
-    @slots[usual..]
-      .find_last_where(other => max(other.save.ready, @now) < ready)
-      .map(at => usual + at + 1),
-  ]
+  by_limit = @slots.find_last_where(other => other.rank() < rank).map(at => at + 1) else 0
 
+  // It may save while an earlier turn's job is still getting ready.
+  before_unready = @slots[..by_limit].find_where(other => other.save.ready > ready)
+
+  // It may have to take a writer at once, and leave the shorter turns to share the others.
+  before_shorter = @slots[..by_limit].find_where(other => other.save.turn < slot.save.turn)
+
+  // Later turns may use the time in which its own job is getting ready.
+  after_ready = @slots[by_limit..]
+    .find_last_where(other => max(other.save.ready, @now) < ready)
+    .map(at => by_limit + at + 1)
+
+  places = [some(by_limit), before_unready, before_shorter, after_ready]
   for position in places.filter_map(place => place) {
     @slots.insert(position, slot)
     if @holds(@now) { return true }
@@ -116,7 +117,7 @@ fn Timetable.make_room(edit self, slot: Slot) -> Bool {
 }
 
 // The order of the turns mustn't change as time passes, or one could be overdue without warning.
-fn Slot.rank(self) -> (Duration, F64, JobId) { (@save.limit, -@save.worth(@save.limit), @save.job) }
+fn Slot.rank(self) -> (Duration, Standing) { (@save.limit, @save.standing(@save.limit)) }
 
 // Returns when each turn would end, if none began before `from`.
 fn Timetable.ends(self, from: Duration) -> List<Duration> {

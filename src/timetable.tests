@@ -4,7 +4,7 @@ const grace = 1m
 const no_finals = FinalSaves { turns: [], due: forever, earliest: 47m, cutoff: 58m }
 
 fn save(job: JobId, turn: Duration, limit: Duration, weight: F64 = 1.0) -> LimitSave {
-  LimitSave { job, turn, weight, started: 0s, ready: turn, limit }
+  LimitSave { job, turn, work: UnsavedWork { weight }, ready: turn, limit }
 }
 
 // Returns each job that's asked, and when. Like the worker, it only wakes when a save ends or at
@@ -59,13 +59,15 @@ test "if they don't all fit, the one with least to lose is left out" {
 }
 
 test "the job that has done more so far wins, whatever its limit, and a tie goes by the list" {
-  restarted = LimitSave { ..save(0, 4m, 11m), started: each(0s, 1s), ready: 4m + 1s }
-  winner = if restarted.started == 0s { (0, 6m) } else { (1, 5m) }
+  work = UnsavedWork { weight: 1.0, as_of: each(0s, 1s) }
+  restarted = LimitSave { ..save(0, 4m, 11m), work, ready: 4m + 1s }
+  winner = if work.as_of == 0s { (0, 6m) } else { (1, 5m) }
   expect turns_given([restarted, save(1, 4m, 10m)]) == [winner]
 }
 
 test "a job that catches up gets its turn, though that has to begin before the other's would" {
-  heavy = LimitSave { ..save(1, 8m, 21m, 2.0), started: 4m, ready: 12m }
+  work = UnsavedWork { weight: 2.0, as_of: 4m }
+  heavy = LimitSave { ..save(1, 8m, 21m), work, ready: 12m }
   expect turns_given([LimitSave { ..save(0, 2m, 20m), ready: 16m }, heavy]) == [(1, 12m)]
 }
 
@@ -144,7 +146,7 @@ test "no turn ends after its limit, and if they all fit, each ends a grace perio
 
   // Whatever is left out, it isn't the one with most to lose.
   possible = saves.filter(other => other.turn * 2 <= other.limit)
-  if possible.min_by(other => (-other.weight, other.job)) is some(best) {
+  if possible.min_by(other => (-other.work.weight, other.job)) is some(best) {
     expect given.any(((job, _)) => job == best.job)
   }
 }

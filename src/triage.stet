@@ -1,17 +1,19 @@
 // Decides whose unsaved work matters most, when the storage may not have time for everyone's.
 import ./jobs { JobId }
+import ./unsaved { Standing, UnsavedWork }
 
 pub data Candidate {
   job: JobId,
   turn: Duration,             // how long its save is expected to occupy the storage
-  worth: F64,                 // what's lost if it isn't saved
-  weight: F64 = 0.0,          // how much that grows each second
+  work: UnsavedWork,          // as of the time of the choice
   limit: Duration = forever,  // when its job's limit ends
 }
 
-pub fn Candidate.after(self, wait: Duration) -> Candidate {
-  Candidate { ..self, worth: @worth + @weight * wait.float_seconds() }
+pub fn Candidate.at(self, time: Duration) -> Candidate {
+  Candidate { ..self, work: @work.at(time) }
 }
+
+pub fn Candidate.standing(self) -> Standing { @work.standing(@job) }
 
 // The search divides the time that's left into this many ticks, and rounds each turn up to them.
 const tick_count = 4096
@@ -34,7 +36,7 @@ pub fn next_save(candidates: [Candidate], time_left: Duration) -> JobId? {
       else panic("a turn that fits takes at most all the ticks")
 
     for ticks in reverse needed..=tick_count {
-      worth = best[ticks - needed].worth + candidate.worth
+      worth = best[ticks - needed].worth + candidate.work.worth
       if worth >= best[ticks].worth { best[ticks] = Selection { worth, first: candidate.job } }
     }
   }
@@ -42,7 +44,7 @@ pub fn next_save(candidates: [Candidate], time_left: Duration) -> JobId? {
   best[tick_count].first
 }
 
-fn Candidate.urgency(self) -> F64 { @worth / @turn.float_seconds() }
+fn Candidate.urgency(self) -> F64 { @work.worth / @turn.float_seconds() }
 
 // Returns a time in which `writers` can get through these turns, whatever order they come in. Each
 // starts by the time that an even share of the others is done. For one writer it's their sum.

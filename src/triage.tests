@@ -4,7 +4,11 @@ data Sample { turn: Seconds, worth: u8 }
 
 fn candidates_of(samples: [Sample]) -> List<Candidate> {
   List.filled_by(samples.size, job => {
-    Candidate { job, turn: samples[job].turn * 1s, worth: F64(samples[job].worth) }
+    Candidate {
+      job,
+      turn: samples[job].turn * 1s,
+      work: UnsavedWork { worth: F64(samples[job].worth) },
+    }
   })
 }
 

@@ -88,8 +88,8 @@ fn Storage.is_near(self, save: Candidate) -> Bool { save.limit < @cutoff }
 fn Storage.deadline(self, save: Candidate) -> Duration { min(save.limit, @cutoff) }
 
 // Earliest limit first, and then longest first, which shares the turns out best among writers.
-fn Storage.rank(self, save: Candidate) -> (Duration, Duration, F64, JobId) {
-  (@deadline(save), 0s - save.turn, -save.worth, save.job)
+fn Storage.rank(self, save: Candidate) -> (Duration, Duration, Standing) {
+  (@deadline(save), 0s - save.turn, save.standing())
 }
 
 // Whether a limit has changed the order, or could among these saves.
@@ -128,7 +128,7 @@ fn Storage.fill_plan(
 
   is_owed = jobs_in(owed)
   missing = possible.filter(save => @is_near(save) and not is_owed.has(save.job))
-  for save in missing.sorted_by(other => (-other.worth, other.job)) {
+  for save in missing.sorted_by(other => other.standing()) {
     position = plan.find_where(other => @rank(other) > @rank(save)) else plan.size
     plan.insert(position, save)
     if not @holds(plan, now) { _ = plan.remove(position) }
@@ -165,7 +165,7 @@ fn Storage.usual_order(self, waiting: [Candidate], from: Duration) -> List<JobId
   loop {
     now = storage.bookings_to_limits().next_free(now)
     storage.turns.retain((_, turn) => turn.end_or_limit() > now)
-    running = left.filter(save => save.limit > now).map(save => save.after(now - from))
+    running = left.filter(save => save.limit > now).map(save => save.at(now))
     next = storage.choose(running, now) else break
 
     storage.begin(next.job, final_turn(next, now))
@@ -174,5 +174,5 @@ fn Storage.usual_order(self, waiting: [Candidate], from: Duration) -> List<JobId
   }
 
   left.retain(save => not @is_near(save))
-  order + left.sorted_by(save => (-save.worth, save.job)).map(save => save.job)
+  order + left.sorted_by(save => save.standing()).map(save => save.job)
 }
