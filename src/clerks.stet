@@ -99,12 +99,12 @@ fn file(workspace: Workspace, name: Str, command: Str, outcome: Outcome) -> Outc
   // No results or save are put in place until it's on record which command made them.
   claim before io.rename_new(_, _, _) {
     Workspace.record_command(workspace, name, command) returned _
-      and Workspace.sync_command(workspace, name, command) returned _
+      and Workspace.record_command_durably(workspace, name, command) returned _
   }
 
   has_draft = workspace.has_written_draft(name)
   if outcome is (:saved | :may_have_saved(_)) and has_draft {
-    workspace.sync_command(name, command)
+    workspace.record_command_durably(name, command)
     workspace.confirm_save(name)
     return :saved
   }
@@ -119,7 +119,7 @@ fn file(workspace: Workspace, name: Str, command: Str, outcome: Outcome) -> Outc
     :may_have_saved(stopped_for) =>
       judge(:code(saved_code), none, stopped_for, saves_at_term: false)
     :finished => {
-      workspace.sync_command(name, command)
+      workspace.record_command_durably(name, command)
       workspace.publish_results(name)
       :finished
     }

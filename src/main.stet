@@ -5,6 +5,7 @@ import io
 import system
 import ./allocation { Allocation }
 import ./clerks
+import ./earlier_work { Conflicts }
 import ./hosts { InvalidHosts }
 import ./jobs { Count, InvalidList, Job, JobList, Period }
 import ./line
@@ -144,34 +145,6 @@ fn read_terms(options: Options, list: JobList, node_count: Size) -> Terms {
   terms
 }
 
-// Refuses a list whose jobs would be given work that may not be theirs. Returns the jobs whose
-// output, results or save another command made, if they're to be accepted.
-fn check_earlier_work(folder: Workspace, list: JobList, are_accepted: Bool) -> List<Job> {
-  claim if succeeds { are_accepted or result.is_empty() }
-
-  var reasons = List<Text>()
-  in_doubt = list.jobs.filter(job => folder.is_in_doubt(job.name))
-  if not in_doubt.is_empty() {
-    reasons.push(
-      "both results/NAME and partial/NAME are there for {names_of(in_doubt)}. Move one of the two "
-        + "folders away"
-    )
-  }
-
-  changed = list.jobs.filter(job => folder.has_changed(job.name, job.command))
-  if not are_accepted and not changed.is_empty() {
-    reasons.push(
-      "a different command made the output, results or save of {names_of(changed)}. Use another "
-        + "name or --out, or pass --accept-changed to keep that work for the new command"
-    )
-  }
-
-  if not reasons.is_empty() { fail Refused { reason: reasons.join(". Also, ") } }
-  changed
-}
-
-fn names_of(named: [Job]) -> Text { named.map(job => job.name).join(", ") }
-
 // Keeps the unfinished jobs of earlier lists on this one's resumption lists.
 fn keep_other_jobs(edit list: JobList, folder: Workspace, out: cli.File) {
   text = folder.read_resumption_list() else return
@@ -193,6 +166,11 @@ fn fill(options: Options) -> Verdict {
   // The drafts of a worker that's still running are never removed.
   claim before Workspace.discard_draft(_, _) { io.lock returned _ }
 
+  // The folder isn't opened for a list that has to be refused.
+  claim before Workspace.open(_, _) {
+    Conflicts.refusal(accepts_changed: options.accept_changed) returned none
+  }
+
   // No job starts with a draft that an earlier worker left.
   claim before worker.run(site, allocation) {
     any Workspace.open(opened, names) returned _ {
@@ -210,12 +188,13 @@ fn fill(options: Options) -> Verdict {
     fail Refused { reason: "another worker is using {options.out}" }
   }
 
-  changed = check_earlier_work(folder, list, options.accept_changed)
+  conflicts = earlier_work.find_conflicts(folder, list.jobs)
+  if conflicts.refusal(options.accept_changed) is some(reason) { fail Refused { reason } }
   keep_other_jobs(edit list, folder, options.out)
 
   // Up to here nothing in the folder has changed, so a refusal leaves it as it was.
   folder.open(list.jobs.map(job => job.name))
-  for job in changed { folder.record_command(job.name, job.command) }
+  for job in conflicts.changed { folder.record_command(job.name, job.command) }
 
   unfinished = list.jobs.filter(job => not folder.is_finished(job.name))
 

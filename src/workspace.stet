@@ -1,5 +1,7 @@
 // The folder that outlasts allocations. It's the only record of how far each job has got, and a
-// job's state changes by a single rename, so a kill or a power cut leaves nothing to repair.
+// job's state changes by a single rename, so a kill leaves nothing to repair. A power cut can lose
+// a new record of a job's command. On a file system that doesn't rename in one step, it can also
+// leave a job with both results/NAME and partial/NAME, and its owner then has to move one away.
 //
 //   partial/NAME/   what an unfinished job has put out so far
 //   results/NAME/   the same folder, once the job has finished
@@ -20,6 +22,10 @@ pub data OutputMissing {}
 
 pub data Workspace { top: Path }
 
+// The folders that say how far each job has got. Nothing depends on the logs.
+const state_folders: List<Text> = ["partial", "results", "drafts", "saves", "made-by"]
+
+fn Workspace.subfolder(self, folder: Str) -> Path { "{@top}/{folder}" }
 fn Workspace.output(self, name: Str) -> Path { "{@top}/partial/{name}" }
 pub fn Workspace.log(self, name: Str) -> Path { "{@top}/logs/{name}.log" }
 fn Workspace.drafts(self) -> Path { "{@top}/drafts" }
@@ -45,22 +51,14 @@ pub fn Workspace.open(self, names: [Text]) {
 
   claim before Workspace.discard_draft(_, name) { names.has(name) }
 
-  for folder in ["partial", "results", "drafts", "saves", "made-by", "logs"] {
-    io.make_folders("{@top}/{folder}")
-  }
+  for folder in state_folders { io.make_folders(@subfolder(folder)) }
+  io.make_folders(@subfolder("logs"))
 
   // A draft that an earlier worker left was never confirmed, and would look like a new request.
   for name in names { @discard_draft(name) }
 
   // An earlier worker may have been killed before it synced a name that this one will rely on.
-  io.sync_all([
-    @top,
-    "{@top}/partial",
-    "{@top}/results",
-    @drafts(),
-    "{@top}/saves",
-    "{@top}/made-by",
-  ])
+  io.sync_all([@top] + state_folders.map(folder => @subfolder(folder)))
 }
 
 pub fn Workspace.is_finished(self, name: Str) -> Bool {
@@ -72,8 +70,8 @@ pub fn Workspace.is_finished(self, name: Str) -> Bool {
   io.exists(@results(name)) and not io.exists(@output(name))
 }
 
-// Whether the job has results that something else may have made, beside its unfinished output.
-pub fn Workspace.is_in_doubt(self, name: Str) -> Bool {
+// Finishing takes the output folder away, so something else may have made such results.
+pub fn Workspace.has_results_and_output(self, name: Str) -> Bool {
   io.exists(@results(name)) and io.exists(@output(name))
 }
 
@@ -101,7 +99,9 @@ pub fn Workspace.record_command(self, name: Str, command: Str) {
 }
 
 // Makes sure that the record will last as long as the results or save that are to be put in place.
-pub fn Workspace.sync_command(self, name: Str, command: Str) {
+// It's written again if someone has removed or changed it while the job ran. Otherwise the sync
+// would fail and cost the job its work, or that work would look like another command's.
+pub fn Workspace.record_command_durably(self, name: Str, command: Str) {
   @record_command(name, command)
   io.sync_all([@maker(name), "{@top}/made-by"])
 }

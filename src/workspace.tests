@@ -176,10 +176,10 @@ test "whenever the power fails, a job is unfinished or has all of its results" {
 
 test "whenever the power fails, a record isn't another command's, and a synced one is kept" {
   folder.open(["job"])
-  if each(true, false) { folder.sync_command("job", "old") }
+  if each(true, false) { folder.record_command_durably("job", "old") }
   folder.record_command("job", "new")
   is_synced = each(true, false)
-  if is_synced { folder.sync_command("job", "new") }
+  if is_synced { folder.record_command_durably("job", "new") }
 
   Disk.restart(each(0..30))
   recorded = folder.recorded_command("job")

@@ -69,6 +69,16 @@ test "whatever fails, output is never left looking like another command's" with 
   })
 }
 
+test "a job whose record is removed or changed as it runs still gets its results" with scenarios {
+  with_jobs(["job,1,10m,work=5m"], () => {
+    process = start_command(arguments)
+    wait(1m)
+    write_file("out/made-by/job", "other")
+    if each(true, false) { main_host().run_function(() => io.remove("out/made-by/job")) }
+    expect process.wait_for_exit(1h) == 0 and read_file("out/made-by/job") == "work=5m"
+  })
+}
+
 test "a failed job that made its own results folder doesn't pass for finished" with scenarios {
   with_jobs(["selfmade,1,1m,exit=1", "other,1,1m,exit=1"], () => {
     expect run_command(arguments).exit_code == 1

@@ -192,22 +192,22 @@ test "a job that wasn't seen to finish never counts as finished while its output
 
       rows = jobs.map((job, work) => "{job.name},1,1m,{work.command}\n")
       write_file("jobs.csv", "name,nodes,limit,command\n{rows.join("")}")
-      in_doubt = jobs.keys().filter(job => unfinished.has(job) and has_folder("results", job))
+      with_both = jobs.keys().filter(job => unfinished.has(job) and has_folder("results", job))
       to_run = jobs.keys().filter(job => not has_folder("results", job))
       before = all_files()
 
       process = start_command("{arguments} --accept-changed")
       wait(30s)
       if is_killed and process.exit_code() is none { process.signal(:kill) }
-      expect (process.wait_for_exit(4m) == 2) == not in_doubt.is_empty()
+      expect (process.wait_for_exit(4m) == 2) == not with_both.is_empty()
 
       log = process.stderr()
-      if in_doubt.is_empty() {
+      if with_both.is_empty() {
         expect jobs.keys().filter(job => log.contains(" {job.name}: started")) == to_run
         unfinished.extend(to_run)
         unfinished.retain(job => not log.contains(" {job.name}: finished"))
       } else {
-        expect log.contains(" for {in_doubt.map(job => job.name).join(", ")}. ")
+        expect log.contains(" for {with_both.map(job => job.name).join(", ")}. ")
         expect all_files() == before
       }
 
