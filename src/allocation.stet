@@ -317,20 +317,36 @@ fn Allocation.start_jobs(edit self, now: Duration) -> List<Order> {
   claim @adds_no_stops(old self, now) and @keeps_leases(old self)
   claim every order in result {
     order is :start(placement)
-      and @is_newly_leased(placement, old self)
+      and @has_leased_free_nodes(placement, old self)
       and (old self).is_at_rest(placement.job)
       and @may_be_tried(placement.job)
-      and every node in placement.nodes { (old @nodes).leases[node] is none }
   }
 
   var orders = List<Order>()
   while @stage is :working and @line.start_next(edit @nodes, now) is some(placement) {
+    invariant @keeps_leases(old self) and every job, _ in old @runs { @runs.has(job) }
+    invariant every order in orders {
+      order is :start(started)
+        and @has_leased_free_nodes(started, old self)
+        and not (old @runs).has(started.job)
+    }
+
     @runs[placement.job] = Run { placed: now, started: now }
     @accounts[placement.job].begin_run(now)
     orders.push(:start(placement))
   }
 
   orders
+}
+
+spec fn Allocation.has_leased_free_nodes(self, placement: Placement, before: Allocation) -> Bool {
+  placement.job < @jobs.size
+    and placement.nodes.size == @jobs[placement.job].nodes
+    and every node in placement.nodes {
+      before.nodes.leases.get(node) is some(none)
+        and @nodes.leases.get(node) is some(some(held))
+        and held.job == placement.job
+    }
 }
 
 fn Allocation.begin_saves(edit self, now: Duration) -> List<Order> {
@@ -473,7 +489,7 @@ pub fn Allocation.restore(edit self, job: JobId, now: Duration) {
   @tally.advance(now, @nodes, @idle_cause)
   @accounts[job].charge(now)
   @withheld.swap_remove(job)
-  if @interludes.holding_run(job) is some(run) {
+  if @interludes.by_job.get(job) is some(Interlude { run, keeps_nodes: true, .. }) {
     @nodes.hold_until(job, min(@jobs[job].limit_end(run.placed), @terms.cutoff()) + @terms.grace)
   } else {
     @nodes.release(job)
@@ -570,7 +586,8 @@ pub fn Allocation.filed(edit self, job: JobId, outcome: Outcome) {
     @storage.turns.has(other) == ((old @storage).turns.has(other) and other != job)
   }
 
-  run = @interludes.unfiled_run(job) else panic("only a job that has exited is filed")
+  some(Interlude { run, is_filed: false, .. }) =
+    @interludes.by_job.get(job) else panic("only a job that has exited is filed")
   status = status_of(run, outcome)
   @interludes.mark_filed(job, may_rejoin: status is :saved and @has_ended_for_limit(job, run))
   @accounts[job].settle(fate_of(run, outcome))

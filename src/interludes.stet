@@ -39,14 +39,14 @@ spec fn Interludes.changes_only(self, job: JobId, before: Interludes) -> Bool {
   }
 }
 
-// Returns the job's last run, if its files aren't in place yet.
-fn Interludes.unfiled_run(self, job: JobId) -> Run? {
+// The job's last run, if its files aren't in place yet.
+spec fn Interludes.unfiled_run(self, job: JobId) -> Run? {
   interlude = try @by_job.get(job)
   if interlude.is_filed { none } else { interlude.run }
 }
 
-// Returns the job's last run, if it keeps that run's nodes.
-fn Interludes.holding_run(self, job: JobId) -> Run? {
+// The job's last run, if it keeps that run's nodes.
+spec fn Interludes.holding_run(self, job: JobId) -> Run? {
   interlude = try @by_job.get(job)
   if interlude.keeps_nodes { interlude.run } else { none }
 }
@@ -87,7 +87,7 @@ fn Interludes.mark_filed(edit self, job: JobId, may_rejoin: Bool) {
 
 // A job can't restart without its nodes. If it's the limit that took them, it rejoins instead.
 fn Interludes.give_up_nodes(edit self, job: JobId, is_at_limit: Bool) {
-  require is_at_limit or @unfiled_run(job) is none
+  require is_at_limit or @by_job[job].is_filed
   claim @changes_only(job, old self) and @holding_run(job) is none
   claim @unfiled_run(job) == (old self).unfiled_run(job)
 

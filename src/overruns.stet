@@ -72,6 +72,6 @@ fn Allocation.mark_slow_saves(edit self, now: Duration) {
 
 // Whether a job that has a turn has been stopped, or is about to be if its writer is wanted.
 fn Allocation.is_giving_way(self, job: JobId) -> Bool {
-  (@runs.get(job) else @interludes.unfiled_run(job)) is some(run)
+  (@runs.get(job) else @interludes.by_job.get(job)?.run) is some(run)
     and (run.stopped_for is not none or run.save_fault is not none or run.seems_stalled)
 }
