@@ -28,16 +28,12 @@
     unsaved work.
 
 ## Other rules
-- A job is asked to save by a folder that appears, and confirms by filling it and exiting with 75.
-  Only a job with a `save_every` runs again after it saves, or gets a limit save.
-- Unsaved work is worth nodes × time since the job last started × its `priority`. The final saves go
-  to the set of jobs with the largest total that the storage has time for.
-- Limit saves that don't all fit are picked one at a time, by each job's unsaved work at that moment.
-  One goes out of the order of the limits if that makes room for it.
-- After a signal, a job only goes ahead once it can't wait for the next turn, so a save that overruns
+- Limit saves that don't all fit are picked one at a time. One goes out of the order of the limits if
+  that makes room for it.
+- After a warning, a job only goes ahead once it can't wait for the next turn, so a save that overruns
   its turn can still cost it its own. One whose turn can't end by its limit anyway doesn't go ahead.
-- Whose turn would have ended by the cutoff is judged as if each save took its whole turn. If they
-  can't all be saved, working that out delays the first save, by up to about 2 s for 1,500 jobs.
+- Rule 13 is judged as if each save took its whole turn. If the jobs can't all be saved, working that
+  out delays the first save, by up to about 2 s for 1,500 jobs.
 - The only bound on how early a limit save is asked for is a turn's length of running. If many jobs
   share a limit and few writers, the first give up their nodes long before it.
 - Until the window opens, limit saves leave room for the final save of every waiting job that might
@@ -45,16 +41,11 @@
   for its own.
 - A routine save is also put off if its job, which then has to run for a turn's length, would have no
   time left for its own limit save. One that's put off doesn't hold up the others that are due.
-- A job whose routine save isn't in place by its limit gives up its nodes then, and rejoins the line
-  once it is. The time that it holds them for while its save is synced counts with that save.
-- A job's own command puts it on its nodes, with the site's launcher. The worker only says which
-  nodes, so it can't stop a command that uses others.
-- A large job gets no reservation if, by the running jobs' limits, its nodes come free too late for
-  it to start.
+- A job whose routine save isn't in place by its limit rejoins the line once it is. The time that it
+  holds its nodes for while its save is synced counts with that save.
+- The worker can't stop a job's command from using nodes that aren't its own.
 - A job that has a save, but whose output is gone, fails without being started, until its owner puts
   partial/NAME back or removes the save.
-- A job is known by its name. One that has a folder in results/ and none in partial/ is skipped, and
-  one that has a save resumes from it.
 - A power cut just as a job's results are put in place can leave it with both folders, on a file
   system that doesn't rename in one step. It's then refused like any other that has both.
 - Work whose command is unknown stays unknown, and so trusted, until its job next starts. Results or
@@ -67,21 +58,17 @@
   from before, and every job that it might have run is listed in resume.csv as `unknown`.
 - resume.csv is read once, at the start, so an edit that's made during a run is lost. If it keeps
   another list's rows, it has that list's columns too.
-- Failed jobs stay on the resumption list. Only a crash is tried again in the same allocation: a
-  failure that's shown as `exit code …` or `killed by signal …`, which an unasked 75 can be too.
+- An unasked exit with 75 that doesn't count as a save can be a crash, and so be tried again.
 - A job that may be tried again keeps its nodes until its draft has been cleared away, though not
   past its limit, and that time counts with the crash. If that fails, it isn't tried again.
 - Retries wait behind the reserved job in the order of their crashes, and are reserved in their turn.
   Other jobs may still jump one that can't start yet. The reserved job needn't be large, so on one
   node the next job in the line runs first, and then the retry.
-- The log says that a job will be tried again if it has a retry left and could still start. It may
-  yet run out of time as it waits for nodes, or for its old processes to go.
 - A finished job's last save is kept.
-- A job that's in the way of other saves, and whose own hasn't changed for a whole turn, is stopped.
-  A routine or limit save is only in the way of saves that are due.
-- A final save that's still writing may overrun its turn, even if that costs others theirs. Any other
-  is stopped after three turns, for a limit or final save that's waiting: the oldest first, and no
-  more of them than are needed.
+- Until there's a warning, a routine or limit save that has stalled is only stopped for a save that's
+  due.
+- A final save that's still writing may overrun its turn, even if that costs others theirs. Of the
+  other saves that have had three turns, the oldest is stopped first, and no more than are needed.
 - With several writers and too little time for all the saves, they're chosen for one writer at a
   time, so the choice may not be the best one overall.
 - A job that exits with 0 after writing a save, or after its save signal, counts as neither finished
@@ -90,10 +77,6 @@
   under the names of the listed jobs.
 - A save that's confirmed after its job was told to stop, within `--grace`, still counts. If the job
   was stopped after three turns, it keeps that save but fails.
-- Unless a job's `save_signal` is TERM, its save only counts if the worker asked for it. That holds
-  for USR1 and USR2 too, even when the batch system sends one to every process.
-- Once the worker has been told to stop, no job counts as finished, since a batch system signals
-  the jobs too and many then exit with 0.
 - Ending a job's processes on other nodes is up to its launcher. After a SIGTERM from the worker,
   even as a `save_signal`, what the command leaves behind gets up to 60 seconds from that signal
   before it's killed, or `--grace` if the job is being stopped and that's less.
@@ -102,8 +85,8 @@
   at the cutoff. Its nodes count as its own in the tally until they're back in use. No reservation
   counts on them, and the worker doesn't wait for them if nothing else is running. The job itself
   doesn't start again, or rejoin the line, until that process is gone.
-- A job's limit counts from when its nodes are assigned. Starting takes about 2 ms for each job, so
-  the last of a thousand that start together loses about two seconds.
+- Starting takes about 2 ms for each job, so the last of a thousand that start together loses about
+  two seconds of its limit.
 - A node that's listed twice in the host file, in any case, is one node. Ranges aren't expanded.
 - Sizes such as `2G` are in powers of 1,000, and such as `2GiB` in powers of 1,024.
 - A column that's repeated or isn't known is refused. Only one worker may use an `--out` folder at a
