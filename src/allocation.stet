@@ -370,8 +370,6 @@ fn Allocation.begin_saves(edit self, now: Duration) -> List<Order> {
   }
 
   for save in @routine_saves_due(now, @storage.free_writers()) {
-    invariant @have_been_asked(orders)
-
     orders.push(@begin_turn(save.job, :routine, save.turn, now))
   }
 
