@@ -142,6 +142,8 @@ test "a job isn't sent its save signal if it has no folder to save in" with scen
 
 // The stand-in panics if it's ever given a save that isn't whole.
 test "whatever fails, the jobs are finished later, and none goes back to the start" with scenarios {
+  set_time_limit(120s)
+
   short = "jobs.csv --nodes hosts --out out --time 4m --bandwidth 1G --save-window 100s"
   rows = ["a,2,1h,work=5m saves=3s,1G,", "b,1,1h,work=5m saves=3s,1G,", "c,1,3m,work=2m,,"]
   with_savers(rows[..2], () => {
